@@ -3,7 +3,12 @@
 
 pub module
 
+import ./core/app as apps
+import ./core/choose { choose }
 import ./core/geometry
+import ./core/grid { Grid }
+import ./core/history as histories
+import ./core/layout as layouts
 import ./core/screen as screens
 
 pub type Length = geometry.Length
@@ -14,3 +19,30 @@ pub type Screen = screens.Screen
 pub type Hinge = screens.Hinge
 pub type Orientation = screens.Orientation
 pub type Insets = screens.Insets
+
+pub type App = apps.App
+pub type Pane = apps.Pane
+pub type Needs = apps.Needs
+pub type Visit = histories.Visit
+
+pub type Layout = layouts.Layout
+pub type Placement = layouts.Placement
+
+pub type Problem = no_usable_region | empty_history | no_such_pane(Pane)
+
+Problem is Shown {
+  fn text(self) -> Text {
+    match self {
+      :no_usable_region => "the screen has no room outside its hinges and insets"
+      :empty_history => "the history is empty, so there's no current pane"
+      :no_such_pane(pane) => "the history visits the {pane.name} pane, which the app doesn't have"
+    }
+  }
+}
+
+// Lays the app out on the screen. The history is oldest first, and ends with the current pane.
+pub fn arrange(screen: Screen, app: App, history: [Visit]) -> Layout fails Problem {
+  current = history.last() else fail :empty_history
+  needs = app.needs(current.pane) else fail :no_such_pane(current.pane)
+  choose(Grid.new(screen), needs, current) else fail :no_usable_region
+}

@@ -1,4 +1,4 @@
-// The screen as the caller describes it, and the grid of usable regions that it comes to.
+// The screen as the caller describes it.
 import ./geometry { Axis, Length, Position, Rect, Span, rect_of }
 import ./track { Track }
 
@@ -41,7 +41,7 @@ pub fn Screen.regions(self) -> List<Rect> {
   @track(:y).pieces.flat_map(row => columns.map(column => rect_of(column, row)))
 }
 
-fn Screen.track(self, axis: Axis) -> Track {
+internal fn Screen.track(self, axis: Axis) -> Track {
   bounds = @bounds(axis)
   hinges = @hinges.filter(hinge => hinge.axis() == axis)
   Track.new(bounds, hinges.map(hinge => bounds.clip(hinge.start, hinge.start + hinge.thickness)))

@@ -1,0 +1,29 @@
+// An app's panes, and what each one needs.
+import ./geometry { Axis, Length }
+
+// Panes that are on screen together are always in this order.
+pub type Pane = list | detail | supporting
+
+pub data Needs {
+  min_width: Length = 0,
+  min_height: Length = 0,
+  // Whether the pane may lie across a hinge or a fold.
+  may_straddle: Bool = false,
+}
+
+// Even a pane that asks for nothing needs one unit, or it couldn't be seen.
+internal fn Needs.minimum(self, axis: Axis) -> Length {
+  max(1, if axis == :x { @min_width } else { @min_height })
+}
+
+// Every app has a detail pane, which holds its main content.
+pub data App { list: Needs? = none, detail: Needs, supporting: Needs? = none }
+
+// Returns none if the app has no such pane.
+pub fn App.needs(self, pane: Pane) -> Needs? {
+  match pane {
+    :list => @list
+    :detail => @detail
+    :supporting => @supporting
+  }
+}
