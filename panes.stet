@@ -44,5 +44,5 @@ Problem is Shown {
 pub fn arrange(screen: Screen, app: App, history: [Visit]) -> Layout fails Problem {
   current = history.last() else fail :empty_history
   needs = app.needs(current.pane) else fail :no_such_pane(current.pane)
-  choose(Grid.new(screen), needs, current) else fail :no_usable_region
+  choose(Grid.new(screen, app.gap), needs, current) else fail :no_usable_region
 }

@@ -17,7 +17,13 @@ internal fn Needs.minimum(self, axis: Axis) -> Length {
 }
 
 // Every app has a detail pane, which holds its main content.
-pub data App { list: Needs? = none, detail: Needs, supporting: Needs? = none }
+pub data App {
+  list: Needs? = none,
+  detail: Needs,
+  supporting: Needs? = none,
+  // The room between two panes in one region. A hinge takes its place.
+  gap: Length = 0,
+}
 
 // Returns none if the app has no such pane.
 pub fn App.needs(self, pane: Pane) -> Needs? {

@@ -7,7 +7,5 @@ import ./layout { Layout, Placement }
 // Returns none if the screen has no usable region.
 pub fn choose(grid: Grid, needs: Needs, current: Visit) -> Layout? {
   rect = try grid.best_rect(grid.bounds(), needs.may_straddle)
-  var layout = Layout {}
-  layout.set(current.pane, Placement { rect, item: current.item })
-  layout
+  Layout {}.and_pane(current.pane, Placement { rect, item: current.item })
 }

@@ -36,6 +36,10 @@ pub fn Rect.width(self) -> Length { @right - @left }
 
 pub fn Rect.height(self) -> Length { @bottom - @top }
 
+pub fn Rect.overlaps(self, other: Rect) -> Bool {
+  @along(:x).overlaps(other.along(:x)) and @along(:y).overlaps(other.along(:y))
+}
+
 pub fn rect_of(x: Span, y: Span) -> Rect {
   Rect { left: x.start, top: y.start, right: x.end, bottom: y.end }
 }
@@ -44,5 +48,12 @@ internal fn Rect.along(self, axis: Axis) -> Span {
   match axis {
     :x => Span { start: @left, end: @right }
     :y => Span { start: @top, end: @bottom }
+  }
+}
+
+internal fn Rect.with_span(self, axis: Axis, span: Span) -> Rect {
+  match axis {
+    :x => rect_of(span, @along(:y))
+    :y => rect_of(@along(:x), span)
   }
 }

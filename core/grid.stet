@@ -1,12 +1,14 @@
 // The usable regions of a screen, as a track for each axis.
-import ./geometry { Axis, Rect, rect_of }
+import ./app { Needs }
+import ./geometry { Axis, Length, Rect, rect_of }
 import ./screen { Screen }
 import ./track { Track }
 
-pub type Grid { columns: Track, rows: Track }
+// The gap is the room to leave between two panes in one region.
+pub type Grid { columns: Track, rows: Track, pub readonly gap: Length }
 
-pub fn Grid.new(screen: Screen) -> Grid {
-  Grid { columns: screen.track(:x), rows: screen.track(:y) }
+pub fn Grid.new(screen: Screen, gap: Length) -> Grid {
+  Grid { columns: screen.track(:x), rows: screen.track(:y), gap }
 }
 
 pub fn Grid.track(self, axis: Axis) -> read Track {
@@ -23,4 +25,22 @@ pub fn Grid.best_rect(self, area: Rect, may_straddle: Bool) -> Rect? {
   x = try @columns.best_span(area.along(:x), may_straddle)
   y = try @rows.best_span(area.along(:y), may_straddle)
   rect_of(x, y)
+}
+
+pub fn Grid.is_in_one_region(self, rect: Rect) -> Bool {
+  @columns.holds(rect.along(:x)) and @rows.holds(rect.along(:y))
+}
+
+// How much of rect's width or height no hinge hides.
+pub fn Grid.visible_length(self, rect: Rect, axis: Axis) -> Int {
+  @track(axis).visible_length(rect.along(axis))
+}
+
+pub fn Grid.visible_area(self, rect: Rect) -> Int {
+  @visible_length(rect, :x) * @visible_length(rect, :y)
+}
+
+// What a hinge hides doesn't count toward a pane's minimum.
+pub fn Grid.meets_minimum(self, rect: Rect, needs: Needs) -> Bool {
+  @visible_length(rect, :x) >= needs.minimum(:x) and @visible_length(rect, :y) >= needs.minimum(:y)
 }

@@ -20,10 +20,23 @@ pub fn Layout.get(self, pane: Pane) -> read Placement? {
   }
 }
 
-internal fn Layout.set(edit self, pane: Pane, take placement: Placement?) {
+// Returns the panes that are on the screen.
+pub fn Layout.shown(self) -> List<(Pane, Placement)> {
+  Pane.all.filter_map(pane => (pane, copy try @get(pane)))
+}
+
+internal fn Layout.and_pane(self, pane: Pane, placement: Placement) -> Layout {
   match pane {
-    :list => @list = placement
-    :detail => @detail = placement
-    :supporting => @supporting = placement
+    :list => Layout { ..self, list: placement }
+    :detail => Layout { ..self, detail: placement }
+    :supporting => Layout { ..self, supporting: placement }
+  }
+}
+
+internal fn Layout.merged(self, other: Layout) -> Layout {
+  Layout {
+    list: @list else other.list,
+    detail: @detail else other.detail,
+    supporting: @supporting else other.supporting,
   }
 }

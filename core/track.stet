@@ -1,6 +1,6 @@
 // One axis of the screen, as the pieces that its hinges leave. A hinge runs from edge to edge, so
 // each axis can be worked out without looking at the other.
-import ./geometry { Span }
+import ./geometry { Length, Span }
 
 pub type Track { pub readonly bounds: Span, pub readonly pieces: List<Span> }
 
@@ -31,4 +31,42 @@ pub fn Track.best_span(self, range: Span, may_straddle: Bool) -> Span? {
   // Of equal pieces, the one nearest the middle keeps the panes of a three-part screen together.
   middle_twice = @bounds.start + @bounds.end
   pieces.min_by(piece => (-piece.length(), (piece.start + piece.end - middle_twice).abs()))
+}
+
+// Whether range is inside one piece, and so clear of every hinge.
+pub fn Track.holds(self, range: Span) -> Bool { @pieces.any(piece => piece.contains(range)) }
+
+// How much of range no hinge hides.
+pub fn Track.visible_length(self, range: Span) -> Int {
+  @pieces_in(range).sum(piece => piece.length())
+}
+
+// Returns what lies between each piece and the next.
+pub fn Track.hinges(self) -> List<Span> {
+  var hinges = List<Span>()
+  for at in 1..@pieces.size {
+    hinges.push(Span { start: @pieces[at - 1].end, end: @pieces[at].start })
+  }
+
+  hinges
+}
+
+// Returns the first place where a pane could end, if it begins at start or later and needs this
+// visible length.
+pub fn Track.earliest_end(self, start: Length, length: Length, may_straddle: Bool) -> Length? {
+  var missing = length
+  for piece in @pieces_in(@bounds.clip(start, max(start, @bounds.end))) {
+    if piece.length() >= missing { return piece.start + missing }
+    if may_straddle { missing -= piece.length() }
+  }
+
+  none
+}
+
+// Returns the first place where a pane could begin, after one that stops at end. That's past the
+// next hinge, or past the gap if there is one and it's nearer.
+pub fn Track.next_start(self, end: Length, gap: Length?) -> Length? {
+  past_hinge = @pieces.first_where(piece => piece.start >= end)?.start
+  if gap is some(length) and end + length < (past_hinge else @bounds.end) { return end + length }
+  past_hinge
 }

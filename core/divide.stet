@@ -1,0 +1,54 @@
+// Divides the screen among panes that have already been chosen.
+import ./geometry { Rect, Span }
+import ./grid { Grid }
+import ./layout { Layout, Placement }
+import ./seam { find_seam }
+import ./shape { Guest, Shape, shapes_of }
+
+// What counts against a layout. It's compared field by field, so the worst faults come first.
+data Cost { blank_area: Int, straddling_panes: Int }
+
+Cost is Ordered
+
+fn Cost.plus(self, other: Cost) -> Cost {
+  Cost {
+    blank_area: @blank_area + other.blank_area,
+    straddling_panes: @straddling_panes + other.straddling_panes,
+  }
+}
+
+data Plan { layout: Layout, cost: Cost }
+
+// Returns the best layout that gives every guest its minimum, if any does. The guests' order
+// doesn't matter, so nothing moves when the user steps between panes that are already showing.
+pub fn divide(grid: Grid, guests: [Guest]) -> Layout? {
+  shapes = shapes_of(guests.sorted_by(guest => Int(guest.pane)))
+  plans = shapes.filter_map(shape => fill(grid, shape, grid.bounds()))
+  plans.min_by(plan => plan.cost)?.layout
+}
+
+fn fill(grid: Grid, shape: Shape, area: Rect) -> Plan? {
+  match shape {
+    :single(guest) => seat(grid, guest, area)
+    :split(axis, first, second) => {
+      range = area.along(axis)
+      seam = try find_seam(grid, axis, first, second, range)
+      before = try fill(grid, first, area.with_span(axis, Span { ..range, end: seam.start }))
+      after = try fill(grid, second, area.with_span(axis, Span { ..range, start: seam.end }))
+      Plan { layout: before.layout.merged(after.layout), cost: before.cost.plus(after.cost) }
+    }
+  }
+}
+
+// Gives the guest as much of area as it can have, if that meets its minimum.
+fn seat(grid: Grid, guest: Guest, area: Rect) -> Plan? {
+  rect = try grid.best_rect(area, guest.needs.may_straddle)
+  if not grid.meets_minimum(rect, guest.needs) { return none }
+
+  cost = Cost {
+    blank_area: grid.visible_area(area) - grid.visible_area(rect),
+    straddling_panes: if grid.is_in_one_region(rect) { 0 } else { 1 },
+  }
+
+  Plan { layout: Layout {}.and_pane(guest.pane, Placement { rect }), cost }
+}

@@ -1,0 +1,64 @@
+// Finds where to cut an area for the two parts of a split. What lies between them is their seam,
+// which is either a hinge or the app's gap.
+import ./geometry { Axis, Length, Span }
+import ./grid { Grid }
+import ./shape { Shape }
+
+// Returns a seam that leaves both parts their minimum along the axis, if range has one. It's a
+// hinge whenever a hinge would do.
+pub fn find_seam(grid: Grid, axis: Axis, first: Shape, second: Shape, range: Span) -> Span? {
+  earliest = try earliest_end(grid, axis, first, range.start)
+  latest = try latest_start(grid, axis, second, range)
+
+  hinges =
+    grid.track(axis).hinges().filter(hinge => earliest <= hinge.start and hinge.end <= latest)
+  gap = gap_between(grid, axis)
+  spare = latest - earliest - (gap else 0)
+  ideal = earliest + first_share(spare, first, second)
+  if hinges.min_by(hinge => (hinge.start - ideal).abs()) is some(hinge) { return hinge }
+
+  // No hinge is between earliest and latest, so the two are in one region.
+  if spare < 0 { return none }
+  Span { start: ideal, end: ideal + try gap }
+}
+
+// Returns the room to leave between two parts in one region, or none if only a hinge may part them.
+fn gap_between(grid: Grid, axis: Axis) -> Length? {
+  if axis == :x { grid.gap } else { none }
+}
+
+// How much of the room beyond both parts' minimums goes to the first.
+fn first_share(spare: Int, first: Shape, second: Shape) -> Int {
+  spare * first.size() / (first.size() + second.size())
+}
+
+// Returns where the shape ends if it's packed as tightly as it can be from start on, or none if it
+// runs off the screen.
+fn earliest_end(grid: Grid, axis: Axis, shape: Shape, start: Length) -> Length? {
+  track = grid.track(axis)
+  match shape {
+    :single(guest) => track.earliest_end(start, guest.needs.minimum(axis), guest.needs.may_straddle)
+    :split(along, first, second) => {
+      end = try earliest_end(grid, axis, first, start)
+      if along != axis { return max(end, try earliest_end(grid, axis, second, start)) }
+      earliest_end(grid, axis, second, try track.next_start(end, gap_between(grid, axis)))
+    }
+  }
+}
+
+// Returns the last place in range from which the shape still fits in it. It's a binary search,
+// since a shape that fits from one place also fits from any before it.
+fn latest_start(grid: Grid, axis: Axis, shape: Shape, range: Span) -> Length? {
+  var low = range.start, high = range.end, found: Length? = none
+  while low < high {
+    middle = low + (high - low) / 2
+    if earliest_end(grid, axis, shape, middle) is some(end) and end <= range.end {
+      found = middle
+      low = middle + 1
+    } else {
+      high = middle
+    }
+  }
+
+  found
+}

@@ -1,0 +1,33 @@
+// The ways to arrange some panes, before any sizes are known.
+import ./app { Needs, Pane }
+import ./geometry { Axis }
+
+// A pane that's a candidate for the screen.
+pub data Guest { pane: Pane, needs: Needs }
+
+// A split along x puts its first part before its second, and one along y puts it above.
+pub type Shape = single(Guest) | split(Axis, Shape, Shape)
+
+// Returns every shape that keeps the guests in the order given. Where nothing else tells two apart,
+// the one that comes first is the more usual.
+pub fn shapes_of(guests: [Guest]) -> List<Shape> {
+  if guests is [only] { return [:single(only)] }
+
+  var shapes = List<Shape>()
+  for at in 1..guests.size { shapes.append(splits_of(:x, guests[..at], guests[at..])) }
+  for at in reverse 1..guests.size { shapes.append(splits_of(:y, guests[..at], guests[at..])) }
+  shapes
+}
+
+fn splits_of(axis: Axis, before: [Guest], after: [Guest]) -> List<Shape> {
+  seconds = shapes_of(after)
+  shapes_of(before).flat_map(first => seconds.map(second => Shape.split(axis, first, second)))
+}
+
+// The number of panes in the shape.
+pub fn Shape.size(self) -> Int {
+  match self {
+    :single(_) => 1
+    :split(_, first, second) => first.size() + second.size()
+  }
+}
