@@ -7,7 +7,7 @@ import ./core/app as apps
 import ./core/choose { choose }
 import ./core/geometry
 import ./core/grid { Grid }
-import ./core/history as histories
+import ./core/history as histories { Recents }
 import ./core/layout as layouts
 import ./core/screen as screens
 
@@ -42,7 +42,17 @@ Problem is Shown {
 
 // Lays the app out on the screen. The history is oldest first, and ends with the current pane.
 pub fn arrange(screen: Screen, app: App, history: [Visit]) -> Layout fails Problem {
-  current = history.last() else fail :empty_history
-  needs = app.needs(current.pane) else fail :no_such_pane(current.pane)
-  choose(Grid.new(screen, app.gap), needs, current) else fail :no_usable_region
+  check_history(app, history)
+  lay_out(Grid.new(screen, app.gap), app, Recents.of(history))
+}
+
+fn check_history(app: App, history: [Visit]) fails Problem {
+  if history.is_empty() { fail :empty_history }
+  if history.first_where(visit => app.needs(visit.pane) is none) is some(visit) {
+    fail :no_such_pane(visit.pane)
+  }
+}
+
+fn lay_out(grid: Grid, app: App, recents: Recents) -> Layout fails Problem {
+  choose(grid, app, recents) else fail :no_usable_region
 }

@@ -9,6 +9,8 @@ pub data Needs {
   min_height: Length = 0,
   // Whether the pane may lie across a hinge or a fold.
   may_straddle: Bool = false,
+  // Whether the pane stays offscreen until the history has a visit to it, even if there's room.
+  waits_for_visit: Bool = false,
 }
 
 // Even a pane that asks for nothing needs one unit, or it couldn't be seen.

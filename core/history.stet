@@ -4,3 +4,43 @@ import ./app { Pane }
 // The item names what the pane showed, such as a message's id. It's only ever compared, and the
 // empty one stands for what a pane shows before its first visit.
 pub data Visit { pane: Pane, item: Text = "" }
+
+// A visit and its position in the history.
+data Stop { at: Size, item: Text }
+
+// The latest visit to each pane, which is all of a history that a layout depends on.
+pub type Recents { pub readonly current: Pane, list: Stop?, detail: Stop?, supporting: Stop? }
+
+pub fn Recents.of(history: [Visit]) -> Recents {
+  require not history.is_empty()
+
+  Recents {
+    current: history[history.size - 1].pane,
+    list: last_stop(history, :list),
+    detail: last_stop(history, :detail),
+    supporting: last_stop(history, :supporting),
+  }
+}
+
+fn last_stop(history: [Visit], pane: Pane) -> Stop? {
+  at = try history.find_last_where(visit => visit.pane == pane)
+  Stop { at, item: history[at].item }
+}
+
+fn Recents.stop(self, pane: Pane) -> read Stop? {
+  match pane {
+    :list => @list
+    :detail => @detail
+    :supporting => @supporting
+  }
+}
+
+pub fn Recents.has_visited(self, pane: Pane) -> Bool { @stop(pane) is not none }
+
+pub fn Recents.item(self, pane: Pane) -> Text { @stop(pane)?.item else "" }
+
+// Returns every pane, latest first. Those that were never visited come last, with the main content
+// ahead of the rest.
+pub fn Recents.latest_first(self) -> List<Pane> {
+  [Pane.detail, Pane.list, Pane.supporting].sorted_by(pane => -(@stop(pane)?.at else -1))
+}

@@ -40,3 +40,12 @@ internal fn Layout.merged(self, other: Layout) -> Layout {
     supporting: @supporting else other.supporting,
   }
 }
+
+// Replaces each placement with what change makes of it.
+internal fn Layout.map(self, change: fn(Pane, Placement) -> Placement?) -> Layout {
+  Layout {
+    list: if @list is some(placement) { change(:list, placement) } else { none },
+    detail: if @detail is some(placement) { change(:detail, placement) } else { none },
+    supporting: if @supporting is some(placement) { change(:supporting, placement) } else { none },
+  }
+}

@@ -32,6 +32,6 @@ test "a pane that may straddle doesn't end under a hinge" {
 test "a call that has no answer says why" {
   app = App { detail: Needs {} }
   expect arrange(phone, app, []) fails :empty_history
-  expect arrange(phone, app, visits([:list])) fails :no_such_pane(:list)
+  expect arrange(phone, app, visits([:list, :detail])) fails :no_such_pane(:list)
   expect arrange(Screen { ..phone, height: 0 }, app, visits([:detail])) fails :no_usable_region
 }

@@ -1,4 +1,4 @@
-import panes { Hinge, Length, Pane, Rect, Screen, Visit }
+import panes { App, Hinge, Length, Needs, Pane, Rect, Screen, Visit, arrange }
 
 pub fn rect(left: Length, top: Length, right: Length, bottom: Length) -> Rect {
   Rect { left, top, right, bottom }
@@ -9,3 +9,16 @@ pub const book = Screen { width: 840, height: 700, hinges: [Hinge.vertical(400, 
 pub const laptop = Screen { width: 700, height: 840, hinges: [Hinge.horizontal(420)] }
 
 pub fn visits(order: [Pane]) -> List<Visit> { order.map(pane => Visit { pane }) }
+
+pub fn flat(width: Length) -> Screen { Screen { width, height: 800 } }
+
+pub const mail = App {
+  list: Needs { min_width: 300 },
+  detail: Needs { min_width: 380 },
+  supporting: Needs { min_width: 240 },
+  gap: 20,
+}
+
+pub fn shown(screen: Screen, app: App, order: [Pane]) -> List<Pane> {
+  arrange(screen, app, visits(order)).shown().map(((pane, _)) => pane)
+}
