@@ -7,6 +7,9 @@ pub type Pane = list | detail | supporting
 pub data Needs {
   min_width: Length = 0,
   min_height: Length = 0,
+  // The size that the pane grows to when it shares a region. With none, it takes what's left.
+  preferred_width: Length? = none,
+  preferred_height: Length? = none,
   // Whether the pane may lie across a hinge or a fold.
   may_straddle: Bool = false,
   // Whether the pane stays offscreen until the history has a visit to it, even if there's room.
@@ -16,6 +19,12 @@ pub data Needs {
 // Even a pane that asks for nothing needs one unit, or it couldn't be seen.
 internal fn Needs.minimum(self, axis: Axis) -> Length {
   max(1, if axis == :x { @min_width } else { @min_height })
+}
+
+// A preferred size that's below the minimum counts as the minimum.
+internal fn Needs.preferred(self, axis: Axis) -> Length? {
+  preferred = if axis == :x { @preferred_width } else { @preferred_height }
+  max(try preferred, @minimum(axis))
 }
 
 // Every app has a detail pane, which holds its main content.

@@ -1,12 +1,12 @@
 // Divides the screen among panes that have already been chosen.
-import ./geometry { Rect, Span }
+import ./geometry { Axis, Rect, Span }
 import ./grid { Grid }
 import ./layout { Layout, Placement }
 import ./seam { find_seam }
 import ./shape { Guest, Shape, shapes_of }
 
 // What counts against a layout. It's compared field by field, so the worst faults come first.
-data Cost { blank_area: Int, straddling_panes: Int }
+data Cost { blank_area: Int, straddling_panes: Int, distance_from_preferred: Int }
 
 Cost is Ordered
 
@@ -14,6 +14,7 @@ fn Cost.plus(self, other: Cost) -> Cost {
   Cost {
     blank_area: @blank_area + other.blank_area,
     straddling_panes: @straddling_panes + other.straddling_panes,
+    distance_from_preferred: @distance_from_preferred + other.distance_from_preferred,
   }
 }
 
@@ -48,6 +49,10 @@ fn seat(grid: Grid, guest: Guest, area: Rect) -> Plan? {
   cost = Cost {
     blank_area: grid.visible_area(area) - grid.visible_area(rect),
     straddling_panes: if grid.is_in_one_region(rect) { 0 } else { 1 },
+    distance_from_preferred: Axis.all.sum(axis => {
+      preferred = guest.needs.preferred(axis) else return 0
+      (grid.visible_length(rect, axis) - preferred).abs()
+    }),
   }
 
   Plan { layout: Layout {}.and_pane(guest.pane, Placement { rect }), cost }

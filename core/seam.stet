@@ -3,6 +3,7 @@
 import ./geometry { Axis, Length, Span }
 import ./grid { Grid }
 import ./shape { Shape }
+import ./share { first_share }
 
 // Returns a seam that leaves both parts their minimum along the axis, if range has one. It's a
 // hinge whenever a hinge would do.
@@ -14,7 +15,7 @@ pub fn find_seam(grid: Grid, axis: Axis, first: Shape, second: Shape, range: Spa
     grid.track(axis).hinges().filter(hinge => earliest <= hinge.start and hinge.end <= latest)
   gap = gap_between(grid, axis)
   spare = latest - earliest - (gap else 0)
-  ideal = earliest + first_share(spare, first, second)
+  ideal = earliest + first_share(max(spare, 0), axis, first, second)
   if hinges.min_by(hinge => (hinge.start - ideal).abs()) is some(hinge) { return hinge }
 
   // No hinge is between earliest and latest, so the two are in one region.
@@ -25,11 +26,6 @@ pub fn find_seam(grid: Grid, axis: Axis, first: Shape, second: Shape, range: Spa
 // Returns the room to leave between two parts in one region, or none if only a hinge may part them.
 fn gap_between(grid: Grid, axis: Axis) -> Length? {
   if axis == :x { grid.gap } else { none }
-}
-
-// How much of the room beyond both parts' minimums goes to the first.
-fn first_share(spare: Int, first: Shape, second: Shape) -> Int {
-  spare * first.size() / (first.size() + second.size())
 }
 
 // Returns where the shape ends if it's packed as tightly as it can be from start on, or none if it

@@ -23,11 +23,3 @@ fn splits_of(axis: Axis, before: [Guest], after: [Guest]) -> List<Shape> {
   seconds = shapes_of(after)
   shapes_of(before).flat_map(first => seconds.map(second => Shape.split(axis, first, second)))
 }
-
-// The number of panes in the shape.
-pub fn Shape.size(self) -> Int {
-  match self {
-    :single(_) => 1
-    :split(_, first, second) => first.size() + second.size()
-  }
-}

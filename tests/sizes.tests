@@ -1,0 +1,49 @@
+import panes { App, Hinge, Needs, Screen, arrange }
+import ./helpers { flat, visits }
+
+const app = App {
+  list: Needs { min_width: 200, preferred_width: 300 },
+  detail: Needs { min_width: 400 },
+  supporting: Needs { min_width: 200, preferred_width: 400 },
+}
+
+fn widths(screen: Screen, sized: App) -> List<Int> {
+  arrange(screen, sized, visits([:detail])).shown().map(((_, placement)) => placement.rect.width())
+}
+
+test "panes grow toward their preferred widths together, and a flexible one takes the rest" {
+  expect widths(flat(800), app) == [200, 400, 200]
+  expect widths(flat(950), app) == [250, 400, 300]
+  expect widths(flat(1100), app) == [300, 400, 400]
+  expect widths(flat(2000), app) == [300, 1300, 400]
+}
+
+test "with no flexible pane, all share the rest" {
+  fixed = App { ..app, detail: Needs { min_width: 400, preferred_width: 500 } }
+  expect widths(flat(1500), fixed) == [400, 600, 500]
+}
+
+test "a preferred width below the minimum is the minimum" {
+  odd = App { ..app, list: Needs { min_width: 200, preferred_width: 50 } }
+  expect widths(flat(2000), odd) == [200, 1400, 400]
+}
+
+test "the detail pane shares whichever side of a hinge suits the preferred widths" {
+  expect widths(Screen { ..flat(2000), hinges: [Hinge.vertical(1200)] }, app) == [300, 900, 800]
+  expect widths(Screen { ..flat(2000), hinges: [Hinge.vertical(800)] }, app) == [800, 800, 400]
+}
+
+test "of two hinges, panes meet at the one that's nearer their preferred widths" {
+  trifold = Screen { ..flat(1200), hinges: [Hinge.vertical(400), Hinge.vertical(800)] }
+  wide = App { ..app, detail: Needs { may_straddle: true } }
+  expect widths(trifold, App { ..wide, supporting: none }) == [400, 800]
+  expect widths(trifold, App { ..wide, list: none }) == [800, 400]
+  expect widths(trifold, wide) == [400, 400, 400]
+}
+
+test "the largest lengths don't overflow" {
+  most = 0x7fff_ffff
+  greedy = Needs { preferred_width: most, preferred_height: most }
+  screen = Screen { width: most, height: most, hinges: [Hinge.horizontal(most, most)] }
+  expect widths(screen, App { list: greedy, detail: greedy, supporting: greedy }).sum() == most
+}
