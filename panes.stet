@@ -23,10 +23,12 @@ pub type Insets = screens.Insets
 pub type App = apps.App
 pub type Pane = apps.Pane
 pub type Needs = apps.Needs
+pub type WhenCrowded = apps.WhenCrowded
 pub type Visit = histories.Visit
 
 pub type Layout = layouts.Layout
 pub type Placement = layouts.Placement
+pub type Mode = layouts.Mode
 
 pub type Problem = no_usable_region | empty_history | no_such_pane(Pane)
 

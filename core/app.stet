@@ -4,6 +4,10 @@ import ./geometry { Axis, Length }
 // Panes that are on screen together are always in this order.
 pub type Pane = list | detail | supporting
 
+// What a pane does when there's no room for it beside the others. One that stacks shares a column
+// with the detail pane.
+pub type WhenCrowded = hide | stack
+
 pub data Needs {
   min_width: Length = 0,
   min_height: Length = 0,
@@ -12,6 +16,7 @@ pub data Needs {
   preferred_height: Length? = none,
   // Whether the pane may lie across a hinge or a fold.
   may_straddle: Bool = false,
+  when_crowded: WhenCrowded = :hide,
   // Whether the pane stays offscreen until the history has a visit to it, even if there's room.
   waits_for_visit: Bool = false,
 }

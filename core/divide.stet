@@ -3,15 +3,16 @@ import ./geometry { Axis, Rect, Span }
 import ./grid { Grid }
 import ./layout { Layout, Placement }
 import ./seam { find_seam }
-import ./shape { Guest, Shape, shapes_of }
+import ./shape { Guest, Shape, shapes_of, stacked_side }
 
 // What counts against a layout. It's compared field by field, so the worst faults come first.
-data Cost { blank_area: Int, straddling_panes: Int, distance_from_preferred: Int }
+data Cost { stacks: Int = 0, blank_area: Int, straddling_panes: Int, distance_from_preferred: Int }
 
 Cost is Ordered
 
 fn Cost.plus(self, other: Cost) -> Cost {
   Cost {
+    stacks: @stacks + other.stacks,
     blank_area: @blank_area + other.blank_area,
     straddling_panes: @straddling_panes + other.straddling_panes,
     distance_from_preferred: @distance_from_preferred + other.distance_from_preferred,
@@ -19,6 +20,13 @@ fn Cost.plus(self, other: Cost) -> Cost {
 }
 
 data Plan { layout: Layout, cost: Cost }
+
+fn Plan.stacked(self) -> Plan {
+  Plan {
+    layout: @layout.map((_, placement) => Placement { ..placement, mode: :stacked }),
+    cost: Cost { ..@cost, stacks: @cost.stacks + 1 },
+  }
+}
 
 // Returns the best layout that gives every guest its minimum, if any does. The guests' order
 // doesn't matter, so nothing moves when the user steps between panes that are already showing.
@@ -34,8 +42,17 @@ fn fill(grid: Grid, shape: Shape, area: Rect) -> Plan? {
     :split(axis, first, second) => {
       range = area.along(axis)
       seam = try find_seam(grid, axis, first, second, range)
-      before = try fill(grid, first, area.with_span(axis, Span { ..range, end: seam.start }))
-      after = try fill(grid, second, area.with_span(axis, Span { ..range, start: seam.end }))
+      var before =
+        try fill(grid, first, area.with_span(axis, Span { ..range, end: seam.span.start }))
+      var after =
+        try fill(grid, second, area.with_span(axis, Span { ..range, start: seam.span.end }))
+      if axis == :y and not seam.is_hinge {
+        match try stacked_side(first, second) {
+          :first => before = before.stacked()
+          :second => after = after.stacked()
+        }
+      }
+
       Plan { layout: before.layout.merged(after.layout), cost: before.cost.plus(after.cost) }
     }
   }

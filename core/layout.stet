@@ -2,7 +2,11 @@
 import ./app { Pane }
 import ./geometry { Rect }
 
-pub data Placement { rect: Rect, item: Text = "" }
+// A tiled pane has a region to itself or sits beside others. A stacked one is above or below
+// another in the same region.
+pub type Mode = tiled | stacked
+
+pub data Placement { rect: Rect, mode: Mode = :tiled, item: Text = "" }
 
 // A pane that's none is waiting offscreen.
 pub data Layout {

@@ -2,30 +2,34 @@
 // which is either a hinge or the app's gap.
 import ./geometry { Axis, Length, Span }
 import ./grid { Grid }
-import ./shape { Shape }
+import ./shape { Shape, stacked_side }
 import ./share { first_share }
+
+pub data Seam { span: Span, is_hinge: Bool }
 
 // Returns a seam that leaves both parts their minimum along the axis, if range has one. It's a
 // hinge whenever a hinge would do.
-pub fn find_seam(grid: Grid, axis: Axis, first: Shape, second: Shape, range: Span) -> Span? {
+pub fn find_seam(grid: Grid, axis: Axis, first: Shape, second: Shape, range: Span) -> Seam? {
   earliest = try earliest_end(grid, axis, first, range.start)
   latest = try latest_start(grid, axis, second, range)
 
   hinges =
     grid.track(axis).hinges().filter(hinge => earliest <= hinge.start and hinge.end <= latest)
-  gap = gap_between(grid, axis)
+  gap = gap_between(grid, axis, first, second)
   spare = latest - earliest - (gap else 0)
   ideal = earliest + first_share(max(spare, 0), axis, first, second)
-  if hinges.min_by(hinge => (hinge.start - ideal).abs()) is some(hinge) { return hinge }
+  if hinges.min_by(hinge => (hinge.start - ideal).abs()) is some(hinge) {
+    return Seam { span: hinge, is_hinge: true }
+  }
 
   // No hinge is between earliest and latest, so the two are in one region.
   if spare < 0 { return none }
-  Span { start: ideal, end: ideal + try gap }
+  Seam { span: Span { start: ideal, end: ideal + try gap }, is_hinge: false }
 }
 
 // Returns the room to leave between two parts in one region, or none if only a hinge may part them.
-fn gap_between(grid: Grid, axis: Axis) -> Length? {
-  if axis == :x { grid.gap } else { none }
+fn gap_between(grid: Grid, axis: Axis, first: Shape, second: Shape) -> Length? {
+  if axis == :x or stacked_side(first, second) is not none { grid.gap } else { none }
 }
 
 // Returns where the shape ends if it's packed as tightly as it can be from start on, or none if it
@@ -37,7 +41,8 @@ fn earliest_end(grid: Grid, axis: Axis, shape: Shape, start: Length) -> Length? 
     :split(along, first, second) => {
       end = try earliest_end(grid, axis, first, start)
       if along != axis { return max(end, try earliest_end(grid, axis, second, start)) }
-      earliest_end(grid, axis, second, try track.next_start(end, gap_between(grid, axis)))
+      gap = gap_between(grid, axis, first, second)
+      earliest_end(grid, axis, second, try track.next_start(end, gap))
     }
   }
 }

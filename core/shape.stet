@@ -23,3 +23,26 @@ fn splits_of(axis: Axis, before: [Guest], after: [Guest]) -> List<Shape> {
   seconds = shapes_of(after)
   shapes_of(before).flat_map(first => seconds.map(second => Shape.split(axis, first, second)))
 }
+
+pub type Side = first | second
+
+// Says which part of a split would be the stacked one, if they were one above the other in a
+// region. Returns none if they mayn't be.
+pub fn stacked_side(first: Shape, second: Shape) -> Side? {
+  if not (first.has(:detail) or second.has(:detail)) { return none }
+  if second.may_stack() { :second } else if first.may_stack() { :first } else { none }
+}
+
+fn Shape.has(self, pane: Pane) -> Bool {
+  match self {
+    :single(guest) => guest.pane == pane
+    :split(_, first, second) => first.has(pane) or second.has(pane)
+  }
+}
+
+fn Shape.may_stack(self) -> Bool {
+  match self {
+    :single(guest) => guest.needs.when_crowded == :stack
+    :split(_, first, second) => first.may_stack() and second.may_stack()
+  }
+}

@@ -22,3 +22,9 @@ pub const mail = App {
 pub fn shown(screen: Screen, app: App, order: [Pane]) -> List<Pane> {
   arrange(screen, app, visits(order)).shown().map(((pane, _)) => pane)
 }
+
+// Returns a line for each pane on the screen, such as "list tiled 300x800 at (0, 0)".
+pub fn described(screen: Screen, app: App, order: [Pane]) -> List<Text> {
+  layout = arrange(screen, app, visits(order))
+  layout.shown().map(((pane, placement)) => "{pane.name} {placement.mode.name} {placement.rect}")
+}
