@@ -5,8 +5,9 @@ import ./geometry { Axis, Length }
 pub type Pane = list | detail | supporting
 
 // What a pane does when there's no room for it beside the others. One that stacks shares a column
-// with the detail pane.
-pub type WhenCrowded = hide | stack
+// with the detail pane. One that floats never pushes another offscreen, and is a sheet over them
+// while it's current.
+pub type WhenCrowded = hide | stack | float
 
 pub data Needs {
   min_width: Length = 0,

@@ -36,6 +36,10 @@ pub fn Rect.width(self) -> Length { @right - @left }
 
 pub fn Rect.height(self) -> Length { @bottom - @top }
 
+pub fn Rect.contains(self, other: Rect) -> Bool {
+  @along(:x).contains(other.along(:x)) and @along(:y).contains(other.along(:y))
+}
+
 pub fn Rect.overlaps(self, other: Rect) -> Bool {
   @along(:x).overlaps(other.along(:x)) and @along(:y).overlaps(other.along(:y))
 }

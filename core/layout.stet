@@ -3,8 +3,8 @@ import ./app { Pane }
 import ./geometry { Rect }
 
 // A tiled pane has a region to itself or sits beside others. A stacked one is above or below
-// another in the same region.
-pub type Mode = tiled | stacked
+// another in the same region. A sheet lies over the others.
+pub type Mode = tiled | stacked | sheet
 
 pub data Placement { rect: Rect, mode: Mode = :tiled, item: Text = "" }
 
@@ -24,9 +24,10 @@ pub fn Layout.get(self, pane: Pane) -> read Placement? {
   }
 }
 
-// Returns the panes that are on the screen.
+// Returns the panes that are on the screen, in the order to draw them, so a sheet comes last.
 pub fn Layout.shown(self) -> List<(Pane, Placement)> {
-  Pane.all.filter_map(pane => (pane, copy try @get(pane)))
+  shown = Pane.all.filter_map(pane => (pane, copy try @get(pane)))
+  shown.sorted_by(((_, placement)) => placement.mode == :sheet)
 }
 
 internal fn Layout.and_pane(self, pane: Pane, placement: Placement) -> Layout {

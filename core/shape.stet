@@ -5,6 +5,8 @@ import ./geometry { Axis }
 // A pane that's a candidate for the screen.
 pub data Guest { pane: Pane, needs: Needs }
 
+pub fn Guest.floats(self) -> Bool { @needs.when_crowded == :float }
+
 // A split along x puts its first part before its second, and one along y puts it above.
 pub type Shape = single(Guest) | split(Axis, Shape, Shape)
 
