@@ -4,6 +4,7 @@
 pub module
 
 import ./core/app as apps
+import ./core/change
 import ./core/choose { choose }
 import ./core/geometry
 import ./core/grid { Grid }
@@ -29,6 +30,7 @@ pub type Visit = histories.Visit
 pub type Layout = layouts.Layout
 pub type Placement = layouts.Placement
 pub type Mode = layouts.Mode
+pub type Change = change.Change
 
 pub type Problem = no_usable_region | empty_history | no_such_pane(Pane)
 
@@ -47,6 +49,29 @@ pub fn arrange(screen: Screen, app: App, history: [Visit]) -> Layout fails Probl
   check_history(app, history)
   lay_out(Grid.new(screen, app.gap), app, Recents.of(history))
 }
+
+// What going back would do. To go back, truncate the history to history_size.
+pub data Back { history_size: Size, layout: Layout, changes: List<Change> }
+
+// Finds the latest point in the history at which this screen would look different. Returns none if
+// there isn't one, so that going back should leave these panes altogether.
+pub fn preview_back(screen: Screen, app: App, history: [Visit]) -> Back? fails Problem {
+  check_history(app, history)
+  grid = Grid.new(screen, app.gap)
+  var recents = Recents.of(history)
+  now = lay_out(grid, app, recents)
+  for size in reverse 1..history.size {
+    recents = recents.step_back(history[..size])
+    layout = lay_out(grid, app, recents)
+    changes = changes_between(now, layout)
+    if not changes.is_empty() { return Back { history_size: size, layout, changes } }
+  }
+
+  none
+}
+
+// Says what a user would see change, such as when the device is unfolded. It's empty if nothing.
+pub fn changes_between(from: Layout, to: Layout) -> List<Change> { change.between(from, to) }
 
 fn check_history(app: App, history: [Visit]) fails Problem {
   if history.is_empty() { fail :empty_history }

@@ -22,6 +22,20 @@ pub fn Recents.of(history: [Visit]) -> Recents {
   }
 }
 
+// Returns the recents of earlier, which is this history without its last visit. It searches only
+// for the pane of that visit, so that stepping back through a whole history takes linear time.
+pub fn Recents.step_back(self, earlier: [Visit]) -> Recents {
+  require not earlier.is_empty()
+
+  current = earlier[earlier.size - 1].pane
+  stop = last_stop(earlier, @current)
+  match @current {
+    :list => Recents { ..self, current, list: stop }
+    :detail => Recents { ..self, current, detail: stop }
+    :supporting => Recents { ..self, current, supporting: stop }
+  }
+}
+
 fn last_stop(history: [Visit], pane: Pane) -> Stop? {
   at = try history.find_last_where(visit => visit.pane == pane)
   Stop { at, item: history[at].item }
