@@ -20,6 +20,7 @@ pub type Screen = screens.Screen
 pub type Hinge = screens.Hinge
 pub type Orientation = screens.Orientation
 pub type Insets = screens.Insets
+pub type Direction = screens.Direction
 
 pub type App = apps.App
 pub type Pane = apps.Pane

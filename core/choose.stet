@@ -31,7 +31,9 @@ pub fn choose(grid: Grid, app: App, recents: Recents) -> Layout? {
     Party { guests: [current], layout: alone }.admit(grid, others).layout
   }
 
-  layout.map((pane, placement) => Placement { ..placement, item: recents.item(pane) })
+  layout.map((pane, placement) => {
+    Placement { ..placement, rect: grid.on_screen(placement.rect), item: recents.item(pane) }
+  })
 }
 
 // Returns the panes that could join the current one, in the order in which they're offered room.

@@ -24,6 +24,13 @@ pub fn Span.clip(self, start: Int, end: Int) -> Span {
   Span { start: start.clamp(@start, @end), end: end.clamp(@start, @end) }
 }
 
+// Returns inner's mirror image about this span's middle.
+pub fn Span.mirror(self, inner: Span) -> Span {
+  require @contains(inner)
+
+  Span { start: @start + @end - inner.end, end: @start + @end - inner.start }
+}
+
 // A rectangle, which includes its left and top edges, and not its right and bottom ones.
 pub data Rect { left: Length, top: Length, right: Length, bottom: Length }
   where left <= right and top <= bottom

@@ -1,14 +1,21 @@
-// The usable regions of a screen, as a track for each axis.
+// The usable regions of a screen, as a track for each axis. A grid always reads from left to right,
+// so that of a right-to-left screen is its mirror image.
 import ./app { Needs }
 import ./geometry { Axis, Length, Rect, rect_of }
 import ./screen { Screen }
 import ./track { Track }
 
 // The gap is the room to leave between two panes in one region.
-pub type Grid { columns: Track, rows: Track, pub readonly gap: Length }
+pub type Grid { columns: Track, rows: Track, is_mirrored: Bool, pub readonly gap: Length }
 
 pub fn Grid.new(screen: Screen, gap: Length) -> Grid {
-  Grid { columns: screen.track(:x), rows: screen.track(:y), gap }
+  is_mirrored = screen.direction == :right_to_left
+  Grid { columns: screen.track(:x, is_mirrored), rows: screen.track(:y), is_mirrored, gap }
+}
+
+// Returns where a rectangle of this grid is on the screen.
+pub fn Grid.on_screen(self, rect: Rect) -> Rect {
+  if @is_mirrored { rect.with_span(:x, @columns.bounds.mirror(rect.along(:x))) } else { rect }
 }
 
 pub fn Grid.track(self, axis: Axis) -> read Track {

@@ -28,11 +28,15 @@ fn Hinge.axis(self) -> Axis {
 // The margins that panes keep out of, such as a status bar.
 pub data Insets { left: Length = 0, top: Length = 0, right: Length = 0, bottom: Length = 0 }
 
+// The reading direction. From right to left, the list is on the right.
+pub type Direction = left_to_right | right_to_left
+
 pub data Screen {
   width: Length,
   height: Length,
   hinges: List<Hinge> = [],
   insets: Insets = Insets {},
+  direction: Direction = :left_to_right,
 }
 
 // Returns the rectangles that the hinges and insets leave, row by row from the top left.
@@ -41,10 +45,13 @@ pub fn Screen.regions(self) -> List<Rect> {
   @track(:y).pieces.flat_map(row => columns.map(column => rect_of(column, row)))
 }
 
-internal fn Screen.track(self, axis: Axis) -> Track {
+internal fn Screen.track(self, axis: Axis, is_mirrored: Bool = false) -> Track {
   bounds = @bounds(axis)
   hinges = @hinges.filter(hinge => hinge.axis() == axis)
-  Track.new(bounds, hinges.map(hinge => bounds.clip(hinge.start, hinge.start + hinge.thickness)))
+  Track.new(bounds, hinges.map(hinge => {
+    span = bounds.clip(hinge.start, hinge.start + hinge.thickness)
+    if is_mirrored { bounds.mirror(span) } else { span }
+  }))
 }
 
 // What's between the insets, which is empty if they meet.
