@@ -1,0 +1,323 @@
+// Compares the package with a slow model, which tries every cut of a small screen, unit by unit.
+// It calls none of the package's own geometry.
+import panes {
+  App, Hinge, Insets, Layout, Mode, Needs, Orientation, Pane, Rect, Screen, Visit, arrange,
+  preview_back,
+}
+import ./worlds { World, world_of }
+
+const world_count = 4000
+
+data Range { start: Int, end: Int }
+
+// An axis is named by the orientation of the hinges that cut it.
+data Area { x: Range, y: Range }
+
+fn Area.range(self, axis: Orientation) -> Range {
+  if axis == :vertical { @x } else { @y }
+}
+
+fn Area.with_range(self, axis: Orientation, range: Range) -> Area {
+  if axis == :vertical { Area { ..self, x: range } } else { Area { ..self, y: range } }
+}
+
+fn area_of(rect: Rect) -> Area {
+  Area {
+    x: Range { start: rect.left, end: rect.right },
+    y: Range { start: rect.top, end: rect.bottom },
+  }
+}
+
+fn whole(screen: Screen) -> Area {
+  Area {
+    x: Range { start: screen.insets.left, end: screen.width - screen.insets.right },
+    y: Range { start: screen.insets.top, end: screen.height - screen.insets.bottom },
+  }
+}
+
+fn is_hidden(screen: Screen, axis: Orientation, at: Int) -> Bool {
+  screen.hinges.any(h => h.orientation == axis and h.start <= at < h.start + h.thickness)
+}
+
+// Whether a hinge touches the line between units at - 1 and at.
+fn is_at_hinge(screen: Screen, axis: Orientation, at: Int) -> Bool {
+  screen.hinges.any(h => h.orientation == axis and h.start <= at <= h.start + h.thickness)
+}
+
+// The most visible units of range that one pane could have.
+fn room(screen: Screen, axis: Orientation, range: Range, may_straddle: Bool) -> Int {
+  var most = 0, run = 0
+  for at in range.start..range.end {
+    if not may_straddle and is_at_hinge(screen, axis, at) { run = 0 }
+    if not is_hidden(screen, axis, at) { run += 1 }
+    most = max(most, run)
+  }
+
+  most
+}
+
+fn has_room(screen: Screen, area: Area, needs: Needs) -> Bool {
+  room(screen, :vertical, area.x, needs.may_straddle) >= max(1, needs.min_width)
+    and room(screen, :horizontal, area.y, needs.may_straddle) >= max(1, needs.min_height)
+}
+
+data Member { pane: Pane, needs: Needs }
+
+// Whether some cuts of area give every member its minimum. They're in screen order along x.
+fn fits(world: World, area: Area, members: [Member], may_stack: Bool) -> Bool {
+  if members is [only] { return has_room(world.screen, area, only.needs) }
+
+  for split in 1..members.size {
+    before = members[..split]
+    after = members[split..]
+    can_stack = may_stack
+      and members.any(member => member.pane == :detail)
+      and (all_stack(before) or all_stack(after))
+
+    for axis in Orientation.all {
+      range = area.range(axis)
+      is_flipped = axis == :vertical and world.screen.direction == :right_to_left
+      for at in range.start..range.end {
+        at_hinge = is_at_hinge(world.screen, axis, at)
+        if not (at_hinge or axis == :vertical or can_stack) { continue }
+        low = area.with_range(axis, Range { ..range, end: at })
+        high = area.with_range(axis, Range {
+          ..range,
+          start: if at_hinge { at } else { at + world.app.gap },
+        })
+
+        if fits(world, if is_flipped { high } else { low }, before, may_stack)
+            and fits(world, if is_flipped { low } else { high }, after, may_stack) {
+          return true
+        }
+      }
+    }
+  }
+
+  false
+}
+
+fn all_stack(members: [Member]) -> Bool { members.all(each => each.needs.when_crowded == :stack) }
+
+fn all_fit(world: World, members: [Member], may_stack: Bool = true) -> Bool {
+  fits(world, whole(world.screen), members.sorted_by(member => Int(member.pane)), may_stack)
+}
+
+// The current pane, with its minimum lowered to what the screen could give it.
+fn current_member(world: World) -> Member {
+  pane = world.history[world.history.size - 1].pane
+  needs = world.app.needs(pane) else panic("a world only visits panes that it has")
+  area = whole(world.screen)
+  min_width = min(needs.min_width, room(world.screen, :vertical, area.x, needs.may_straddle))
+  min_height = min(needs.min_height, room(world.screen, :horizontal, area.y, needs.may_straddle))
+  Member { pane, needs: Needs { ..needs, min_width, min_height } }
+}
+
+// Returns the panes that should share the screen, and whether the current one floats over them.
+fn expected_members(world: World) -> (List<Member>, Bool) {
+  current = current_member(world)
+  var order = List<Pane>()
+  for visit in reverse world.history { order.push_unique(visit.pane) }
+  for pane in [Pane.detail, Pane.list, Pane.supporting] {
+    if world.app.needs(pane) is some(needs) and not needs.waits_for_visit {
+      order.push_unique(pane)
+    }
+  }
+
+  others = order[1..].filter_map(pane => Member { pane, needs: try world.app.needs(pane) })
+  floats = current.needs.when_crowded == :float
+  queue = (if floats { List<Member>() } else { [current] })
+    + others.filter(member => member.needs.when_crowded != :float)
+    + others.filter(member => member.needs.when_crowded == :float)
+    + (if floats { [current] } else { List<Member>() })
+
+  var members = List<Member>()
+  for member in queue {
+    if all_fit(world, members + [member]) { members.push(member) }
+  }
+
+  (members, not members.has(current))
+}
+
+fn is_usable(screen: Screen) -> Bool { has_room(screen, whole(screen), Needs {}) }
+
+fn layout_of(world: World) -> Layout { arrange(world.screen, world.app, world.history) }
+
+fn usable_worlds() -> List<World> {
+  List.filled_by(world_count, seed => world_of(seed)).filter(world => is_usable(world.screen))
+}
+
+test "a call fails only on a screen with no visible point" {
+  for seed in 0..world_count {
+    world = world_of(seed)
+    if is_usable(world.screen) {
+      _ = layout_of(world)
+    } else {
+      expect layout_of(world) fails :no_usable_region
+    }
+  }
+}
+
+test "a pane is hidden, stacked or floated only when no cuts could avoid it" {
+  var modes = Map<(Int, Mode), Int>()
+  for world in usable_worlds() {
+    layout = layout_of(world)
+    (members, floats) = expected_members(world)
+    current = current_member(world).pane
+    expect (layout.get(current)?.mode == :sheet) == floats
+
+    // What's behind a sheet is laid out as if the sheet's pane weren't there.
+    behind = if floats { without_sheet(world, members) } else { layout }
+    expect behind.shown().map(((pane, _)) => pane)
+      == members.map(m => m.pane).sorted_by(p => Int(p))
+    is_stacked = behind.shown().any(((_, placement)) => placement.mode == :stacked)
+    expect is_stacked == not all_fit(world, members, may_stack: false)
+    if floats { expect_only_covered_are_dropped(behind, layout, current) }
+    for (_, placement) in layout.shown() { modes.increment((layout.shown().size, placement.mode)) }
+  }
+
+  // The worlds reach every mode, with two panes and with three.
+  expect modes.size == 8 and modes.all((_, count) => count >= 10)
+}
+
+fn without_sheet(world: World, members: [Member]) -> Layout {
+  current = current_member(world).pane
+  never_fits = Needs { min_width: 1000 }
+  app = match current {
+    :list => App { ..world.app, list: never_fits }
+    :detail => App { ..world.app, detail: never_fits }
+    :supporting => App { ..world.app, supporting: never_fits }
+  }
+
+  // The first member is the first that fitted, so making it current changes nothing else.
+  item = world.history.last_where(visit => visit.pane == members[0].pane)?.item else ""
+  arrange(
+    world.screen,
+    never_floating(app, members[0]),
+    world.history + [Visit { pane: members[0].pane, item }],
+  )
+}
+
+fn never_floating(app: App, member: Member) -> App {
+  if member.needs.when_crowded != :float { return app }
+  needs = Needs { ..member.needs, when_crowded: :hide }
+  match member.pane {
+    :list => App { ..app, list: needs }
+    :detail => App { ..app, detail: needs }
+    :supporting => App { ..app, supporting: needs }
+  }
+}
+
+fn expect_only_covered_are_dropped(behind: Layout, layout: Layout, current: Pane) {
+  sheet = layout.get(current)?.rect else panic("the current pane is shown")
+  for pane in Pane.all.filter(each => each != current) {
+    is_seen = behind.get(pane) is some(placement)
+      and points(placement.rect).any(point => not points(sheet).has(point))
+    expect layout.get(pane) == if is_seen { behind.get(pane) } else { none }
+  }
+}
+
+fn points(rect: Rect) -> List<(Int, Int)> {
+  var all = List<(Int, Int)>()
+  for y in rect.top..rect.bottom {
+    for x in rect.left..rect.right { all.push((x, y)) }
+  }
+
+  all
+}
+
+test "every pane has its minimum in visible units, and keeps off the hinges that it forbids" {
+  for world in usable_worlds() {
+    current = current_member(world)
+    for (pane, placement) in layout_of(world).shown() {
+      needs = if pane == current.pane {
+        current.needs
+      } else {
+        world.app.needs(pane) else panic("only the app's panes are shown")
+      }
+
+      area = area_of(placement.rect)
+      expect has_room(world.screen, area, needs)
+      for axis in Orientation.all {
+        Range { start, end } = area.range(axis)
+        bounds = whole(world.screen).range(axis)
+        expect bounds.start <= start and end <= bounds.end
+        expect not is_hidden(world.screen, axis, start)
+          and not is_hidden(world.screen, axis, end - 1)
+        expect needs.may_straddle
+          or room(world.screen, axis, area.range(axis), false) == end - start
+      }
+    }
+  }
+}
+
+test "tiled panes have a hinge or the gap between them" {
+  for world in usable_worlds() {
+    tiled =
+      layout_of(world).shown().map(((_, placement)) => placement).filter(p => p.mode != :sheet)
+    for i, a in tiled {
+      for b in tiled[..i] {
+        expect are_parted(world, area_of(a.rect), area_of(b.rect))
+          or are_parted(world, area_of(b.rect), area_of(a.rect))
+      }
+    }
+  }
+}
+
+fn are_parted(world: World, first: Area, second: Area) -> Bool {
+  for axis in Orientation.all {
+    start = first.range(axis).end
+    end = second.range(axis).start
+    if end - start >= world.app.gap { return true }
+    for at in start..=end {
+      if is_at_hinge(world.screen, axis, at) { return true }
+    }
+  }
+
+  false
+}
+
+// What's on top at each point: the pane, its item, its rectangle and whether it's a sheet.
+fn picture(layout: Layout) -> Map<(Int, Int), Text> {
+  var painted = Map<(Int, Int), Text>()
+  for (pane, placement) in layout.shown() {
+    look = "{pane.name} {placement.item} {placement.rect} {placement.mode == :sheet}"
+    for point in points(placement.rect) { painted[point] = look }
+  }
+
+  painted
+}
+
+test "going back stops at the latest step that paints another picture" {
+  for world in usable_worlds() {
+    layouts = List
+      .filled_by(world.history.size, at => at + 1)
+      .map(size => arrange(world.screen, world.app, world.history[..size]))
+    now = picture(layout_of(world))
+    at = layouts.find_last_where(layout => picture(layout) != now)
+    back = preview_back(world.screen, world.app, world.history)
+    expect back?.history_size == at.map(index => index + 1)
+    if at is some(index) { expect back?.layout == layouts[index] }
+  }
+}
+
+test "turning the screen around and reading it the other way mirrors the layout" {
+  for world in usable_worlds() {
+    screen = world.screen
+    turned = Screen {
+      ..screen,
+      hinges: screen.hinges.map(hinge => if hinge.orientation == :horizontal {
+        hinge
+      } else {
+        Hinge { ..hinge, start: screen.width - hinge.start - hinge.thickness }
+      }),
+      insets: Insets { ..screen.insets, left: screen.insets.right, right: screen.insets.left },
+      direction: if screen.direction == :left_to_right { :right_to_left } else { :left_to_right },
+    }
+
+    expect layout_of(World { ..world, screen: turned }).shown().map(((_, p)) => p.rect)
+      == layout_of(world).shown().map(((_, p)) => {
+        Rect { ..p.rect, left: screen.width - p.rect.right, right: screen.width - p.rect.left }
+      })
+  }
+}

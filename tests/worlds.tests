@@ -1,0 +1,57 @@
+// Small screens and apps, on which a test can look at every point.
+import panes { App, Direction, Hinge, Insets, Needs, Pane, Screen, Visit, WhenCrowded }
+import random { Rng }
+
+pub data World { screen: Screen, app: App, history: List<Visit> }
+
+// A seed gives a busier world than generated values do, whose sizes are mostly 0 or huge.
+pub fn world_of(seed: Int) -> World {
+  var rng = random.new(seed)
+  screen = some_screen(edit rng)
+  app = App {
+    list: if rng.below(8) == 0 { none } else { some_needs(edit rng) },
+    detail: some_needs(edit rng),
+    supporting: if rng.below(8) == 0 { none } else { some_needs(edit rng) },
+    gap: rng.below(3),
+  }
+
+  present = Pane.all.filter(pane => app.needs(pane) is not none)
+  var history = List<Visit>()
+  for _ in 0..=rng.below(7) {
+    history.push(Visit { pane: present[rng.below(present.size)], item: ["", "a"][rng.below(2)] })
+  }
+
+  World { screen, app, history }
+}
+
+// Its hinges may overlap, and may be outside it.
+fn some_screen(edit rng: Rng) -> Screen {
+  width = rng.below(15)
+  height = 1 + rng.below(9)
+  var hinges = List<Hinge>()
+  for _ in 0..rng.below(4) {
+    hinges.push(Hinge.vertical(rng.below(width + 3) - 1, rng.below(3)))
+  }
+
+  for _ in 0..rng.below(3) {
+    hinges.push(Hinge.horizontal(rng.below(height + 3) - 1, rng.below(2)))
+  }
+
+  rng.shuffle(edit hinges)
+
+  [left, top, right, bottom] = [0; 4].map(_ => rng.below(6) / 5) else panic("there are four")
+  direction = if rng.below(2) == 0 { Direction.left_to_right } else { :right_to_left }
+  Screen { width, height, hinges, insets: Insets { left, top, right, bottom }, direction }
+}
+
+fn some_needs(edit rng: Rng) -> Needs {
+  Needs {
+    min_width: rng.below(6),
+    min_height: rng.below(4),
+    preferred_width: if rng.below(2) == 0 { none } else { rng.below(9) },
+    preferred_height: if rng.below(2) == 0 { none } else { rng.below(6) },
+    may_straddle: rng.below(3) == 0,
+    when_crowded: WhenCrowded.all[rng.below(3)],
+    waits_for_visit: rng.below(5) == 0,
+  }
+}
