@@ -13,6 +13,8 @@ pub type Shape = single(Guest) | split(Axis, Shape, Shape)
 // Returns every shape that keeps the guests in the order given. Where nothing else tells two apart,
 // the one that comes first is the more usual.
 pub fn shapes_of(guests: [Guest]) -> List<Shape> {
+  claim terminates
+
   if guests is [only] { return [:single(only)] }
 
   var shapes = List<Shape>()
