@@ -7,9 +7,9 @@ import ./core/app as apps
 import ./core/change
 import ./core/choose { choose }
 import ./core/geometry
-import ./core/grid { Grid }
 import ./core/history as histories { Recents }
 import ./core/layout as layouts
+import ./core/rules
 import ./core/screen as screens
 
 pub type Length = geometry.Length
@@ -47,8 +47,26 @@ Problem is Shown {
 
 // Lays the app out on the screen. The history is oldest first, and ends with the current pane.
 pub fn arrange(screen: Screen, app: App, history: [Visit]) -> Layout fails Problem {
+  claim succeeds
+    == (history.size > 0
+      and (every visit in history { app.needs(visit.pane) is not none })
+      and any x: Int, y: Int { rules.is_usable(screen, x, y) })
+
+  claim if succeeds {
+    rules.shows_uncovered(result, history[history.size - 1].pane)
+  }
+
+  claim if succeeds {
+    rules.stays_visible(result, screen) and rules.only_sheets_overlap(result)
+  }
+
+  claim if succeeds { rules.keeps_off_hinges(result, screen, app) }
+  claim if succeeds {
+    rules.keeps_companions_large_enough(result, app, history[history.size - 1].pane)
+  }
+
   check_history(app, history)
-  lay_out(Grid.new(screen, app.gap), app, Recents.of(history))
+  lay_out(screen, app, Recents.of(history))
 }
 
 // What going back would do. To go back, truncate the history to history_size.
@@ -58,12 +76,11 @@ pub data Back { history_size: Size, layout: Layout, changes: List<Change> }
 // there isn't one, so that going back should leave these panes altogether.
 pub fn preview_back(screen: Screen, app: App, history: [Visit]) -> Back? fails Problem {
   check_history(app, history)
-  grid = Grid.new(screen, app.gap)
   var recents = Recents.of(history)
-  now = lay_out(grid, app, recents)
+  now = lay_out(screen, app, recents)
   for size in reverse 1..history.size {
     recents = recents.step_back(history[..size])
-    layout = lay_out(grid, app, recents)
+    layout = lay_out(screen, app, recents)
     changes = changes_between(now, layout)
     if not changes.is_empty() { return Back { history_size: size, layout, changes } }
   }
@@ -81,6 +98,6 @@ fn check_history(app: App, history: [Visit]) fails Problem {
   }
 }
 
-fn lay_out(grid: Grid, app: App, recents: Recents) -> Layout fails Problem {
-  choose(grid, app, recents) else fail :no_usable_region
+fn lay_out(screen: Screen, app: App, recents: Recents) -> Layout fails Problem {
+  choose(screen, app, recents) else fail :no_usable_region
 }

@@ -1,36 +1,38 @@
 // Chooses which panes to show.
-import ./app { App, Needs }
-import ./divide { divide }
+import ./app { App, Needs, Pane }
+import ./divide { divide, seats }
 import ./geometry { Rect }
-import ./grid { Grid }
+import ./grid { Grid, grid_is_faithful }
 import ./history { Recents }
 import ./layout { Layout, Placement }
+import ./rules {
+  is_usable, keeps_companions_large_enough, keeps_off_hinges, only_sheets_overlap, shows_uncovered,
+  stays_visible,
+}
+import ./screen { Screen }
 import ./shape { Guest }
 import ./sheet { sheet_rect }
 
 // Returns none if the screen has no usable region.
-pub fn choose(grid: Grid, app: App, recents: Recents) -> Layout? {
-  needs = app.needs(recents.current) else panic("the history was checked against the app")
-  most = try grid.best_rect(grid.bounds(), needs.may_straddle)
-
-  // The current pane has to be shown, so it can't insist on more than the screen could give it.
-  current = Guest {
-    pane: recents.current,
-    needs: Needs {
-      ..needs,
-      min_width: min(needs.min_width, grid.visible_length(most, :x)),
-      min_height: min(needs.min_height, grid.visible_length(most, :y)),
-    },
+pub fn choose(screen: Screen, app: App, recents: Recents) -> Layout? {
+  require app.needs(recents.current) is not none
+  claim if result is none {
+    every x: Int, y: Int { not is_usable(screen, x, y) }
   }
 
-  others = companions(app, recents)
-  layout = if current.floats() {
-    join_or_float(grid, current, most, others)
-  } else {
-    alone = Layout {}.and_pane(current.pane, Placement { rect: most })
-    Party { guests: [current], layout: alone }.admit(grid, others).layout
+  claim if result is some(layout) {
+    shows_uncovered(layout, recents.current)
+      and stays_visible(layout, screen)
+      and keeps_off_hinges(layout, screen, app)
+      and keeps_companions_large_enough(layout, app, recents.current)
+      and only_sheets_overlap(layout)
   }
 
+  needs = app.needs(recents.current) else never
+  grid = Grid.new(screen, app.gap)
+  proof grid_is_faithful(grid, screen)
+  current = Guest { pane: recents.current, needs }
+  layout = try choose_on_grid(grid, current, companions(app, recents))
   layout.map((pane, placement) => {
     Placement { ..placement, rect: grid.on_screen(placement.rect), item: recents.item(pane) }
   })
@@ -38,6 +40,10 @@ pub fn choose(grid: Grid, app: App, recents: Recents) -> Layout? {
 
 // Returns the panes that could join the current one, in the order in which they're offered room.
 fn companions(app: App, recents: Recents) -> List<Guest> {
+  claim every guest in result {
+    guest.pane != recents.current and app.needs(guest.pane) == guest.needs
+  }
+
   guests = recents.latest_first().filter_map(pane => {
     needs = try app.needs(pane)
     is_held_back = needs.waits_for_visit and not recents.has_visited(pane)
@@ -47,11 +53,36 @@ fn companions(app: App, recents: Recents) -> List<Guest> {
   guests.sorted_by(guest => guest.floats())
 }
 
+fn choose_on_grid(grid: Grid, current: Guest, others: [Guest]) -> Layout? {
+  proved require every guest in others { guest.pane != current.pane }
+  claim (result is none) == grid.is_empty()
+  claim if result is some(layout) { is_sound(grid, layout, current, others) }
+
+  most = try grid.best_rect(grid.bounds(), current.needs.may_straddle)
+
+  // The current pane has to be shown, so it can't insist on more than the screen could give it.
+  needs = Needs {
+    ..current.needs,
+    min_width: min(current.needs.min_width, grid.visible_length(most, :x)),
+    min_height: min(current.needs.min_height, grid.visible_length(most, :y)),
+  }
+
+  host = Guest { ..current, needs }
+  if host.floats() { return join_or_float(grid, host, most, others) }
+  alone = Layout {}.and_pane(host.pane, Placement { rect: most })
+  Party { guests: [host], layout: alone }.admit(grid, others).layout
+}
+
 // Some panes that fit on the screen together, and their layout.
 data Party { guests: List<Guest> = [], layout: Layout = Layout {} }
 
 // Adds each candidate in turn, if it fits with those that are already in.
-fn Party.admit(take self, grid: Grid, candidates: [Guest]) -> Party {
+fn Party.admit(self, grid: Grid, candidates: [Guest]) -> Party {
+  proved require seats(grid, @layout, @guests)
+  claim seats(grid, result.layout, result.guests)
+  claim every guest in @guests { result.guests.has(guest) }
+  claim every guest in result.guests { @guests.has(guest) or candidates.has(guest) }
+
   var party = self
   for candidate in candidates {
     guests = party.guests + [candidate]
@@ -63,6 +94,10 @@ fn Party.admit(take self, grid: Grid, candidates: [Guest]) -> Party {
 
 // The other panes have first call on the room, and the current one floats if they leave too little.
 fn join_or_float(grid: Grid, current: Guest, most: Rect, others: [Guest]) -> Layout {
+  proved require grid.admits(most, current.needs.may_straddle)
+  proved require every guest in others { guest.pane != current.pane }
+  claim is_sound(grid, result, current, others)
+
   behind = Party {}.admit(grid, others)
   if divide(grid, behind.guests + [current]) is some(layout) { return layout }
 
@@ -70,4 +105,18 @@ fn join_or_float(grid: Grid, current: Guest, most: Rect, others: [Guest]) -> Lay
   behind.layout
     .map((_, placement) => if rect.contains(placement.rect) { none } else { placement })
     .and_pane(current.pane, Placement { rect, mode: :sheet })
+}
+
+// The package's rules, for a layout that's still in the grid's coordinates.
+spec fn is_sound(grid: Grid, layout: Layout, current: Guest, others: [Guest]) -> Bool {
+  only_sheets_overlap(layout)
+    and (layout.get(current.pane) is some(own)
+      and grid.admits(own.rect, current.needs.may_straddle))
+    and every pane: Pane {
+      if pane != current.pane and layout.get(pane) is some(placement) {
+        placement.mode != :sheet and any guest in others {
+          guest.pane == pane and grid.suits(placement.rect, guest.needs)
+        }
+      }
+    }
 }

@@ -1,7 +1,9 @@
 // Divides the screen among panes that have already been chosen.
+import ./app { Pane }
 import ./geometry { Axis, Rect, Span }
 import ./grid { Grid }
 import ./layout { Layout, Placement }
+import ./rules { only_sheets_overlap }
 import ./seam { find_seam }
 import ./shape { Guest, Shape, shapes_of, stacked_side }
 
@@ -31,12 +33,17 @@ fn Plan.stacked(self) -> Plan {
 // Returns the best layout that gives every guest its minimum, if any does. The guests' order
 // doesn't matter, so nothing moves when the user steps between panes that are already showing.
 pub fn divide(grid: Grid, guests: [Guest]) -> Layout? {
+  claim if result is some(layout) { seats(grid, layout, guests) }
+
   shapes = shapes_of(guests.sorted_by(guest => Int(guest.pane)))
   plans = shapes.filter_map(shape => fill(grid, shape, grid.bounds()))
   plans.min_by(plan => plan.cost)?.layout
 }
 
 fn fill(grid: Grid, shape: Shape, area: Rect) -> Plan? {
+  claim if result is some(plan) { seats(grid, plan.layout, shape.guests()) }
+  claim if result is some(plan) { is_inside(plan.layout, area) }
+
   match shape {
     :single(guest) => seat(grid, guest, area)
     :split(axis, first, second) => {
@@ -60,6 +67,10 @@ fn fill(grid: Grid, shape: Shape, area: Rect) -> Plan? {
 
 // Gives the guest as much of area as it can have, if that meets its minimum.
 fn seat(grid: Grid, guest: Guest, area: Rect) -> Plan? {
+  claim if result is some(plan) {
+    seats(grid, plan.layout, [guest]) and is_inside(plan.layout, area)
+  }
+
   rect = try grid.best_rect(area, guest.needs.may_straddle)
   if not grid.meets_minimum(rect, guest.needs) { return none }
 
@@ -73,4 +84,23 @@ fn seat(grid: Grid, guest: Guest, area: Rect) -> Plan? {
   }
 
   Plan { layout: Layout {}.and_pane(guest.pane, Placement { rect }), cost }
+}
+
+// Whether the layout shows these guests and no others, each in a place of its own that suits it.
+pub spec fn seats(grid: Grid, layout: Layout, guests: [Guest]) -> Bool {
+  only_sheets_overlap(layout)
+    and (every guest in guests { layout.get(guest.pane) is not none })
+    and every pane: Pane {
+      if layout.get(pane) is some(placement) {
+        placement.mode != :sheet and any guest in guests {
+          guest.pane == pane and grid.suits(placement.rect, guest.needs)
+        }
+      }
+    }
+}
+
+spec fn is_inside(layout: Layout, area: Rect) -> Bool {
+  every pane: Pane {
+    if layout.get(pane) is some(placement) { area.contains(placement.rect) }
+  }
 }

@@ -2,6 +2,7 @@
 // so that of a right-to-left screen is its mirror image.
 import ./app { Needs }
 import ./geometry { Axis, Length, Rect, rect_of }
+import ./rules { can_be_seen, is_large_enough, is_usable, straddles }
 import ./screen { Screen }
 import ./track { Track }
 
@@ -9,8 +10,44 @@ import ./track { Track }
 pub type Grid { columns: Track, rows: Track, is_mirrored: Bool, pub readonly gap: Length }
 
 pub fn Grid.new(screen: Screen, gap: Length) -> Grid {
+  claim result.is_of(screen)
+
   is_mirrored = screen.direction == :right_to_left
   Grid { columns: screen.track(:x, is_mirrored), rows: screen.track(:y), is_mirrored, gap }
+}
+
+pub spec fn Grid.is_of(self, screen: Screen) -> Bool {
+  screen.has_track(@columns, :x, @is_mirrored) and screen.has_track(@rows, :y, false)
+}
+
+pub spec fn Grid.is_empty(self) -> Bool { @columns.pieces.is_empty() or @rows.pieces.is_empty() }
+
+// Whether a pane could have this rectangle of the grid, if it needed no particular size.
+pub spec fn Grid.admits(self, rect: Rect, may_straddle: Bool) -> Bool {
+  @columns.admits(rect.along(:x), may_straddle) and @rows.admits(rect.along(:y), may_straddle)
+}
+
+// Whether a pane with these needs could have this rectangle of the grid.
+pub spec fn Grid.suits(self, rect: Rect, needs: Needs) -> Bool {
+  @admits(rect, needs.may_straddle) and is_large_enough(rect, needs)
+}
+
+// What a grid admits is safe on the screen that it was made from, and it's empty only if that is.
+pub proof fn grid_is_faithful(grid: Grid, screen: Screen) {
+  require grid.is_of(screen)
+  claim if grid.is_empty() {
+    every x: Int, y: Int { not is_usable(screen, x, y) }
+  }
+
+  claim every rect: Rect {
+    if grid.admits(rect, true) { can_be_seen(grid.on_screen(rect), screen) }
+  }
+
+  claim every rect: Rect {
+    if grid.admits(rect, false) {
+      every hinge in screen.hinges { not straddles(grid.on_screen(rect), hinge) }
+    }
+  }
 }
 
 // Returns where a rectangle of this grid is on the screen.
@@ -29,6 +66,9 @@ pub fn Grid.bounds(self) -> Rect { rect_of(@columns.bounds, @rows.bounds) }
 
 // Returns the most of area that one pane could have, or none if hinges hide all of it.
 pub fn Grid.best_rect(self, area: Rect, may_straddle: Bool) -> Rect? {
+  claim if result is some(rect) { area.contains(rect) and @admits(rect, may_straddle) }
+  claim if area == @bounds() { (result is none) == @is_empty() }
+
   x = try @columns.best_span(area.along(:x), may_straddle)
   y = try @rows.best_span(area.along(:y), may_straddle)
   rect_of(x, y)

@@ -1,6 +1,6 @@
 // The screen as the caller describes it.
 import ./geometry { Axis, Length, Position, Rect, Span, rect_of }
-import ./track { Track }
+import ./track { Track, hide_all }
 
 // A vertical hinge is a book's, and a horizontal one is a laptop's.
 pub type Orientation = vertical | horizontal
@@ -18,7 +18,7 @@ pub fn Hinge.horizontal(top: Position, height: Length = 0) -> Hinge {
 }
 
 // The axis that this hinge cuts in two.
-fn Hinge.axis(self) -> Axis {
+internal fn Hinge.axis(self) -> Axis {
   match @orientation {
     :vertical => :x
     :horizontal => :y
@@ -46,16 +46,62 @@ pub fn Screen.regions(self) -> List<Rect> {
 }
 
 internal fn Screen.track(self, axis: Axis, is_mirrored: Bool = false) -> Track {
+  claim @has_track(result, axis, is_mirrored)
+
+  bounds = @bounds(axis)
+  spans = @hinge_spans(axis)
+  if not is_mirrored { return Track.new(bounds, spans) }
+
+  mirrored = spans.map(span => bounds.mirror(span))
+  track = Track.new(bounds, mirrored)
+  prove if track.pieces.is_empty() { hide_all(spans, bounds.start, bounds.end) } by {
+    prove every point in bounds.start..bounds.end {
+      any span in spans { span.start <= point < span.end }
+    } by {
+      prove any span in mirrored {
+        span.start <= bounds.start + bounds.end - 1 - point < span.end
+      }
+    }
+  }
+
+  track
+}
+
+// Returns what each hinge that cuts this axis hides of it.
+fn Screen.hinge_spans(self, axis: Axis) -> List<Span> {
   bounds = @bounds(axis)
   hinges = @hinges.filter(hinge => hinge.axis() == axis)
-  Track.new(bounds, hinges.map(hinge => {
-    span = bounds.clip(hinge.start, hinge.start + hinge.thickness)
-    if is_mirrored { bounds.mirror(span) } else { span }
-  }))
+  hinges.map(hinge => bounds.clip(hinge.start, hinge.start + hinge.thickness))
+}
+
+// Whether no hinge touches a piece of the track, which is empty only if hinges hide the whole axis.
+internal spec fn Screen.has_track(self, track: Track, axis: Axis, is_mirrored: Bool) -> Bool {
+  bounds = @bounds(axis)
+  track.bounds == bounds
+    and (every piece in track.pieces {
+      if is_mirrored {
+        @is_clear(
+          axis,
+          bounds.start + bounds.end - piece.end,
+          bounds.start + bounds.end - piece.start,
+        )
+      } else {
+        @is_clear(axis, piece.start, piece.end)
+      }
+    })
+    and if track.pieces.is_empty() {
+      every point in bounds.start..bounds.end { not @is_clear(axis, point, point + 1) }
+    }
+}
+
+internal spec fn Screen.is_clear(self, axis: Axis, start: Int, end: Int) -> Bool {
+  every hinge in @hinges {
+    if hinge.axis() == axis { end <= hinge.start or hinge.start + hinge.thickness <= start }
+  }
 }
 
 // What's between the insets, which is empty if they meet.
-fn Screen.bounds(self, axis: Axis) -> Span {
+internal fn Screen.bounds(self, axis: Axis) -> Span {
   (start, end) = match axis {
     :x => (@insets.left, @width - @insets.right)
     :y => (@insets.top, @height - @insets.bottom)

@@ -6,10 +6,15 @@ import ./grid { Grid }
 // Returns a sheet's place, which is centered at the bottom of a region. The needs have to be ones
 // that most meets, where most is the largest rectangle that the pane could have.
 pub fn sheet_rect(grid: Grid, needs: Needs, most: Rect) -> Rect {
+  proved require grid.admits(most, needs.may_straddle)
+  claim grid.admits(result, needs.may_straddle)
+
   rect_of(sheet_span(grid, :x, needs, most), sheet_span(grid, :y, needs, most))
 }
 
 fn sheet_span(grid: Grid, axis: Axis, needs: Needs, most: Rect) -> Span {
+  claim result == most.along(axis) or grid.track(axis).admits(result, false)
+
   minimum = needs.minimum(axis)
   preferred = needs.preferred(axis)
 

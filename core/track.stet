@@ -3,11 +3,37 @@
 import ./geometry { Length, Span }
 
 pub type Track { pub readonly bounds: Span, pub readonly pieces: List<Span> }
+  claim every piece in @pieces { piece.start < piece.end and @bounds.contains(piece) }
+  claim every j in 0..@pieces.size {
+    every i in 0..j { @pieces[i].end <= @pieces[j].start }
+  }
 
 // The hinges have to be inside bounds, but may overlap and come in any order.
 pub fn Track.new(bounds: Span, hinges: [Span]) -> Track {
+  proved require every hinge in hinges { bounds.contains(hinge) }
+  claim result.bounds == bounds
+  claim every piece in result.pieces {
+    every hinge in hinges { not piece.overlaps(hinge) }
+  }
+
+  claim if result.pieces.is_empty() { hide_all(hinges, bounds.start, bounds.end) }
+
+  sorted = hinges.sorted_by(each => each.start)
   var pieces = List<Span>(), start = bounds.start
-  for hinge in hinges.sorted_by(each => each.start) {
+  for at, hinge in sorted {
+    invariant bounds.start <= start <= bounds.end
+    invariant every done in sorted[..at] { done.end <= start }
+    invariant every piece in pieces { bounds.start <= piece.start < piece.end <= start }
+    invariant every j in 0..pieces.size {
+      every i in 0..j { pieces[i].end <= pieces[j].start }
+    }
+
+    invariant every piece in pieces {
+      every other in sorted { not piece.overlaps(other) }
+    }
+
+    invariant if pieces.is_empty() { hide_all(sorted, bounds.start, start) }
+
     if start < hinge.start { pieces.push(Span { start, end: hinge.start }) }
     start = max(start, hinge.end)
   }
@@ -16,13 +42,32 @@ pub fn Track.new(bounds: Span, hinges: [Span]) -> Track {
   Track { bounds, pieces }
 }
 
+pub spec fn hide_all(hinges: [Span], start: Int, end: Int) -> Bool {
+  every point in start..end {
+    any hinge in hinges { hinge.start <= point < hinge.end }
+  }
+}
+
 // Returns the parts of the pieces that are inside range, in order.
 fn Track.pieces_in(self, range: Span) -> List<Span> {
+  claim every part in result {
+    part.start < part.end and range.contains(part) and @holds(part)
+  }
+
+  claim every j in 0..result.size {
+    every i in 0..j { result[i].end <= result[j].start }
+  }
+
+  claim if range == @bounds { result.is_empty() == @pieces.is_empty() }
+
   @pieces.map(piece => range.clip(piece.start, piece.end)).filter(piece => piece.length() > 0)
 }
 
 // Returns the most of range that one pane could have, or none if hinges hide all of it.
 pub fn Track.best_span(self, range: Span, may_straddle: Bool) -> Span? {
+  claim if result is some(span) { range.contains(span) and @admits(span, may_straddle) }
+  claim if range == @bounds { (result is none) == @pieces.is_empty() }
+
   pieces = @pieces_in(range)
   if may_straddle {
     return Span { start: (try pieces.first()).start, end: (try pieces.last()).end }
@@ -36,9 +81,27 @@ pub fn Track.best_span(self, range: Span, may_straddle: Bool) -> Span? {
 // Whether range is inside one piece, and so clear of every hinge.
 pub fn Track.holds(self, range: Span) -> Bool { @pieces.any(piece => piece.contains(range)) }
 
+// Whether a pane could have this span. Even one that may straddle begins and ends in the open.
+pub spec fn Track.admits(self, span: Span, may_straddle: Bool) -> Bool {
+  span.start < span.end
+    and (any piece in @pieces { piece.start <= span.start < piece.end })
+    and (any piece in @pieces { piece.start < span.end <= piece.end })
+    and (may_straddle or @holds(span))
+}
+
 // How much of range no hinge hides.
 pub fn Track.visible_length(self, range: Span) -> Int {
-  @pieces_in(range).sum(piece => piece.length())
+  claim 0 <= result <= range.length()
+
+  var total = 0
+  parts = @pieces_in(range)
+  for at, part in parts {
+    invariant 0 <= total <= (if at == 0 { 0 } else { parts[at - 1].end - range.start })
+
+    total += part.length()
+  }
+
+  total
 }
 
 // Returns what lies between each piece and the next.

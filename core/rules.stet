@@ -1,0 +1,83 @@
+// The terms in which the package's promises are made. They're written on the caller's own numbers,
+// and share no geometry with the code that they judge.
+import ./app { App, Needs, Pane }
+import ./geometry { Rect }
+import ./layout { Layout }
+import ./screen { Hinge, Screen }
+
+// Whether some of rect is under the hinge, or rect reaches both sides of it.
+pub spec fn straddles(rect: Rect, hinge: Hinge) -> Bool {
+  match hinge.orientation {
+    :vertical => rect.left < hinge.start + hinge.thickness and hinge.start < rect.right
+    :horizontal => rect.top < hinge.start + hinge.thickness and hinge.start < rect.bottom
+  }
+}
+
+// Whether the unit square at (x, y) is inside the insets and under no hinge.
+pub spec fn is_usable(screen: Screen, x: Int, y: Int) -> Bool {
+  screen.insets.left <= x < screen.width - screen.insets.right
+    and screen.insets.top <= y < screen.height - screen.insets.bottom
+    and every hinge in screen.hinges {
+      not (hinge.start
+        <= (if hinge.orientation == :vertical { x } else { y })
+        < hinge.start + hinge.thickness)
+    }
+}
+
+// Whether rect isn't empty, and its first and last corners are usable, so it's inside the insets.
+pub spec fn can_be_seen(rect: Rect, screen: Screen) -> Bool {
+  rect.left < rect.right
+    and rect.top < rect.bottom
+    and is_usable(screen, rect.left, rect.top)
+    and is_usable(screen, rect.right - 1, rect.bottom - 1)
+}
+
+pub spec fn is_large_enough(rect: Rect, needs: Needs) -> Bool {
+  rect.right - rect.left >= needs.min_width and rect.bottom - rect.top >= needs.min_height
+}
+
+pub spec fn are_apart(a: Rect, b: Rect) -> Bool {
+  a.right <= b.left or b.right <= a.left or a.bottom <= b.top or b.bottom <= a.top
+}
+
+// Whether no two panes overlap, unless one of them is a sheet.
+pub spec fn only_sheets_overlap(layout: Layout) -> Bool {
+  every one: Pane, other: Pane {
+    if one != other and layout.get(one) is some(a) and layout.get(other) is some(b) {
+      a.mode == :sheet or b.mode == :sheet or are_apart(a.rect, b.rect)
+    }
+  }
+}
+
+// Whether the current pane is shown, and is on top of any pane that it overlaps.
+pub spec fn shows_uncovered(layout: Layout, current: Pane) -> Bool {
+  layout.get(current) is some(own) and every pane: Pane {
+    if pane != current and layout.get(pane) is some(other) {
+      other.mode != :sheet and (own.mode == :sheet or are_apart(own.rect, other.rect))
+    }
+  }
+}
+
+pub spec fn stays_visible(layout: Layout, screen: Screen) -> Bool {
+  every pane: Pane {
+    if layout.get(pane) is some(placement) { can_be_seen(placement.rect, screen) }
+  }
+}
+
+pub spec fn keeps_off_hinges(layout: Layout, screen: Screen, app: App) -> Bool {
+  every pane: Pane {
+    if layout.get(pane) is some(placement) {
+      app.needs(pane) is some(needs)
+        and (needs.may_straddle
+          or every hinge in screen.hinges { not straddles(placement.rect, hinge) })
+    }
+  }
+}
+
+pub spec fn keeps_companions_large_enough(layout: Layout, app: App, current: Pane) -> Bool {
+  every pane: Pane {
+    if pane != current and layout.get(pane) is some(placement) {
+      app.needs(pane) is some(needs) and is_large_enough(placement.rect, needs)
+    }
+  }
+}
