@@ -7,7 +7,7 @@ import ./core/app as apps
 import ./core/change
 import ./core/choose { choose }
 import ./core/geometry
-import ./core/history as histories { Recents }
+import ./core/history as histories { Recents, stepping_back_is_exact }
 import ./core/layout as layouts
 import ./core/rules
 import ./core/screen as screens
@@ -47,23 +47,18 @@ Problem is Shown {
 
 // Lays the app out on the screen. The history is oldest first, and ends with the current pane.
 pub fn arrange(screen: Screen, app: App, history: [Visit]) -> Layout fails Problem {
-  claim succeeds
-    == (history.size > 0
-      and (every visit in history { app.needs(visit.pane) is not none })
-      and any x: Int, y: Int { rules.is_usable(screen, x, y) })
-
-  claim if succeeds {
-    rules.shows_uncovered(result, history[history.size - 1].pane)
-  }
-
+  claim succeeds == has_answer(screen, app, history)
+  claim if succeeds { rules.shows_uncovered(result, current_pane(history)) }
   claim if succeeds {
     rules.stays_visible(result, screen) and rules.only_sheets_overlap(result)
   }
 
   claim if succeeds { rules.keeps_off_hinges(result, screen, app) }
   claim if succeeds {
-    rules.keeps_companions_large_enough(result, app, history[history.size - 1].pane)
+    rules.keeps_companions_large_enough(result, app, current_pane(history))
   }
+
+  claim if succeeds { rules.shows_latest_items(result, history) }
 
   check_history(app, history)
   lay_out(screen, app, Recents.of(history))
@@ -75,10 +70,30 @@ pub data Back { history_size: Size, layout: Layout, changes: List<Change> }
 // Finds the latest point in the history at which this screen would look different. Returns none if
 // there isn't one, so that going back should leave these panes altogether.
 pub fn preview_back(screen: Screen, app: App, history: [Visit]) -> Back? fails Problem {
+  claim succeeds == has_answer(screen, app, history)
+  claim if succeeds and result is some(back) {
+    1 <= back.history_size < history.size
+      and back.layout == arrange(screen, app, history[..back.history_size])
+      and back.changes == changes_between(arrange(screen, app, history), back.layout)
+      and not rules.look_the_same(arrange(screen, app, history), back.layout)
+  }
+
+  claim if succeeds {
+    every skipped in (result?.history_size else 0) + 1..history.size {
+      rules.look_the_same(arrange(screen, app, history), arrange(screen, app, history[..skipped]))
+    }
+  }
+
   check_history(app, history)
   var recents = Recents.of(history)
   now = lay_out(screen, app, recents)
   for size in reverse 1..history.size {
+    invariant recents == Recents.of(history[..size])
+    invariant every skipped in size..history.size {
+      rules.look_the_same(now, arrange(screen, app, history[..skipped]))
+    }
+
+    proof stepping_back_is_exact(history[..size + 1])
     recents = recents.step_back(history[..size])
     layout = lay_out(screen, app, recents)
     changes = changes_between(now, layout)
@@ -89,7 +104,12 @@ pub fn preview_back(screen: Screen, app: App, history: [Visit]) -> Back? fails P
 }
 
 // Says what a user would see change, such as when the device is unfolded. It's empty if nothing.
-pub fn changes_between(from: Layout, to: Layout) -> List<Change> { change.between(from, to) }
+pub fn changes_between(from: Layout, to: Layout) -> List<Change> {
+  claim result.is_empty() == rules.look_the_same(from, to)
+  claim every each: Change { result.has(each) == rules.happens(each, from, to) }
+
+  change.between(from, to)
+}
 
 fn check_history(app: App, history: [Visit]) fails Problem {
   if history.is_empty() { fail :empty_history }
@@ -101,3 +121,11 @@ fn check_history(app: App, history: [Visit]) fails Problem {
 fn lay_out(screen: Screen, app: App, recents: Recents) -> Layout fails Problem {
   choose(screen, app, recents) else fail :no_usable_region
 }
+
+spec fn has_answer(screen: Screen, app: App, history: [Visit]) -> Bool {
+  history.size > 0
+    and (every visit in history { app.needs(visit.pane) is not none })
+    and any x: Int, y: Int { rules.is_usable(screen, x, y) }
+}
+
+spec fn current_pane(history: [Visit]) -> Pane { history.last()?.pane else :detail }

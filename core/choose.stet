@@ -28,6 +28,12 @@ pub fn choose(screen: Screen, app: App, recents: Recents) -> Layout? {
       and only_sheets_overlap(layout)
   }
 
+  claim every pane: Pane {
+    if result is some(layout) and layout.get(pane) is some(placement) {
+      placement.item == recents.item(pane)
+    }
+  }
+
   needs = app.needs(recents.current) else never
   grid = Grid.new(screen, app.gap)
   proof grid_is_faithful(grid, screen)

@@ -58,3 +58,9 @@ pub fn Recents.item(self, pane: Pane) -> Text { @stop(pane)?.item else "" }
 pub fn Recents.latest_first(self) -> List<Pane> {
   [Pane.detail, Pane.list, Pane.supporting].sorted_by(pane => -(@stop(pane)?.at else -1))
 }
+
+pub proof fn stepping_back_is_exact(history: [Visit]) {
+  require history.size >= 2
+  claim Recents.of(history).step_back(history[..history.size - 1])
+    == Recents.of(history[..history.size - 1])
+}

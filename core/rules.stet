@@ -1,7 +1,9 @@
 // The terms in which the package's promises are made. They're written on the caller's own numbers,
 // and share no geometry with the code that they judge.
 import ./app { App, Needs, Pane }
+import ./change { Change }
 import ./geometry { Rect }
+import ./history { Visit }
 import ./layout { Layout }
 import ./screen { Hinge, Screen }
 
@@ -79,5 +81,40 @@ pub spec fn keeps_companions_large_enough(layout: Layout, app: App, current: Pan
     if pane != current and layout.get(pane) is some(placement) {
       app.needs(pane) is some(needs) and is_large_enough(placement.rect, needs)
     }
+  }
+}
+
+// Whether each pane that's shown has the item of its latest visit, or the empty one if it had none.
+pub spec fn shows_latest_items(layout: Layout, history: [Visit]) -> Bool {
+  every pane: Pane {
+    if layout.get(pane) is some(placement) {
+      placement.item == (history.last_where(visit => visit.pane == pane)?.item else "")
+    }
+  }
+}
+
+// Whether the same panes show the same items in the same places, and the same one is a sheet.
+pub spec fn look_the_same(one: Layout, other: Layout) -> Bool {
+  every pane: Pane {
+    if one.get(pane) is some(a) {
+      other.get(pane) is some(b)
+        and a.rect == b.rect
+        and a.item == b.item
+        and (a.mode == :sheet) == (b.mode == :sheet)
+    } else {
+      other.get(pane) is none
+    }
+  }
+}
+
+pub spec fn happens(change: Change, from: Layout, to: Layout) -> Bool {
+  match change {
+    :appears(pane) => from.get(pane) is none and to.get(pane) is not none
+    :disappears(pane) => from.get(pane) is not none and to.get(pane) is none
+    :moves(pane) => from.get(pane) is some(a) and to.get(pane) is some(b) and a.rect != b.rect
+    :changes_item(pane) =>
+      from.get(pane) is some(a) and to.get(pane) is some(b) and a.item != b.item
+    :floats(pane) => from.get(pane) is some(a) and a.mode != :sheet and to.get(pane)?.mode == :sheet
+    :docks(pane) => from.get(pane)?.mode == :sheet and to.get(pane) is some(b) and b.mode != :sheet
   }
 }
