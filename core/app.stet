@@ -5,7 +5,7 @@ import ./geometry { Axis, Length }
 pub type Pane = list | detail | supporting
 
 // What a pane does when there's no room for it beside the others. One that stacks shares a column
-// with the detail pane. One that floats never pushes another offscreen, and is a sheet over them
+// with the detail pane. One that floats gives way to those that don't, and is a sheet over them
 // while it's current.
 pub type WhenCrowded = hide | stack | float
 

@@ -74,6 +74,11 @@ fn choose_on_grid(grid: Grid, current: Guest, others: [Guest]) -> Layout? {
   }
 
   host = Guest { ..current, needs }
+
+  // Adding panes one at a time could miss this, since two may only stack with the third between
+  // them.
+  if divide(grid, [host] + others) is some(layout) { return layout }
+
   if host.floats() { return join_or_float(grid, host, most, others) }
   alone = Layout {}.and_pane(host.pane, Placement { rect: most })
   Party { guests: [host], layout: alone }.admit(grid, others).layout
@@ -98,17 +103,20 @@ fn Party.admit(self, grid: Grid, candidates: [Guest]) -> Party {
   party
 }
 
-// The other panes have first call on the room, and the current one floats if they leave too little.
+// Panes that don't float have first call on the room, and the current one floats if they leave too
+// little.
 fn join_or_float(grid: Grid, current: Guest, most: Rect, others: [Guest]) -> Layout {
   proved require grid.admits(most, current.needs.may_straddle)
   proved require every guest in others { guest.pane != current.pane }
   claim is_sound(grid, result, current, others)
 
-  behind = Party {}.admit(grid, others)
-  if divide(grid, behind.guests + [current]) is some(layout) { return layout }
+  queue =
+    others.filter(guest => not guest.floats()) + [current] + others.filter(guest => guest.floats())
+  layout = Party {}.admit(grid, queue).layout
+  if layout.get(current.pane) is not none { return layout }
 
   rect = sheet_rect(grid, current.needs, most)
-  behind.layout
+  layout
     .map((_, placement) => if rect.contains(placement.rect) { none } else { placement })
     .and_pane(current.pane, Placement { rect, mode: :sheet })
 }

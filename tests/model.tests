@@ -125,11 +125,10 @@ fn expected_members(world: World) -> (List<Member>, Bool) {
   }
 
   others = order[1..].filter_map(pane => Member { pane, needs: try world.app.needs(pane) })
-  floats = current.needs.when_crowded == :float
-  queue = (if floats { List<Member>() } else { [current] })
-    + others.filter(member => member.needs.when_crowded != :float)
-    + others.filter(member => member.needs.when_crowded == :float)
-    + (if floats { [current] } else { List<Member>() })
+  if all_fit(world, [current] + others) { return ([current] + others, false) }
+
+  queue = ([current] + others).filter(member => member.needs.when_crowded != :float)
+    + ([current] + others).filter(member => member.needs.when_crowded == :float)
 
   var members = List<Member>()
   for member in queue {
@@ -319,5 +318,22 @@ test "turning the screen around and reading it the other way mirrors the layout"
       == layout_of(world).shown().map(((_, p)) => {
         Rect { ..p.rect, left: screen.width - p.rect.right, right: screen.width - p.rect.left }
       })
+  }
+}
+
+test "nothing moves when the user steps to a pane that's showing" {
+  for world in usable_worlds() {
+    layout = layout_of(world)
+    current = current_member(world)
+
+    // A sheet, or a pane that's below its minimum, only stays while it's current.
+    if layout.get(current.pane)?.mode == :sheet or world.app.needs(current.pane) != current.needs {
+      continue
+    }
+
+    for (pane, placement) in layout.shown() {
+      history = world.history + [Visit { pane, item: placement.item }]
+      expect layout_of(World { ..world, history }) == layout
+    }
   }
 }

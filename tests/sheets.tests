@@ -49,3 +49,9 @@ test "a pane with nothing to float over has the screen" {
 test "a sheet is drawn last" {
   expect shown(phone, App { ..mail, list: sheet }, [:detail, :list]) == [:detail, :list]
 }
+
+test "of two panes that float, the one that's showing keeps its place when it's visited" {
+  both = App { ..app, list: sheet }
+  expect described(flat(700), both, [:supporting, :list, :detail, :list])
+    == described(flat(700), both, [:supporting, :list, :detail])
+}

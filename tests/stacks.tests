@@ -52,3 +52,8 @@ test "a list stacks above the detail pane" {
   expect described(phone, App { ..app, list, supporting: none }, [:list])
     == ["list stacked 400x150 at (0, 0)", "detail tiled 400x630 at (0, 170)"]
 }
+
+test "all three stack, whichever was visited last" {
+  list = Needs { min_width: 300, when_crowded: :stack }
+  expect shown(phone, App { ..app, list }, [:supporting, :list]) == [:list, :detail, :supporting]
+}
