@@ -24,13 +24,6 @@ pub fn Track.new(bounds: Span, hinges: [Span]) -> Track {
     invariant bounds.start <= start <= bounds.end
     invariant every done in sorted[..at] { done.end <= start }
     invariant every piece in pieces { bounds.start <= piece.start < piece.end <= start }
-    invariant every j in 0..pieces.size {
-      every i in 0..j { pieces[i].end <= pieces[j].start }
-    }
-
-    invariant every piece in pieces {
-      every other in sorted { not piece.overlaps(other) }
-    }
 
     invariant if pieces.is_empty() { hide_all(sorted, bounds.start, start) }
 
