@@ -17,3 +17,25 @@
 4. Panes stay on the screen, and only a sheet lies over another pane.
 5. Going back always changes what I see, and never skips a step that would have.
 6. What I'm told that going back will change is just what it changes.
+
+## Other rules
+- A pane that was never visited is shown with the empty item if there's room. Among such panes, the
+  detail pane is offered room first, then the list.
+- A pane keeps the item of its latest visit, whatever other panes have shown since.
+- A minimum of 0 counts as 1, and a preferred size below the minimum counts as the minimum.
+- A hinge takes the place of the gap, so panes touch at a fold. For a margin, give the fold a
+  thickness.
+- Hinges may overlap or be outside the screen. Those that touch count as one.
+- Panes that share a region grow toward their preferred sizes together. The rest goes to those with
+  no preferred size, or to all equally if each has one.
+- A pane that has a region to itself fills it, whatever size it prefers. One that may straddle fills
+  all the regions that the others leave on its side.
+- A pane that can't straddle takes the largest region on its side. Of equal ones it takes the most
+  central, and then the first in reading order.
+- Of the layouts that fit, the best has the fewest stacks, then the least blank space, then the
+  fewest straddling panes, and then sizes nearest to those preferred.
+- A stack always includes the detail pane. The list stacks above it, and the supporting pane below.
+- A sheet is centered at the bottom of the last region that suits its size best. With no preferred
+  size, it's as wide as the region and half as tall. If it may straddle, and its minimum along an
+  axis needs that, it takes the whole screen along that axis.
+- A pane that a sheet would cover completely is offscreen.
