@@ -33,7 +33,9 @@
 - A pane that can't straddle takes the largest region on its side. Of equal ones it takes the most
   central, and then the first in reading order.
 - Of the layouts that fit, the best has the fewest stacks, then the least blank space, then the
-  fewest straddling panes, and then sizes nearest to those preferred.
+  fewest straddling panes, and then sizes nearest to those preferred. Where two panes could meet at
+  more than four hinges, the four that are nearest to their preferred sizes are compared.
+- Two panes meet at a hinge whenever they can. Three may pass one up, for a better layout.
 - A stack always includes the detail pane. The list stacks above it, and the supporting pane below.
 - A sheet is centered at the bottom of the last region that suits its size best. With no preferred
   size, it's as wide as the region and half as tall. If it may straddle, and its minimum along an

@@ -4,7 +4,7 @@ import ./geometry { Axis, Rect, Span }
 import ./grid { Grid }
 import ./layout { Layout, Placement }
 import ./rules { only_sheets_overlap }
-import ./seam { find_seam }
+import ./seam { find_seams }
 import ./shape { Guest, Shape, shapes_of, stacked_side }
 
 // What counts against a layout. It's compared field by field, so the worst faults come first.
@@ -48,19 +48,25 @@ fn fill(grid: Grid, shape: Shape, area: Rect) -> Plan? {
     :single(guest) => seat(grid, guest, area)
     :split(axis, first, second) => {
       range = area.along(axis)
-      seam = try find_seam(grid, axis, first, second, range)
-      var before =
-        try fill(grid, first, area.with_span(axis, Span { ..range, end: seam.span.start }))
-      var after =
-        try fill(grid, second, area.with_span(axis, Span { ..range, start: seam.span.end }))
-      if axis == :y and not seam.is_hinge {
-        match try stacked_side(first, second) {
-          :first => before = before.stacked()
-          :second => after = after.stacked()
+      var best: Plan? = none
+      for seam in find_seams(grid, axis, first, second, range) {
+        first_area = area.with_span(axis, Span { ..range, end: seam.span.start })
+        second_area = area.with_span(axis, Span { ..range, start: seam.span.end })
+        var before = fill(grid, first, first_area) else continue
+        var after = fill(grid, second, second_area) else continue
+        if axis == :y and not seam.is_hinge {
+          match try stacked_side(first, second) {
+            :first => before = before.stacked()
+            :second => after = after.stacked()
+          }
         }
+
+        cost = before.cost.plus(after.cost)
+        if best is some(other) and other.cost <= cost { continue }
+        best = Plan { layout: before.layout.merged(after.layout), cost }
       }
 
-      Plan { layout: before.layout.merged(after.layout), cost: before.cost.plus(after.cost) }
+      best
     }
   }
 }

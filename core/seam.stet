@@ -7,24 +7,30 @@ import ./share { first_share }
 
 pub data Seam { span: Span, is_hinge: Bool }
 
-// Returns a seam that leaves both parts their minimum along the axis, if range has one. It's a
-// hinge whenever a hinge would do.
-pub fn find_seam(grid: Grid, axis: Axis, first: Shape, second: Shape, range: Span) -> Seam? {
-  earliest = try earliest_end(grid, axis, first, range.start)
-  latest = try latest_start(grid, axis, second, range)
+// Each seam that's offered gets laid out in full, so with no limit the work would grow as the cube
+// of the number of hinges. Devices have one or two.
+const most_seams = 4
 
-  hinges =
+// Returns the seams that leave both parts their minimum along the axis, nearest to their preferred
+// sizes first. They're hinges whenever a hinge would do.
+pub fn find_seams(grid: Grid, axis: Axis, first: Shape, second: Shape, range: Span) -> List<Seam> {
+  earliest = earliest_end(grid, axis, first, range.start) else return []
+  latest = latest_start(grid, axis, second, range) else return []
+
+  var hinges =
     grid.track(axis).hinges().filter(hinge => earliest <= hinge.start and hinge.end <= latest)
   gap = gap_between(grid, axis, first, second)
   spare = latest - earliest - (gap else 0)
   ideal = earliest + first_share(max(spare, 0), axis, first, second)
-  if hinges.min_by(hinge => (hinge.start - ideal).abs()) is some(hinge) {
-    return Seam { span: hinge, is_hinge: true }
+  if not hinges.is_empty() {
+    hinges.sort_by(hinge => (hinge.start - ideal).abs())
+    return hinges.first_items(most_seams).map(hinge => Seam { span: hinge, is_hinge: true })
   }
 
   // No hinge is between earliest and latest, so the two are in one region.
-  if spare < 0 { return none }
-  Seam { span: Span { start: ideal, end: ideal + try gap }, is_hinge: false }
+  length = gap else return []
+  if spare < 0 { return [] }
+  [Seam { span: Span { start: ideal, end: ideal + length }, is_hinge: false }]
 }
 
 // Returns the room to leave between two parts in one region, or none if only a hinge may part them.

@@ -8,44 +8,44 @@ import ./worlds { World, world_of }
 
 const world_count = 4000
 
-data Range { start: Int, end: Int }
+pub data Range { start: Int, end: Int }
 
 // An axis is named by the orientation of the hinges that cut it.
-data Area { x: Range, y: Range }
+pub data Area { x: Range, y: Range }
 
-fn Area.range(self, axis: Orientation) -> Range {
+pub fn Area.range(self, axis: Orientation) -> Range {
   if axis == :vertical { @x } else { @y }
 }
 
-fn Area.with_range(self, axis: Orientation, range: Range) -> Area {
+pub fn Area.with_range(self, axis: Orientation, range: Range) -> Area {
   if axis == :vertical { Area { ..self, x: range } } else { Area { ..self, y: range } }
 }
 
-fn area_of(rect: Rect) -> Area {
+pub fn area_of(rect: Rect) -> Area {
   Area {
     x: Range { start: rect.left, end: rect.right },
     y: Range { start: rect.top, end: rect.bottom },
   }
 }
 
-fn whole(screen: Screen) -> Area {
+pub fn whole(screen: Screen) -> Area {
   Area {
     x: Range { start: screen.insets.left, end: screen.width - screen.insets.right },
     y: Range { start: screen.insets.top, end: screen.height - screen.insets.bottom },
   }
 }
 
-fn is_hidden(screen: Screen, axis: Orientation, at: Int) -> Bool {
+pub fn is_hidden(screen: Screen, axis: Orientation, at: Int) -> Bool {
   screen.hinges.any(h => h.orientation == axis and h.start <= at < h.start + h.thickness)
 }
 
 // Whether a hinge touches the line between units at - 1 and at.
-fn is_at_hinge(screen: Screen, axis: Orientation, at: Int) -> Bool {
+pub fn is_at_hinge(screen: Screen, axis: Orientation, at: Int) -> Bool {
   screen.hinges.any(h => h.orientation == axis and h.start <= at <= h.start + h.thickness)
 }
 
 // The most visible units of range that one pane could have.
-fn room(screen: Screen, axis: Orientation, range: Range, may_straddle: Bool) -> Int {
+pub fn room(screen: Screen, axis: Orientation, range: Range, may_straddle: Bool) -> Int {
   var most = 0, run = 0
   for at in range.start..range.end {
     if not may_straddle and is_at_hinge(screen, axis, at) { run = 0 }
@@ -56,12 +56,12 @@ fn room(screen: Screen, axis: Orientation, range: Range, may_straddle: Bool) -> 
   most
 }
 
-fn has_room(screen: Screen, area: Area, needs: Needs) -> Bool {
+pub fn has_room(screen: Screen, area: Area, needs: Needs) -> Bool {
   room(screen, :vertical, area.x, needs.may_straddle) >= max(1, needs.min_width)
     and room(screen, :horizontal, area.y, needs.may_straddle) >= max(1, needs.min_height)
 }
 
-data Member { pane: Pane, needs: Needs }
+pub data Member { pane: Pane, needs: Needs }
 
 // Whether some cuts of area give every member its minimum. They're in screen order along x.
 fn fits(world: World, area: Area, members: [Member], may_stack: Bool) -> Bool {
@@ -97,7 +97,9 @@ fn fits(world: World, area: Area, members: [Member], may_stack: Bool) -> Bool {
   false
 }
 
-fn all_stack(members: [Member]) -> Bool { members.all(each => each.needs.when_crowded == :stack) }
+pub fn all_stack(members: [Member]) -> Bool {
+  members.all(each => each.needs.when_crowded == :stack)
+}
 
 fn all_fit(world: World, members: [Member], may_stack: Bool = true) -> Bool {
   fits(world, whole(world.screen), members.sorted_by(member => Int(member.pane)), may_stack)
@@ -114,7 +116,7 @@ fn current_member(world: World) -> Member {
 }
 
 // Returns the panes that should share the screen, and whether the current one floats over them.
-fn expected_members(world: World) -> (List<Member>, Bool) {
+pub fn expected_members(world: World) -> (List<Member>, Bool) {
   current = current_member(world)
   var order = List<Pane>()
   for visit in reverse world.history { order.push_unique(visit.pane) }
@@ -140,9 +142,9 @@ fn expected_members(world: World) -> (List<Member>, Bool) {
 
 fn is_usable(screen: Screen) -> Bool { has_room(screen, whole(screen), Needs {}) }
 
-fn layout_of(world: World) -> Layout { arrange(world.screen, world.app, world.history) }
+pub fn layout_of(world: World) -> Layout { arrange(world.screen, world.app, world.history) }
 
-fn usable_worlds() -> List<World> {
+pub fn usable_worlds() -> List<World> {
   List.filled_by(world_count, seed => world_of(seed)).filter(world => is_usable(world.screen))
 }
 

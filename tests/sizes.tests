@@ -41,6 +41,16 @@ test "of two hinges, panes meet at the one that's nearer their preferred widths"
   expect widths(trifold, wide) == [400, 400, 400]
 }
 
+test "of several hinges, panes meet at the one that leaves the least blank" {
+  trifold = Screen { ..flat(880), hinges: [Hinge.vertical(280), Hinge.vertical(580)] }
+  expect widths(trifold, App { list: Needs {}, detail: Needs { may_straddle: true } }) == [280, 600]
+
+  // The hinge that's nearest to their preferred widths would leave the detail pane a sliver.
+  sliver = Screen { ..flat(900), hinges: [Hinge.vertical(400), Hinge.vertical(800)] }
+  expect widths(sliver, App { list: Needs {}, detail: Needs { preferred_width: 200 } })
+    == [400, 400]
+}
+
 test "the largest lengths don't overflow" {
   most = 0x7fff_ffff
   greedy = Needs { preferred_width: most, preferred_height: most }

@@ -1,0 +1,169 @@
+// Lists every layout that a small screen allows, unit by unit, and checks that the package chose
+// the best of them. It calls none of the package's own geometry.
+import panes { Orientation, Screen }
+import ./model {
+  Area, Member, Range, all_stack, area_of, expected_members, has_room, is_at_hinge, is_hidden,
+  layout_of, room, usable_worlds, whole,
+}
+import ./worlds { World }
+
+// The worst faults come first.
+data Faults { stacks: Int = 0, blank: Int = 0, straddling: Int = 0, off_preferred: Int = 0 }
+
+Faults is Ordered
+
+// The shape says which pane is beside or above which. Each seam is the place of the hinge at which
+// two panes meet, or none if they share a region.
+data Candidate { shape: Text, seams: List<Int?> = [], areas: List<Area>, faults: Faults }
+
+fn Candidate.hinge_count(self) -> Int { @seams.count(seam => seam is not none) }
+
+// Returns the stretches of range that no hinge hides or cuts.
+fn runs(screen: Screen, axis: Orientation, range: Range) -> List<Range> {
+  var found = List<Range>()
+  for at in range.start..range.end {
+    if is_hidden(screen, axis, at) { continue }
+    if not is_at_hinge(screen, axis, at) and edit found.last() is some(run) {
+      run.end = at + 1
+    } else {
+      found.push(Range { start: at, end: at + 1 })
+    }
+  }
+
+  found
+}
+
+// What a pane takes of its side: all of it, or the largest run, the most central and the first.
+fn taken(screen: Screen, axis: Orientation, side: Range, may_straddle: Bool) -> Range {
+  all = runs(screen, axis, side)
+  if may_straddle {
+    return Range { start: all[0].start, end: all[all.size - 1].end }
+  }
+
+  bounds = whole(screen).range(axis)
+  all.sorted_by(run => {
+    (run.start - run.end, ((run.start - bounds.start) - (bounds.end - run.end)).abs(), run.start)
+  })[0]
+}
+
+fn visible(screen: Screen, area: Area, axis: Orientation) -> Int {
+  room(screen, axis, area.range(axis), true)
+}
+
+fn alone(screen: Screen, side: Area, member: Member) -> Candidate {
+  needs = member.needs
+  area = Area {
+    x: taken(screen, :vertical, side.x, needs.may_straddle),
+    y: taken(screen, :horizontal, side.y, needs.may_straddle),
+  }
+
+  width = visible(screen, area, :vertical)
+  height = visible(screen, area, :horizontal)
+  faults = Faults {
+    blank: visible(screen, side, :vertical) * visible(screen, side, :horizontal) - width * height,
+    straddling: Int(Orientation.all.any(axis => runs(screen, axis, area.range(axis)).size > 1)),
+    off_preferred: distance(width, needs.min_width, needs.preferred_width)
+      + distance(height, needs.min_height, needs.preferred_height),
+  }
+
+  Candidate { shape: member.pane.name, areas: [area], faults }
+}
+
+fn distance(length: Int, minimum: Int, preferred: Int?) -> Int {
+  (length - max(preferred else return 0, max(minimum, 1))).abs()
+}
+
+// Every way to seat the members by cutting area in two, and then each part in turn.
+fn cuts(world: World, area: Area, members: [Member]) -> List<Candidate> {
+  if members is [only] {
+    if not has_room(world.screen, area, only.needs) { return [] }
+    return [alone(world.screen, area, only)]
+  }
+
+  var all = List<Candidate>()
+  for split in 1..members.size {
+    before = members[..split]
+    after = members[split..]
+    can_stack =
+      members.any(member => member.pane == :detail) and (all_stack(before) or all_stack(after))
+
+    for axis in Orientation.all {
+      range = area.range(axis)
+      for at in range.start..range.end {
+        hinge = if is_at_hinge(world.screen, axis, at) { at } else { none }
+        if hinge is none and axis == :horizontal and not can_stack { continue }
+        start = hinge else (at + world.app.gap)
+        seconds = cuts(world, area.with_range(axis, Range { ..range, start }), after)
+        for first in cuts(world, area.with_range(axis, Range { ..range, end: at }), before) {
+          for second in seconds { all.push(joined(first, second, axis, hinge)) }
+        }
+      }
+    }
+  }
+
+  all
+}
+
+fn joined(a: Candidate, b: Candidate, axis: Orientation, hinge: Int?) -> Candidate {
+  // Three in a row have one shape, whichever cut was made first.
+  parts =
+    [a.shape, b.shape].map(shape => if shape.contains(axis.name) { shape } else { "({shape})" })
+  Candidate {
+    shape: parts.join(axis.name),
+    seams: a.seams + [hinge] + b.seams,
+    areas: a.areas + b.areas,
+    faults: Faults {
+      stacks: a.faults.stacks + b.faults.stacks + Int(axis == :horizontal and hinge is none),
+      blank: a.faults.blank + b.faults.blank,
+      straddling: a.faults.straddling + b.faults.straddling,
+      off_preferred: a.faults.off_preferred + b.faults.off_preferred,
+    },
+  }
+}
+
+// Panes meet at a hinge where they can, so this keeps the cuts of each shape that use the most.
+fn at_most_hinges(all: [Candidate]) -> List<Candidate> {
+  var most = Map<Text, Int>()
+  for one in all {
+    most[one.shape] = max(most.get(one.shape) else 0, one.hinge_count())
+  }
+
+  all.filter(one => most.get(one.shape) == one.hinge_count())
+}
+
+// The other direction is tested as a mirror image, and so is left out here.
+test "of all the layouts that the rules allow, the one with the fewest faults is chosen" {
+  set_time_limit(120s)
+  for seeded in usable_worlds() {
+    world = World { ..seeded, screen: Screen { ..seeded.screen, direction: :left_to_right } }
+    (members, floats) = expected_members(world)
+    if floats { continue }
+
+    area = whole(world.screen)
+    all = cuts(world, area, members.sorted_by(member => Int(member.pane)))
+    areas = layout_of(world).shown().map(((_, placement)) => area_of(placement.rect))
+    matches = all.filter(one => one.areas == areas)
+    expect not matches.is_empty()
+    chosen = matches.sorted_by(one => (-one.hinge_count(), one.faults))[0]
+
+    // Only three panes may pass up a hinge, and only for a layout with fewer faults.
+    rivals = at_most_hinges(all)
+    expect rivals.has(chosen)
+      or (members.size == 3
+        and rivals.all(one => one.shape != chosen.shape or chosen.faults < one.faults))
+
+    // Sharing has a rule of its own, so other seams only win if they're better with any shares.
+    for better in rivals.filter(one => one.faults < chosen.faults) {
+      expect rivals.any(
+        one => one.shape == better.shape
+          and one.seams == better.seams
+          and one.faults >= chosen.faults
+      )
+    }
+
+    // In a single row, that rule also comes nearest to the preferred sizes.
+    if chosen.faults.stacks == 0 and runs(world.screen, :horizontal, area.y).size == 1 {
+      expect rivals.all(one => one.faults >= chosen.faults)
+    }
+  }
+}
