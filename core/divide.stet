@@ -8,7 +8,13 @@ import ./seam { find_seams }
 import ./shape { Guest, Shape, shapes_of, stacked_side }
 
 // What counts against a layout. It's compared field by field, so the worst faults come first.
-data Cost { stacks: Int = 0, blank_area: Int, straddling_panes: Int, distance_from_preferred: Int }
+data Cost {
+  stacks: Int = 0,
+  blank_area: Int,
+  straddling_panes: Int,
+  distance_from_preferred: Int,
+  gaps: Int = 0,
+}
 
 Cost is Ordered
 
@@ -18,13 +24,16 @@ fn Cost.plus(self, other: Cost) -> Cost {
     blank_area: @blank_area + other.blank_area,
     straddling_panes: @straddling_panes + other.straddling_panes,
     distance_from_preferred: @distance_from_preferred + other.distance_from_preferred,
+    gaps: @gaps + other.gaps,
   }
 }
 
-data Plan { layout: Layout, cost: Cost }
+// The hinge axis is the one along which the plan's two parts meet at a hinge, if they do.
+data Plan { layout: Layout, cost: Cost, hinge_axis: Axis? = none }
 
 fn Plan.stacked(self) -> Plan {
   Plan {
+    ..self,
     layout: @layout.map((_, placement) => Placement { ..placement, mode: :stacked }),
     cost: Cost { ..@cost, stacks: @cost.stacks + 1 },
   }
@@ -54,6 +63,13 @@ fn fill(grid: Grid, shape: Shape, area: Rect) -> Plan? {
         second_area = area.with_span(axis, Span { ..range, start: seam.span.end })
         var before = fill(grid, first, first_area) else continue
         var after = fill(grid, second, second_area) else continue
+
+        // The shares at this gap counted a pane that's beyond a hinge. Another shape has the same
+        // row, and cuts at that hinge first.
+        if not seam.is_hinge and (before.hinge_axis == axis or after.hinge_axis == axis) {
+          continue
+        }
+
         if axis == :y and not seam.is_hinge {
           match try stacked_side(first, second) {
             :first => before = before.stacked()
@@ -61,9 +77,11 @@ fn fill(grid: Grid, shape: Shape, area: Rect) -> Plan? {
           }
         }
 
-        cost = before.cost.plus(after.cost)
+        var cost = before.cost.plus(after.cost)
+        if not seam.is_hinge { cost.gaps += 1 }
         if best is some(other) and other.cost <= cost { continue }
-        best = Plan { layout: before.layout.merged(after.layout), cost }
+        hinge_axis = if seam.is_hinge { axis } else { none }
+        best = Plan { layout: before.layout.merged(after.layout), cost, hinge_axis }
       }
 
       best

@@ -2,8 +2,8 @@
 // the best of them. It calls none of the package's own geometry.
 import panes { Orientation, Screen }
 import ./model {
-  Area, Member, Range, all_stack, area_of, expected_members, has_room, is_at_hinge, is_hidden,
-  layout_of, room, usable_worlds, whole,
+  Area, Member, Range, all_stack, area_of, expected_members, has_room, is_at_hinge, layout_of, room,
+  runs, usable_worlds, whole,
 }
 import ./worlds { World }
 
@@ -17,21 +17,6 @@ Faults is Ordered
 data Candidate { shape: Text, seams: List<Int?> = [], areas: List<Area>, faults: Faults }
 
 fn Candidate.hinge_count(self) -> Int { @seams.count(seam => seam is not none) }
-
-// Returns the stretches of range that no hinge hides or cuts.
-fn runs(screen: Screen, axis: Orientation, range: Range) -> List<Range> {
-  var found = List<Range>()
-  for at in range.start..range.end {
-    if is_hidden(screen, axis, at) { continue }
-    if not is_at_hinge(screen, axis, at) and edit found.last() is some(run) {
-      run.end = at + 1
-    } else {
-      found.push(Range { start: at, end: at + 1 })
-    }
-  }
-
-  found
-}
 
 // What a pane takes of its side: all of it, or the largest run, the most central and the first.
 fn taken(screen: Screen, axis: Orientation, side: Range, may_straddle: Bool) -> Range {

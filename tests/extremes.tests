@@ -1,6 +1,6 @@
 // The proofs only cover calls that return, so these tests look for a panic.
 import panes { App, Hinge, Insets, Length, Needs, Pane, Screen, Visit, arrange, preview_back }
-import ./worlds { world_of }
+import ./worlds { enlarged, world_of }
 
 test "any screen, app and history gets an answer or a reason" (
   screen: Screen,
@@ -33,41 +33,17 @@ test "the largest screen shows the current pane, whatever the needs" (
 // This takes a small world's widest screen almost to the largest Length.
 const scale = 0x7fff_ffff / 16
 
-fn scaled(needs: Needs) -> Needs {
-  Needs {
-    ..needs,
-    min_width: max(1, needs.min_width) * scale,
-    min_height: max(1, needs.min_height) * scale,
-    preferred_width: needs.preferred_width.map(width => Length(width * scale)),
-    preferred_height: needs.preferred_height.map(height => Length(height * scale)),
-  }
-}
-
 test "the same panes fit when every length is huge" {
   for seed in 0..1000 {
     world = world_of(seed)
     small = Screen { ..world.screen, insets: Insets {} }
     if small.regions().is_empty() { continue }
 
-    huge = Screen {
-      ..small,
-      width: small.width * scale,
-      height: small.height * scale,
-      hinges: small.hinges.map(hinge => {
-        Hinge { ..hinge, start: hinge.start * scale, thickness: hinge.thickness * scale }
-      }),
-    }
-
-    app = App {
-      list: world.app.list.map(needs => scaled(needs)),
-      detail: scaled(world.app.detail),
-      supporting: world.app.supporting.map(needs => scaled(needs)),
-      gap: world.app.gap * scale,
-    }
+    huge = enlarged(world, scale)
 
     // Rounding decides whether a sheet quite covers a pane, so only its floating is compared.
     expected = arrange(small, world.app, world.history).shown()
-    found = arrange(huge, app, world.history).shown()
+    found = arrange(huge.screen, huge.app, world.history).shown()
     has_sheet = expected.any(((_, placement)) => placement.mode == :sheet)
     expect found.any(((_, placement)) => placement.mode == :sheet) == has_sheet
     expect has_sheet or found.map(((pane, _)) => pane) == expected.map(((pane, _)) => pane)

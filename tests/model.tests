@@ -35,7 +35,7 @@ pub fn whole(screen: Screen) -> Area {
   }
 }
 
-pub fn is_hidden(screen: Screen, axis: Orientation, at: Int) -> Bool {
+fn is_hidden(screen: Screen, axis: Orientation, at: Int) -> Bool {
   screen.hinges.any(h => h.orientation == axis and h.start <= at < h.start + h.thickness)
 }
 
@@ -54,6 +54,21 @@ pub fn room(screen: Screen, axis: Orientation, range: Range, may_straddle: Bool)
   }
 
   most
+}
+
+// Returns the stretches of range that no hinge hides or cuts.
+pub fn runs(screen: Screen, axis: Orientation, range: Range) -> List<Range> {
+  var found = List<Range>()
+  for at in range.start..range.end {
+    if is_hidden(screen, axis, at) { continue }
+    if not is_at_hinge(screen, axis, at) and edit found.last() is some(run) {
+      run.end = at + 1
+    } else {
+      found.push(Range { start: at, end: at + 1 })
+    }
+  }
+
+  found
 }
 
 pub fn has_room(screen: Screen, area: Area, needs: Needs) -> Bool {
@@ -106,7 +121,7 @@ fn all_fit(world: World, members: [Member], may_stack: Bool = true) -> Bool {
 }
 
 // The current pane, with its minimum lowered to what the screen could give it.
-fn current_member(world: World) -> Member {
+pub fn current_member(world: World) -> Member {
   pane = world.history[world.history.size - 1].pane
   needs = world.app.needs(pane) else panic("a world only visits panes that it has")
   area = whole(world.screen)

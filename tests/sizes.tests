@@ -33,6 +33,16 @@ test "the detail pane shares whichever side of a hinge suits the preferred width
   expect widths(Screen { ..flat(2000), hinges: [Hinge.vertical(800)] }, app) == [800, 800, 400]
 }
 
+test "a pane beyond a hinge has no part in how the others share their region" {
+  flexible = App {
+    list: Needs { min_width: 100 },
+    detail: Needs { min_width: 100 },
+    supporting: Needs { min_width: 100 },
+  }
+
+  expect widths(Screen { ..flat(1000), hinges: [Hinge.vertical(850)] }, flexible) == [425, 425, 150]
+}
+
 test "of two hinges, panes meet at the one that's nearer their preferred widths" {
   trifold = Screen { ..flat(1200), hinges: [Hinge.vertical(400), Hinge.vertical(800)] }
   wide = App { ..app, detail: Needs { may_straddle: true } }

@@ -1,5 +1,5 @@
 // Small screens and apps, on which a test can look at every point.
-import panes { App, Direction, Hinge, Insets, Needs, Pane, Screen, Visit, WhenCrowded }
+import panes { App, Direction, Hinge, Insets, Length, Needs, Pane, Screen, Visit, WhenCrowded }
 import random { Rng }
 
 pub data World { screen: Screen, app: App, history: List<Visit> }
@@ -53,5 +53,37 @@ fn some_needs(edit rng: Rng) -> Needs {
     may_straddle: rng.below(3) == 0,
     when_crowded: WhenCrowded.all[rng.below(3)],
     waits_for_visit: rng.below(5) == 0,
+  }
+}
+
+// Multiplies every length, and leaves out the insets.
+pub fn enlarged(world: World, scale: Int) -> World {
+  screen = Screen {
+    ..world.screen,
+    width: world.screen.width * scale,
+    height: world.screen.height * scale,
+    insets: Insets {},
+    hinges: world.screen.hinges.map(hinge => {
+      Hinge { ..hinge, start: hinge.start * scale, thickness: hinge.thickness * scale }
+    }),
+  }
+
+  app = App {
+    list: world.app.list.map(needs => enlarged_needs(needs, scale)),
+    detail: enlarged_needs(world.app.detail, scale),
+    supporting: world.app.supporting.map(needs => enlarged_needs(needs, scale)),
+    gap: world.app.gap * scale,
+  }
+
+  World { ..world, screen, app }
+}
+
+fn enlarged_needs(needs: Needs, scale: Int) -> Needs {
+  Needs {
+    ..needs,
+    min_width: max(1, needs.min_width) * scale,
+    min_height: max(1, needs.min_height) * scale,
+    preferred_width: needs.preferred_width.map(width => Length(width * scale)),
+    preferred_height: needs.preferred_height.map(height => Length(height * scale)),
   }
 }
