@@ -49,6 +49,7 @@ Problem is Shown {
 pub fn arrange(screen: Screen, app: App, history: [Visit]) -> Layout fails Problem {
   claim succeeds == has_answer(screen, app, history)
   claim if succeeds { rules.shows_uncovered(result, current_pane(history)) }
+  claim if succeeds { rules.draws_uncovered(result.shown(), current_pane(history)) }
   claim if succeeds {
     rules.stays_visible(result, screen) and rules.only_sheets_overlap(result)
   }

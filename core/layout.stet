@@ -26,6 +26,18 @@ pub fn Layout.get(self, pane: Pane) -> read Placement? {
 
 // Returns the panes that are on the screen, in the order to draw them, so a sheet comes last.
 pub fn Layout.shown(self) -> List<(Pane, Placement)> {
+  claim every (pane, placement) in result { @get(pane) == placement }
+  claim every pane: Pane {
+    if @get(pane) is some(placement) { result.has((pane, placement)) }
+  }
+
+  // No pane is listed twice, and only a sheet comes after a sheet.
+  claim every j in 0..result.size {
+    every i in 0..j {
+      result[i].0 != result[j].0 and if result[i].1.mode == :sheet { result[j].1.mode == :sheet }
+    }
+  }
+
   shown = Pane.all.filter_map(pane => (pane, copy try @get(pane)))
   shown.sorted_by(((_, placement)) => placement.mode == :sheet)
 }

@@ -4,7 +4,7 @@ import ./app { App, Needs, Pane }
 import ./change { Change }
 import ./geometry { Rect }
 import ./history { Visit }
-import ./layout { Layout }
+import ./layout { Layout, Placement }
 import ./screen { Hinge, Screen }
 
 // Whether some of rect is under the hinge, or rect reaches both sides of it.
@@ -57,6 +57,14 @@ pub spec fn shows_uncovered(layout: Layout, current: Pane) -> Bool {
     if pane != current and layout.get(pane) is some(other) {
       other.mode != :sheet and (own.mode == :sheet or are_apart(own.rect, other.rect))
     }
+  }
+}
+
+// Whether the current pane is drawn, and nothing that's drawn after it overlaps it.
+pub spec fn draws_uncovered(drawn: [(Pane, Placement)], current: Pane) -> Bool {
+  any at in 0..drawn.size {
+    drawn[at].0 == current
+      and every later in at + 1..drawn.size { are_apart(drawn[at].1.rect, drawn[later].1.rect) }
   }
 }
 
