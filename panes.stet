@@ -54,6 +54,7 @@ pub fn arrange(screen: Screen, app: App, history: [Visit]) -> Layout fails Probl
     rules.stays_visible(result, screen) and rules.only_sheets_overlap(result)
   }
 
+  claim if succeeds { rules.none_is_buried(result) }
   claim if succeeds { rules.keeps_off_hinges(result, screen, app) }
   claim if succeeds {
     rules.keeps_companions_large_enough(result, app, current_pane(history))

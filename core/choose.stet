@@ -6,8 +6,8 @@ import ./grid { Grid, grid_is_faithful }
 import ./history { Recents }
 import ./layout { Layout, Placement }
 import ./rules {
-  is_usable, keeps_companions_large_enough, keeps_off_hinges, only_sheets_overlap, shows_uncovered,
-  stays_visible,
+  is_usable, keeps_companions_large_enough, keeps_off_hinges, none_is_buried, only_sheets_overlap,
+  shows_uncovered, stays_visible,
 }
 import ./screen { Screen }
 import ./shape { Guest }
@@ -28,6 +28,7 @@ pub fn choose(screen: Screen, app: App, recents: Recents) -> Layout? {
       and only_sheets_overlap(layout)
   }
 
+  claim if result is some(layout) { none_is_buried(layout) }
   claim every pane: Pane {
     if result is some(layout) and layout.get(pane) is some(placement) {
       placement.item == recents.item(pane)
@@ -123,12 +124,12 @@ fn join_or_float(grid: Grid, current: Guest, most: Rect, others: [Guest]) -> Lay
 
 // The package's rules, for a layout that's still in the grid's coordinates.
 spec fn is_sound(grid: Grid, layout: Layout, current: Guest, others: [Guest]) -> Bool {
+  own = layout.get(current.pane) else return false
   only_sheets_overlap(layout)
-    and (layout.get(current.pane) is some(own)
-      and grid.admits(own.rect, current.needs.may_straddle))
+    and grid.admits(own.rect, current.needs.may_straddle)
     and every pane: Pane {
       if pane != current.pane and layout.get(pane) is some(placement) {
-        placement.mode != :sheet and any guest in others {
+        placement.mode != :sheet and not own.rect.contains(placement.rect) and any guest in others {
           guest.pane == pane and grid.suits(placement.rect, guest.needs)
         }
       }

@@ -68,6 +68,29 @@ pub spec fn draws_uncovered(drawn: [(Pane, Placement)], current: Pane) -> Bool {
   }
 }
 
+pub spec fn has_point(rect: Rect, x: Int, y: Int) -> Bool {
+  rect.left <= x < rect.right and rect.top <= y < rect.bottom
+}
+
+// Whether the pane is at (x, y), and no sheet is over it there.
+pub spec fn is_on_top(layout: Layout, pane: Pane, x: Int, y: Int) -> Bool {
+  layout.get(pane) is some(own) and has_point(own.rect, x, y) and every other: Pane {
+    if other != pane and layout.get(other) is some(over) and over.mode == :sheet {
+      not has_point(over.rect, x, y)
+    }
+  }
+}
+
+// Whether each pane that's shown has a corner that no sheet covers.
+pub spec fn none_is_buried(layout: Layout) -> Bool {
+  every pane: Pane {
+    if layout.get(pane) is some(own) {
+      is_on_top(layout, pane, own.rect.left, own.rect.top)
+        or is_on_top(layout, pane, own.rect.right - 1, own.rect.bottom - 1)
+    }
+  }
+}
+
 pub spec fn stays_visible(layout: Layout, screen: Screen) -> Bool {
   every pane: Pane {
     if layout.get(pane) is some(placement) { can_be_seen(placement.rect, screen) }
