@@ -3,7 +3,7 @@ import ./app { App, Needs, Pane }
 import ./divide { divide, seats }
 import ./geometry { Rect }
 import ./grid { Grid, grid_is_faithful }
-import ./history { Recents }
+import ./history { Recents, Visit }
 import ./layout { Layout, Placement }
 import ./rules {
   is_usable, keeps_companions_large_enough, keeps_off_hinges, none_is_buried, only_sheets_overlap,
@@ -43,6 +43,28 @@ pub fn choose(screen: Screen, app: App, recents: Recents) -> Layout? {
   layout.map((pane, placement) => {
     Placement { ..placement, rect: grid.on_screen(placement.rect), item: recents.item(pane) }
   })
+}
+
+pub proof fn repeated_visit_changes_nothing(screen: Screen, app: App, history: [Visit]) {
+  require history.size >= 2, app.needs(history[history.size - 1].pane) is not none
+
+  spec later = Recents.of(history)
+  spec earlier = Recents.of(history[..history.size - 1])
+  claim if history[history.size - 1] == history[history.size - 2]
+      and choose(screen, app, later) returns a
+      and choose(screen, app, earlier) returns b {
+    a == b
+  }
+
+  if history[history.size - 1] == history[history.size - 2] {
+    prove later.latest_first() == earlier.latest_first()
+    prove every pane: Pane {
+      later.item(pane) == earlier.item(pane)
+        and later.has_visited(pane) == earlier.has_visited(pane)
+    }
+
+    prove companions(app, later) == companions(app, earlier)
+  }
 }
 
 // Returns the panes that could join the current one, in the order in which they're offered room.

@@ -138,6 +138,25 @@ pub spec fn look_the_same(one: Layout, other: Layout) -> Bool {
   }
 }
 
+// Whether one layout has the pane on top at (x, y) and the other doesn't, or has it with another
+// item or as another kind of thing. It ignores what happens to the pane anywhere else.
+pub spec fn differ_at(one: Layout, other: Layout, pane: Pane, x: Int, y: Int) -> Bool {
+  if is_on_top(one, pane, x, y) and is_on_top(other, pane, x, y) {
+    one.get(pane) is some(a)
+      and other.get(pane) is some(b)
+      and (a.item != b.item or (a.mode == :sheet) != (b.mode == :sheet))
+  } else {
+    is_on_top(one, pane, x, y) or is_on_top(other, pane, x, y)
+  }
+}
+
+// Whether they differ at a point that no inset, hinge or sheet hides.
+pub spec fn differ_in_plain_sight(one: Layout, other: Layout, screen: Screen) -> Bool {
+  any pane: Pane, x: Int, y: Int {
+    is_usable(screen, x, y) and differ_at(one, other, pane, x, y)
+  }
+}
+
 pub spec fn happens(change: Change, from: Layout, to: Layout) -> Bool {
   match change {
     :appears(pane) => from.get(pane) is none and to.get(pane) is not none

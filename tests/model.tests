@@ -293,11 +293,12 @@ fn are_parted(world: World, first: Area, second: Area) -> Bool {
   false
 }
 
-// What's on top at each point: the pane, its item, its rectangle and whether it's a sheet.
+// What's on top at each point: the pane, its item and whether it's a sheet. It leaves out the
+// pane's rectangle, which could change under a sheet without being seen.
 fn picture(layout: Layout) -> Map<(Int, Int), Text> {
   var painted = Map<(Int, Int), Text>()
   for (pane, placement) in layout.shown() {
-    look = "{pane.name} {placement.item} {placement.rect} {placement.mode == :sheet}"
+    look = "{pane.name} {placement.item} {placement.mode == :sheet}"
     for point in points(placement.rect) { painted[point] = look }
   }
 

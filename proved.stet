@@ -1,0 +1,77 @@
+// Laws that compare several calls.
+import ./core/choose { repeated_visit_changes_nothing }
+import ./core/rules {
+  differ_at, differ_in_plain_sight, look_the_same, shows_uncovered, stays_visible,
+}
+import ./panes { App, Layout, Pane, Screen, Visit, arrange, preview_back }
+
+// Going back never stops at a step whose only change is under a sheet or a hinge. The last two
+// calls repeat work that preview_back has done, for the step that it stops at and the one after it.
+pub proof fn going_back_can_be_seen(screen: Screen, app: App, history: [Visit]) {
+  claim if arrange(screen, app, history) returns now
+      and preview_back(screen, app, history) returns some(back)
+      and arrange(screen, app, history[..back.history_size]) returns _
+      and arrange(screen, app, history[..back.history_size + 1]) returns _ {
+    differ_in_plain_sight(now, back.layout, screen)
+  }
+
+  if arrange(screen, app, history) returns now
+      and preview_back(screen, app, history) returns some(back)
+      and arrange(screen, app, history[..back.history_size]) returns earlier
+      and arrange(screen, app, history[..back.history_size + 1]) returns later {
+    steps = history[..back.history_size + 1]
+    prove look_the_same(now, later)
+    prove steps[..steps.size - 1] == history[..back.history_size]
+    one_step_can_be_seen(screen, app, steps)
+    prove differ_in_plain_sight(later, earlier, screen)
+    prove earlier == back.layout
+    looks_decide(screen, now, later, earlier)
+  }
+}
+
+proof fn looks_decide(screen: Screen, one: Layout, twin: Layout, other: Layout) {
+  require look_the_same(one, twin), differ_in_plain_sight(twin, other, screen)
+  claim differ_in_plain_sight(one, other, screen)
+
+  prove every pane: Pane, x: Int, y: Int {
+    differ_at(one, other, pane, x, y) == differ_at(twin, other, pane, x, y)
+  }
+}
+
+proof fn one_step_can_be_seen(screen: Screen, app: App, history: [Visit]) {
+  require history.size >= 2
+  claim if arrange(screen, app, history) returns later
+      and arrange(screen, app, history[..history.size - 1]) returns earlier {
+    look_the_same(later, earlier) or differ_in_plain_sight(later, earlier, screen)
+  }
+
+  last = history[history.size - 1]
+  before = history[history.size - 2]
+  if arrange(screen, app, history) returns later
+      and arrange(screen, app, history[..history.size - 1]) returns earlier
+      and not look_the_same(later, earlier) {
+    repeated_visit_changes_nothing(screen, app, history)
+    prove last != before
+    prove later.get(last.pane)?.item == last.item and earlier.get(before.pane)?.item == before.item
+    difference_shows(screen, later, last.pane, earlier, before.pane)
+  }
+}
+
+// Only the current pane can be a sheet. So a sheet could only hide a difference if it's the same
+// pane in both layouts, and then its own item differs.
+proof fn difference_shows(screen: Screen, one: Layout, a: Pane, other: Layout, b: Pane) {
+  require stays_visible(one, screen), stays_visible(other, screen)
+  require shows_uncovered(one, a), shows_uncovered(other, b), not look_the_same(one, other)
+  require a != b or one.get(a)?.item != other.get(b)?.item
+  claim differ_in_plain_sight(one, other, screen)
+
+  prove any pane: Pane {
+    differ_at_corner(one, other, pane) or differ_at_corner(other, one, pane)
+  }
+}
+
+spec fn differ_at_corner(one: Layout, other: Layout, pane: Pane) -> Bool {
+  one.get(pane) is some(own)
+    and (differ_at(one, other, pane, own.rect.left, own.rect.top)
+      or differ_at(one, other, pane, own.rect.right - 1, own.rect.bottom - 1))
+}
