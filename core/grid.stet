@@ -48,6 +48,12 @@ pub proof fn grid_is_faithful(grid: Grid, screen: Screen) {
       every hinge in screen.hinges { not straddles(grid.on_screen(rect), hinge) }
     }
   }
+
+  prove every x: Int, y: Int {
+    if is_usable(screen, x, y) {
+      grid.is_in_one_region(grid.on_screen(Rect { left: x, top: y, right: x + 1, bottom: y + 1 }))
+    }
+  }
 }
 
 // Returns where a rectangle of this grid is on the screen.

@@ -34,6 +34,27 @@ pub spec fn can_be_seen(rect: Rect, screen: Screen) -> Bool {
     and is_usable(screen, rect.right - 1, rect.bottom - 1)
 }
 
+// Whether rect is inside the insets, and no hinge hides or cuts any of it.
+pub spec fn is_in_the_clear(rect: Rect, screen: Screen) -> Bool {
+  can_be_seen(rect, screen) and every hinge in screen.hinges { not straddles(rect, hinge) }
+}
+
+pub spec fn is_within(inner: Rect, outer: Rect) -> Bool {
+  outer.left <= inner.left
+    and inner.right <= outer.right
+    and outer.top <= inner.top
+    and inner.bottom <= outer.bottom
+}
+
+// Whether each is in a row above the later ones, or to their left in the same row.
+pub spec fn are_in_reading_order(rects: [Rect]) -> Bool {
+  every j, b in rects {
+    every a in rects[..j] {
+      a.bottom <= b.top or (a.top == b.top and a.bottom == b.bottom and a.right <= b.left)
+    }
+  }
+}
+
 pub spec fn is_large_enough(rect: Rect, needs: Needs) -> Bool {
   rect.right - rect.left >= needs.min_width and rect.bottom - rect.top >= needs.min_height
 }

@@ -1,6 +1,7 @@
 // The screen as the caller describes it.
 import ./geometry { Axis, Length, Position, Rect, Span, rect_of }
-import ./track { Track, hide_all }
+import ./rules { are_in_reading_order, is_in_the_clear, is_within }
+import ./track { Track, is_between }
 
 // A vertical hinge is a book's, and a horizontal one is a laptop's.
 pub type Orientation = vertical | horizontal
@@ -41,8 +42,39 @@ pub data Screen {
 
 // Returns the rectangles that the hinges and insets leave, row by row from the top left.
 pub fn Screen.regions(self) -> List<Rect> {
-  columns = @track(:x).pieces
-  @track(:y).pieces.flat_map(row => columns.map(column => rect_of(column, row)))
+  claim every region in result { is_in_the_clear(region, self) }
+
+  // Each is as large as it could be, and none is left out.
+  claim every rect: Rect {
+    if is_in_the_clear(rect, self) {
+      any region in result { is_within(rect, region) }
+    }
+  }
+
+  claim are_in_reading_order(result)
+
+  columns = @track(:x)
+  rows = @track(:y)
+  prove every rect: Rect {
+    if is_in_the_clear(rect, self) { columns.holds(rect.along(:x)) and rows.holds(rect.along(:y)) }
+  }
+
+  var regions = List<Rect>()
+  for at, row in rows.pieces {
+    invariant every region in regions {
+      is_in_the_clear(region, self) and any done in rows.pieces[..at] { region.bottom == done.end }
+    }
+
+    invariant every done in rows.pieces[..at] {
+      every column in columns.pieces { regions.has(rect_of(column, done)) }
+    }
+
+    invariant are_in_reading_order(regions)
+
+    regions.append(columns.pieces.map(column => rect_of(column, row)))
+  }
+
+  regions
 }
 
 internal fn Screen.track(self, axis: Axis, is_mirrored: Bool = false) -> Track {
@@ -53,18 +85,13 @@ internal fn Screen.track(self, axis: Axis, is_mirrored: Bool = false) -> Track {
   if not is_mirrored { return Track.new(bounds, spans) }
 
   mirrored = spans.map(span => bounds.mirror(span))
-  track = Track.new(bounds, mirrored)
-  prove if track.pieces.is_empty() { hide_all(spans, bounds.start, bounds.end) } by {
-    prove every point in bounds.start..bounds.end {
-      any span in spans { span.start <= point < span.end }
-    } by {
-      prove any span in mirrored {
-        span.start <= bounds.start + bounds.end - 1 - point < span.end
-      }
+  prove every span: Span {
+    if span.start < span.end and bounds.contains(span) and @is_clear(axis, bounds.mirror(span)) {
+      is_between(span, mirrored)
     }
   }
 
-  track
+  Track.new(bounds, mirrored)
 }
 
 // Returns what each hinge that cuts this axis hides of it.
@@ -74,29 +101,21 @@ fn Screen.hinge_spans(self, axis: Axis) -> List<Span> {
   hinges.map(hinge => bounds.clip(hinge.start, hinge.start + hinge.thickness))
 }
 
-// Whether no hinge touches a piece of the track, which is empty only if hinges hide the whole axis.
+// Whether the track's pieces hold just those spans that no hinge hides or cuts.
 internal spec fn Screen.has_track(self, track: Track, axis: Axis, is_mirrored: Bool) -> Bool {
   bounds = @bounds(axis)
-  track.bounds == bounds
-    and (every piece in track.pieces {
-      if is_mirrored {
-        @is_clear(
-          axis,
-          bounds.start + bounds.end - piece.end,
-          bounds.start + bounds.end - piece.start,
-        )
-      } else {
-        @is_clear(axis, piece.start, piece.end)
-      }
-    })
-    and if track.pieces.is_empty() {
-      every point in bounds.start..bounds.end { not @is_clear(axis, point, point + 1) }
+  track.bounds == bounds and every span: Span {
+    if span.start < span.end and bounds.contains(span) {
+      track.holds(span) == @is_clear(axis, if is_mirrored { bounds.mirror(span) } else { span })
     }
+  }
 }
 
-internal spec fn Screen.is_clear(self, axis: Axis, start: Int, end: Int) -> Bool {
+internal spec fn Screen.is_clear(self, axis: Axis, span: Span) -> Bool {
   every hinge in @hinges {
-    if hinge.axis() == axis { end <= hinge.start or hinge.start + hinge.thickness <= start }
+    if hinge.axis() == axis {
+      span.end <= hinge.start or hinge.start + hinge.thickness <= span.start
+    }
   }
 }
 

@@ -16,7 +16,9 @@ pub fn Track.new(bounds: Span, hinges: [Span]) -> Track {
     every hinge in hinges { not piece.overlaps(hinge) }
   }
 
-  claim if result.pieces.is_empty() { hide_all(hinges, bounds.start, bounds.end) }
+  claim every span: Span {
+    if bounds.contains(span) and is_between(span, hinges) { result.holds(span) }
+  }
 
   sorted = hinges.sorted_by(each => each.start)
   var pieces = List<Span>(), start = bounds.start
@@ -25,7 +27,11 @@ pub fn Track.new(bounds: Span, hinges: [Span]) -> Track {
     invariant every done in sorted[..at] { done.end <= start }
     invariant every piece in pieces { bounds.start <= piece.start < piece.end <= start }
 
-    invariant if pieces.is_empty() { hide_all(sorted, bounds.start, start) }
+    invariant every span: Span {
+      if bounds.start <= span.start < start and is_between(span, sorted) {
+        any piece in pieces { piece.contains(span) }
+      }
+    }
 
     if start < hinge.start { pieces.push(Span { start, end: hinge.start }) }
     start = max(start, hinge.end)
@@ -35,10 +41,9 @@ pub fn Track.new(bounds: Span, hinges: [Span]) -> Track {
   Track { bounds, pieces }
 }
 
-pub spec fn hide_all(hinges: [Span], start: Int, end: Int) -> Bool {
-  every point in start..end {
-    any hinge in hinges { hinge.start <= point < hinge.end }
-  }
+// Whether the span isn't empty, and no hinge hides or cuts any of it.
+pub spec fn is_between(span: Span, hinges: [Span]) -> Bool {
+  span.start < span.end and every hinge in hinges { not span.overlaps(hinge) }
 }
 
 // Returns the parts of the pieces that are inside range, in order.
