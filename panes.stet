@@ -57,7 +57,7 @@ pub fn arrange(screen: Screen, app: App, history: [Visit]) -> Layout fails Probl
   claim if succeeds { rules.none_is_buried(result) }
   claim if succeeds { rules.keeps_off_hinges(result, screen, app) }
   claim if succeeds {
-    rules.keeps_companions_large_enough(result, app, current_pane(history))
+    rules.keeps_companions_large_enough(result, screen, app, current_pane(history))
   }
 
   claim if succeeds { rules.shows_latest_items(result, history) }

@@ -2,7 +2,7 @@
 import ./app { App, Needs, Pane }
 import ./divide { divide, seats }
 import ./geometry { Rect }
-import ./grid { Grid, grid_is_faithful }
+import ./grid { Grid, grid_is_faithful, grid_measures_truly }
 import ./history { Recents, Visit }
 import ./layout { Layout, Placement }
 import ./rules {
@@ -24,7 +24,7 @@ pub fn choose(screen: Screen, app: App, recents: Recents) -> Layout? {
     shows_uncovered(layout, recents.current)
       and stays_visible(layout, screen)
       and keeps_off_hinges(layout, screen, app)
-      and keeps_companions_large_enough(layout, app, recents.current)
+      and keeps_companions_large_enough(layout, screen, app, recents.current)
       and only_sheets_overlap(layout)
   }
 
@@ -38,6 +38,7 @@ pub fn choose(screen: Screen, app: App, recents: Recents) -> Layout? {
   needs = app.needs(recents.current) else never
   grid = Grid.new(screen, app.gap)
   proof grid_is_faithful(grid, screen)
+  proof grid_measures_truly(grid, screen)
   current = Guest { pane: recents.current, needs }
   layout = try choose_on_grid(grid, current, companions(app, recents))
   layout.map((pane, placement) => {

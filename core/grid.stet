@@ -2,8 +2,8 @@
 // so that of a right-to-left screen is its mirror image.
 import ./app { Needs }
 import ./geometry { Axis, Length, Rect, rect_of }
-import ./rules { can_be_seen, is_large_enough, is_usable, straddles }
-import ./screen { Screen }
+import ./rules { can_be_seen, is_usable, straddles, visible_height, visible_width }
+import ./screen { Screen, track_counts_what_is_visible }
 import ./track { Track }
 
 // The gap is the room to leave between two panes in one region.
@@ -29,7 +29,13 @@ pub spec fn Grid.admits(self, rect: Rect, may_straddle: Bool) -> Bool {
 
 // Whether a pane with these needs could have this rectangle of the grid.
 pub spec fn Grid.suits(self, rect: Rect, needs: Needs) -> Bool {
-  @admits(rect, needs.may_straddle) and is_large_enough(rect, needs)
+  @admits(rect, needs.may_straddle)
+    and @count_shown(rect, :x) >= needs.min_width
+    and @count_shown(rect, :y) >= needs.min_height
+}
+
+pub spec fn Grid.count_shown(self, rect: Rect, axis: Axis) -> Int {
+  @track(axis).count_shown(rect.along(axis).start, rect.along(axis).end)
 }
 
 // What a grid admits is safe on the screen that it was made from, and it's empty only if that is.
@@ -53,6 +59,20 @@ pub proof fn grid_is_faithful(grid: Grid, screen: Screen) {
     if is_usable(screen, x, y) {
       grid.is_in_one_region(grid.on_screen(Rect { left: x, top: y, right: x + 1, bottom: y + 1 }))
     }
+  }
+}
+
+// A rectangle shows as much on the screen as it does on the grid.
+pub proof fn grid_measures_truly(grid: Grid, screen: Screen) {
+  require grid.is_of(screen)
+  claim every rect: Rect {
+    if grid.bounds().contains(rect) {
+      grid.count_shown(rect, :x) == visible_width(grid.on_screen(rect), screen)
+        and grid.count_shown(rect, :y) == visible_height(grid.on_screen(rect), screen)
+    }
+  } by {
+    track_counts_what_is_visible(screen, grid.columns, :x, grid.is_mirrored, rect.along(:x))
+    track_counts_what_is_visible(screen, grid.rows, :y, false, rect.along(:y))
   }
 }
 
@@ -85,7 +105,7 @@ pub fn Grid.is_in_one_region(self, rect: Rect) -> Bool {
 }
 
 // How much of rect's width or height no hinge hides.
-pub fn Grid.visible_length(self, rect: Rect, axis: Axis) -> Int {
+pub fn Grid.visible_length(self, rect: Rect, axis: Axis) -> Length {
   @track(axis).visible_length(rect.along(axis))
 }
 

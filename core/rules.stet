@@ -5,7 +5,7 @@ import ./change { Change }
 import ./geometry { Rect }
 import ./history { Visit }
 import ./layout { Layout, Placement }
-import ./screen { Hinge, Screen }
+import ./screen { Hinge, Orientation, Screen }
 
 // Whether some of rect is under the hinge, or rect reaches both sides of it.
 pub spec fn straddles(rect: Rect, hinge: Hinge) -> Bool {
@@ -55,8 +55,28 @@ pub spec fn are_in_reading_order(rects: [Rect]) -> Bool {
   }
 }
 
-pub spec fn is_large_enough(rect: Rect, needs: Needs) -> Bool {
-  rect.right - rect.left >= needs.min_width and rect.bottom - rect.top >= needs.min_height
+// Whether a hinge of this orientation hides the column, or the row, at this position.
+pub spec fn is_hidden(screen: Screen, orientation: Orientation, at: Int) -> Bool {
+  any hinge in screen.hinges {
+    hinge.orientation == orientation and hinge.start <= at < hinge.start + hinge.thickness
+  }
+}
+
+pub spec fn count_visible(screen: Screen, orientation: Orientation, start: Int, end: Int) -> Int {
+  range_list(start, end).count(at => not is_hidden(screen, orientation, at))
+}
+
+pub spec fn visible_width(rect: Rect, screen: Screen) -> Int {
+  count_visible(screen, :vertical, rect.left, rect.right)
+}
+
+pub spec fn visible_height(rect: Rect, screen: Screen) -> Int {
+  count_visible(screen, :horizontal, rect.top, rect.bottom)
+}
+
+pub spec fn is_large_enough(rect: Rect, screen: Screen, needs: Needs) -> Bool {
+  visible_width(rect, screen) >= needs.min_width
+    and visible_height(rect, screen) >= needs.min_height
 }
 
 pub spec fn are_apart(a: Rect, b: Rect) -> Bool {
@@ -128,10 +148,15 @@ pub spec fn keeps_off_hinges(layout: Layout, screen: Screen, app: App) -> Bool {
   }
 }
 
-pub spec fn keeps_companions_large_enough(layout: Layout, app: App, current: Pane) -> Bool {
+pub spec fn keeps_companions_large_enough(
+  layout: Layout,
+  screen: Screen,
+  app: App,
+  current: Pane,
+) -> Bool {
   every pane: Pane {
     if pane != current and layout.get(pane) is some(placement) {
-      app.needs(pane) is some(needs) and is_large_enough(placement.rect, needs)
+      app.needs(pane) is some(needs) and is_large_enough(placement.rect, screen, needs)
     }
   }
 }

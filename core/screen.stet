@@ -1,6 +1,6 @@
 // The screen as the caller describes it.
 import ./geometry { Axis, Length, Position, Rect, Span, rect_of }
-import ./rules { are_in_reading_order, is_in_the_clear, is_within }
+import ./rules { are_in_reading_order, count_visible, is_hidden, is_in_the_clear, is_within }
 import ./track { Track, is_between }
 
 // A vertical hinge is a book's, and a horizontal one is a laptop's.
@@ -116,6 +116,35 @@ internal spec fn Screen.is_clear(self, axis: Axis, span: Span) -> Bool {
     if hinge.axis() == axis {
       span.end <= hinge.start or hinge.start + hinge.thickness <= span.start
     }
+  }
+}
+
+internal proof fn track_counts_what_is_visible(
+  screen: Screen,
+  track: Track,
+  axis: Axis,
+  is_mirrored: Bool,
+  span: Span,
+) {
+  require screen.has_track(track, axis, is_mirrored), track.bounds.contains(span)
+
+  spec orientation = if axis == :x { Orientation.vertical } else { :horizontal }
+  spec real = if is_mirrored { track.bounds.mirror(span) } else { span }
+  claim track.count_shown(span.start, span.end)
+    == count_visible(screen, orientation, real.start, real.end)
+
+  decreases span.length()
+
+  if span.start < span.end {
+    track_counts_what_is_visible(screen, track, axis, is_mirrored, Span {
+      ..span,
+      end: span.end - 1,
+    })
+
+    last = Span { ..span, start: span.end - 1 }
+    at = if is_mirrored { real.start } else { last.start }
+    prove track.shows(last.start) == track.holds(last)
+    prove track.shows(last.start) == not is_hidden(screen, orientation, at)
   }
 }
 

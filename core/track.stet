@@ -87,19 +87,45 @@ pub spec fn Track.admits(self, span: Span, may_straddle: Bool) -> Bool {
     and (may_straddle or @holds(span))
 }
 
+// Whether the unit that begins at this position is in a piece.
+pub spec fn Track.shows(self, at: Int) -> Bool {
+  any piece in @pieces { piece.start <= at < piece.end }
+}
+
+pub spec fn Track.count_shown(self, start: Int, end: Int) -> Int {
+  range_list(start, end).count(at => @shows(at))
+}
+
 // How much of range no hinge hides.
-pub fn Track.visible_length(self, range: Span) -> Int {
-  claim 0 <= result <= range.length()
+pub fn Track.visible_length(self, range: Span) -> Length {
+  claim result == @count_shown(range.start, range.end)
+  claim result <= range.length()
 
   var total = 0
-  parts = @pieces_in(range)
-  for at, part in parts {
-    invariant 0 <= total <= (if at == 0 { 0 } else { parts[at - 1].end - range.start })
+  spec var done: Int = range.start
+  for at, piece in @pieces {
+    invariant done
+      == if at == 0 { range.start } else { @pieces[at - 1].end.clamp(range.start, range.end) }
+    invariant total == @count_shown(range.start, done) and 0 <= total <= done - range.start
 
+    part = range.clip(piece.start, piece.end)
+    prove @count_shown(done, part.start) == 0
+    prove @count_shown(part.start, part.end) == part.length()
+    proof counts_add(self, range.start, done, part.start)
+    proof counts_add(self, range.start, part.start, part.end)
     total += part.length()
+    spec done = part.end
   }
 
+  prove @count_shown(done, range.end) == 0
+  proof counts_add(self, range.start, done, range.end)
   total
+}
+
+proof fn counts_add(track: Track, start: Int, middle: Int, end: Int) {
+  require start <= middle <= end
+  claim track.count_shown(start, end)
+    == track.count_shown(start, middle) + track.count_shown(middle, end)
 }
 
 // Returns what lies between each piece and the next.
