@@ -60,6 +60,10 @@ pub fn arrange(screen: Screen, app: App, history: [Visit]) -> Layout fails Probl
     rules.keeps_companions_large_enough(result, screen, app, current_pane(history))
   }
 
+  claim if succeeds {
+    rules.gives_current_its_due(result, screen, app, current_pane(history))
+  }
+
   claim if succeeds { rules.shows_latest_items(result, history) }
 
   check_history(app, history)

@@ -2,12 +2,12 @@
 import ./app { App, Needs, Pane }
 import ./divide { divide, seats }
 import ./geometry { Rect }
-import ./grid { Grid, grid_is_faithful, grid_measures_truly }
+import ./grid { Grid, grid_is_faithful, grid_measures_truly, grid_misses_no_place }
 import ./history { Recents, Visit }
 import ./layout { Layout, Placement }
 import ./rules {
-  is_usable, keeps_companions_large_enough, keeps_off_hinges, none_is_buried, only_sheets_overlap,
-  shows_uncovered, stays_visible,
+  gives_current_its_due, is_usable, keeps_companions_large_enough, keeps_off_hinges, none_is_buried,
+  only_sheets_overlap, shows_uncovered, stays_visible,
 }
 import ./screen { Screen }
 import ./shape { Guest }
@@ -29,6 +29,7 @@ pub fn choose(screen: Screen, app: App, recents: Recents) -> Layout? {
   }
 
   claim if result is some(layout) { none_is_buried(layout) }
+  claim if result is some(layout) { gives_current_its_due(layout, screen, app, recents.current) }
   claim every pane: Pane {
     if result is some(layout) and layout.get(pane) is some(placement) {
       placement.item == recents.item(pane)
@@ -39,6 +40,7 @@ pub fn choose(screen: Screen, app: App, recents: Recents) -> Layout? {
   grid = Grid.new(screen, app.gap)
   proof grid_is_faithful(grid, screen)
   proof grid_measures_truly(grid, screen)
+  proof grid_misses_no_place(grid, screen, needs)
   current = Guest { pane: recents.current, needs }
   layout = try choose_on_grid(grid, current, companions(app, recents))
   layout.map((pane, placement) => {
@@ -87,6 +89,15 @@ fn choose_on_grid(grid: Grid, current: Guest, others: [Guest]) -> Layout? {
   proved require every guest in others { guest.pane != current.pane }
   claim (result is none) == grid.is_empty()
   claim if result is some(layout) { is_sound(grid, layout, current, others) }
+  claim if result is some(layout) and layout.get(current.pane) is some(own) {
+    every rect: Rect {
+      if grid.admits(rect, current.needs.may_straddle) {
+        grid.count_shown(own.rect, :x) >= min(current.needs.min_width, grid.count_shown(rect, :x))
+          and grid.count_shown(own.rect, :y)
+            >= min(current.needs.min_height, grid.count_shown(rect, :y))
+      }
+    }
+  }
 
   most = try grid.best_rect(grid.bounds(), current.needs.may_straddle)
 
@@ -130,9 +141,10 @@ fn Party.admit(self, grid: Grid, candidates: [Guest]) -> Party {
 // Panes that don't float have first call on the room, and the current one floats if they leave too
 // little.
 fn join_or_float(grid: Grid, current: Guest, most: Rect, others: [Guest]) -> Layout {
-  proved require grid.admits(most, current.needs.may_straddle)
+  proved require grid.suits(most, current.needs)
   proved require every guest in others { guest.pane != current.pane }
   claim is_sound(grid, result, current, others)
+  claim result.get(current.pane) is some(own) and grid.suits(own.rect, current.needs)
 
   queue =
     others.filter(guest => not guest.floats()) + [current] + others.filter(guest => guest.floats())

@@ -2,7 +2,7 @@
 // so that of a right-to-left screen is its mirror image.
 import ./app { Needs }
 import ./geometry { Axis, Length, Rect, rect_of }
-import ./rules { can_be_seen, is_usable, straddles, visible_height, visible_width }
+import ./rules { can_be_seen, is_allowed, is_usable, straddles, visible_height, visible_width }
 import ./screen { Screen, track_counts_what_is_visible }
 import ./track { Track }
 
@@ -62,6 +62,29 @@ pub proof fn grid_is_faithful(grid: Grid, screen: Screen) {
   }
 }
 
+// The grid admits every place on the screen that a pane could have. Mirroring is its own inverse.
+pub proof fn grid_misses_no_place(grid: Grid, screen: Screen, needs: Needs) {
+  require grid.is_of(screen)
+  claim every rect: Rect {
+    if is_allowed(rect, screen, needs) {
+      grid.admits(grid.on_screen(rect), needs.may_straddle)
+        and grid.on_screen(grid.on_screen(rect)) == rect
+    }
+  } by {
+    prove grid.is_in_one_region(grid.on_screen(Rect {
+      ..rect,
+      right: rect.left + 1,
+      bottom: rect.top + 1,
+    }))
+
+    prove grid.is_in_one_region(grid.on_screen(Rect {
+      ..rect,
+      left: rect.right - 1,
+      top: rect.bottom - 1,
+    }))
+  }
+}
+
 // A rectangle shows as much on the screen as it does on the grid.
 pub proof fn grid_measures_truly(grid: Grid, screen: Screen) {
   require grid.is_of(screen)
@@ -94,6 +117,11 @@ pub fn Grid.bounds(self) -> Rect { rect_of(@columns.bounds, @rows.bounds) }
 pub fn Grid.best_rect(self, area: Rect, may_straddle: Bool) -> Rect? {
   claim if result is some(rect) { area.contains(rect) and @admits(rect, may_straddle) }
   claim if area == @bounds() { (result is none) == @is_empty() }
+  claim if area == @bounds() and result is some(best) {
+    every rect: Rect, axis: Axis {
+      if @admits(rect, may_straddle) { @count_shown(rect, axis) <= @count_shown(best, axis) }
+    }
+  }
 
   x = try @columns.best_span(area.along(:x), may_straddle)
   y = try @rows.best_span(area.along(:y), may_straddle)

@@ -161,6 +161,22 @@ pub spec fn keeps_companions_large_enough(
   }
 }
 
+// Whether a pane with these needs could be given rect, whatever its size.
+pub spec fn is_allowed(rect: Rect, screen: Screen, needs: Needs) -> Bool {
+  if needs.may_straddle { can_be_seen(rect, screen) } else { is_in_the_clear(rect, screen) }
+}
+
+// Whether the current pane has its minimum along each axis, or else as much as any place would
+// give.
+pub spec fn gives_current_its_due(layout: Layout, screen: Screen, app: App, current: Pane) -> Bool {
+  layout.get(current) is some(own) and app.needs(current) is some(needs) and every rect: Rect {
+    if is_allowed(rect, screen, needs) {
+      visible_width(own.rect, screen) >= min(needs.min_width, visible_width(rect, screen))
+        and visible_height(own.rect, screen) >= min(needs.min_height, visible_height(rect, screen))
+    }
+  }
+}
+
 // Whether each pane that's shown has the item of its latest visit, or the empty one if it had none.
 pub spec fn shows_latest_items(layout: Layout, history: [Visit]) -> Bool {
   every pane: Pane {

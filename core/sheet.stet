@@ -2,18 +2,24 @@
 import ./app { Needs }
 import ./geometry { Axis, Rect, Span, rect_of }
 import ./grid { Grid }
+import ./track { held_span_is_all_shown }
 
 // Returns a sheet's place, which is centered at the bottom of a region. The needs have to be ones
 // that most meets, where most is the largest rectangle that the pane could have.
 pub fn sheet_rect(grid: Grid, needs: Needs, most: Rect) -> Rect {
-  proved require grid.admits(most, needs.may_straddle)
-  claim grid.admits(result, needs.may_straddle)
+  proved require grid.suits(most, needs)
+  claim grid.suits(result, needs)
 
-  rect_of(sheet_span(grid, :x, needs, most), sheet_span(grid, :y, needs, most))
+  x = sheet_span(grid, :x, needs, most)
+  y = sheet_span(grid, :y, needs, most)
+  proof held_span_is_all_shown(grid.track(:x), x)
+  proof held_span_is_all_shown(grid.track(:y), y)
+  rect_of(x, y)
 }
 
 fn sheet_span(grid: Grid, axis: Axis, needs: Needs, most: Rect) -> Span {
-  claim result == most.along(axis) or grid.track(axis).admits(result, false)
+  claim result == most.along(axis)
+    or (grid.track(axis).admits(result, false) and result.length() >= needs.minimum(axis))
 
   minimum = needs.minimum(axis)
   preferred = needs.preferred(axis)

@@ -56,7 +56,7 @@ fn Track.pieces_in(self, range: Span) -> List<Span> {
     every i in 0..j { result[i].end <= result[j].start }
   }
 
-  claim if range == @bounds { result.is_empty() == @pieces.is_empty() }
+  claim if range == @bounds { result == @pieces }
 
   @pieces.map(piece => range.clip(piece.start, piece.end)).filter(piece => piece.length() > 0)
 }
@@ -65,15 +65,35 @@ fn Track.pieces_in(self, range: Span) -> List<Span> {
 pub fn Track.best_span(self, range: Span, may_straddle: Bool) -> Span? {
   claim if result is some(span) { range.contains(span) and @admits(span, may_straddle) }
   claim if range == @bounds { (result is none) == @pieces.is_empty() }
+  claim if range == @bounds and result is some(best) {
+    every span: Span {
+      if @admits(span, may_straddle) {
+        @count_shown(span.start, span.end) <= @count_shown(best.start, best.end)
+      }
+    }
+  }
 
   pieces = @pieces_in(range)
   if may_straddle {
-    return Span { start: (try pieces.first()).start, end: (try pieces.last()).end }
+    whole = Span { start: (try pieces.first()).start, end: (try pieces.last()).end }
+    prove every span: Span {
+      if range == @bounds and @admits(span, true) {
+        @count_shown(span.start, span.end) <= @count_shown(whole.start, whole.end)
+      }
+    } by {
+      counts_add(self, whole.start, span.start, span.end)
+      counts_add(self, whole.start, span.end, whole.end)
+    }
+
+    return whole
   }
 
   // Of equal pieces, the one nearest the middle keeps the panes of a three-part screen together.
   middle_twice = @bounds.start + @bounds.end
-  pieces.min_by(piece => (-piece.length(), (piece.start + piece.end - middle_twice).abs()))
+  best =
+    try pieces.min_by(piece => (-piece.length(), (piece.start + piece.end - middle_twice).abs()))
+  proof held_span_is_all_shown(self, best)
+  best
 }
 
 // Whether range is inside one piece, and so clear of every hinge.
@@ -120,6 +140,10 @@ pub fn Track.visible_length(self, range: Span) -> Length {
   prove @count_shown(done, range.end) == 0
   proof counts_add(self, range.start, done, range.end)
   total
+}
+
+pub proof fn held_span_is_all_shown(track: Track, span: Span) {
+  claim if track.holds(span) { track.count_shown(span.start, span.end) == span.length() }
 }
 
 proof fn counts_add(track: Track, start: Int, middle: Int, end: Int) {
