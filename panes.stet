@@ -3,6 +3,10 @@
 
 pub module
 
+// A panic or an endless loop in a layout would take the caller's app down with it.
+must not panic
+must terminate
+
 import ./core/app as apps
 import ./core/change
 import ./core/choose { choose }
@@ -125,6 +129,8 @@ fn check_history(app: App, history: [Visit]) fails Problem {
 }
 
 fn lay_out(screen: Screen, app: App, recents: Recents) -> Layout fails Problem {
+  require app.needs(recents.current) is not none
+
   choose(screen, app, recents) else fail :no_usable_region
 }
 

@@ -10,7 +10,7 @@ import ./rules {
   only_sheets_overlap, shows_uncovered, stays_visible,
 }
 import ./screen { Screen }
-import ./shape { Guest }
+import ./shape { Guest, most_guests }
 import ./sheet { sheet_rect }
 
 // Returns none if the screen has no usable region.
@@ -72,6 +72,7 @@ pub proof fn repeated_visit_changes_nothing(screen: Screen, app: App, history: [
 
 // Returns the panes that could join the current one, in the order in which they're offered room.
 fn companions(app: App, recents: Recents) -> List<Guest> {
+  claim result.size < most_guests
   claim every guest in result {
     guest.pane != recents.current and app.needs(guest.pane) == guest.needs
   }
@@ -86,6 +87,7 @@ fn companions(app: App, recents: Recents) -> List<Guest> {
 }
 
 fn choose_on_grid(grid: Grid, current: Guest, others: [Guest]) -> Layout? {
+  proved require others.size < most_guests
   proved require every guest in others { guest.pane != current.pane }
   claim (result is none) == grid.is_empty()
   claim if result is some(layout) { is_sound(grid, layout, current, others) }
@@ -124,13 +126,16 @@ data Party { guests: List<Guest> = [], layout: Layout = Layout {} }
 
 // Adds each candidate in turn, if it fits with those that are already in.
 fn Party.admit(self, grid: Grid, candidates: [Guest]) -> Party {
+  proved require @guests.size + candidates.size <= most_guests
   proved require seats(grid, @layout, @guests)
   claim seats(grid, result.layout, result.guests)
   claim every guest in @guests { result.guests.has(guest) }
   claim every guest in result.guests { @guests.has(guest) or candidates.has(guest) }
 
   var party = self
-  for candidate in candidates {
+  for at, candidate in candidates {
+    invariant party.guests.size <= @guests.size + at
+
     guests = party.guests + [candidate]
     if divide(grid, guests) is some(layout) { party = Party { guests, layout } }
   }
@@ -141,6 +146,7 @@ fn Party.admit(self, grid: Grid, candidates: [Guest]) -> Party {
 // Panes that don't float have first call on the room, and the current one floats if they leave too
 // little.
 fn join_or_float(grid: Grid, current: Guest, most: Rect, others: [Guest]) -> Layout {
+  proved require others.size < most_guests
   proved require grid.suits(most, current.needs)
   proved require every guest in others { guest.pane != current.pane }
   claim is_sound(grid, result, current, others)

@@ -1,11 +1,11 @@
 // Divides the screen among panes that have already been chosen.
 import ./app { Pane }
-import ./geometry { Axis, Rect, Span }
+import ./geometry { Axis, Rect, Span, longest }
 import ./grid { Grid }
 import ./layout { Layout, Placement }
 import ./rules { only_sheets_overlap }
 import ./seam { find_seams }
-import ./shape { Guest, Shape, shapes_of, stacked_side }
+import ./shape { Guest, Shape, Split, most_guests, shapes_of, stacked_side }
 
 // What counts against a layout. It's compared field by field, so the worst faults come first.
 data Cost {
@@ -18,7 +18,7 @@ data Cost {
 
 Cost is Ordered
 
-fn Cost.plus(self, other: Cost) -> Cost {
+inline fn Cost.plus(self, other: Cost) -> Cost {
   Cost {
     stacks: @stacks + other.stacks,
     blank_area: @blank_area + other.blank_area,
@@ -28,10 +28,19 @@ fn Cost.plus(self, other: Cost) -> Cost {
   }
 }
 
+// The most that this many panes could cost in an area, which keeps the sums from overflowing.
+spec fn Cost.is_bounded(self, panes: Int, area: Rect) -> Bool {
+  0 <= @stacks < panes
+    and 0 <= @gaps < panes
+    and 0 <= @straddling_panes <= panes
+    and 0 <= @blank_area <= area.width() * area.height()
+    and 0 <= @distance_from_preferred <= panes * 2 * longest
+}
+
 // The hinge axis is the one along which the plan's two parts meet at a hinge, if they do.
 data Plan { layout: Layout, cost: Cost, hinge_axis: Axis? = none }
 
-fn Plan.stacked(self) -> Plan {
+inline fn Plan.stacked(self) -> Plan {
   Plan {
     ..self,
     layout: @layout.map((_, placement) => Placement { ..placement, mode: :stacked }),
@@ -42,6 +51,7 @@ fn Plan.stacked(self) -> Plan {
 // Returns the best layout that gives every guest its minimum, if any does. The guests' order
 // doesn't matter, so nothing moves when the user steps between panes that are already showing.
 pub fn divide(grid: Grid, guests: [Guest]) -> Layout? {
+  require guests.size <= most_guests
   claim if result is some(layout) { seats(grid, layout, guests) }
 
   shapes = shapes_of(guests.sorted_by(guest => Int(guest.pane)))
@@ -52,15 +62,25 @@ pub fn divide(grid: Grid, guests: [Guest]) -> Layout? {
 fn fill(grid: Grid, shape: Shape, area: Rect) -> Plan? {
   claim if result is some(plan) { seats(grid, plan.layout, shape.guests()) }
   claim if result is some(plan) { is_inside(plan.layout, area) }
+  claim if result is some(plan) { plan.cost.is_bounded(shape.size(), area) }
+  decreases shape.size()
 
   match shape {
     :single(guest) => seat(grid, guest, area)
-    :split(axis, first, second) => {
+    :split(split) => {
+      Split { axis, first, second, .. } = split
       range = area.along(axis)
       var best: Plan? = none
-      for seam in find_seams(grid, axis, first, second, range) {
+      for seam in find_seams(grid, split, range) {
+        invariant if best is some(plan) {
+          seats(grid, plan.layout, shape.guests()) and is_inside(plan.layout, area)
+        }
+
+        invariant if best is some(plan) { plan.cost.is_bounded(shape.size(), area) }
+
         first_area = area.with_span(axis, Span { ..range, end: seam.span.start })
         second_area = area.with_span(axis, Span { ..range, start: seam.span.end })
+        proof areas_add(area, axis, seam.span)
         var before = fill(grid, first, first_area) else continue
         var after = fill(grid, second, second_area) else continue
 
@@ -89,11 +109,22 @@ fn fill(grid: Grid, shape: Shape, area: Rect) -> Plan? {
   }
 }
 
+proof fn areas_add(area: Rect, axis: Axis, seam: Span) {
+  require area.along(axis).contains(seam)
+
+  spec first = area.with_span(axis, Span { ..area.along(axis), end: seam.start })
+  spec second = area.with_span(axis, Span { ..area.along(axis), start: seam.end })
+  claim first.width() * first.height() + second.width() * second.height()
+    <= area.width() * area.height()
+}
+
 // Gives the guest as much of area as it can have, if that meets its minimum.
 fn seat(grid: Grid, guest: Guest, area: Rect) -> Plan? {
   claim if result is some(plan) {
     seats(grid, plan.layout, [guest]) and is_inside(plan.layout, area)
   }
+
+  claim if result is some(plan) { plan.cost.is_bounded(1, area) }
 
   rect = try grid.best_rect(area, guest.needs.may_straddle)
   if not grid.meets_minimum(rect, guest.needs) { return none }

@@ -2,7 +2,8 @@
 // top left corner.
 
 // Window systems give coordinates as 32-bit integers, so these types hold any that they report.
-pub type Length = Int where 0 <= it <= 0x7fff_ffff
+pub const longest = 0x7fff_ffff
+pub type Length = Int where 0 <= it <= longest
 pub type Position = Int where -0x8000_0000 <= it <= 0x7fff_ffff
 
 pub type Axis = x | y

@@ -101,6 +101,8 @@ pub proof fn grid_measures_truly(grid: Grid, screen: Screen) {
 
 // Returns where a rectangle of this grid is on the screen.
 pub fn Grid.on_screen(self, rect: Rect) -> Rect {
+  proved require @bounds().contains(rect)
+
   if @is_mirrored { rect.with_span(:x, @columns.bounds.mirror(rect.along(:x))) } else { rect }
 }
 

@@ -2,7 +2,7 @@
 // which is either a hinge or the app's gap.
 import ./geometry { Axis, Length, Span }
 import ./grid { Grid }
-import ./shape { Shape, stacked_side }
+import ./shape { Shape, Split, stacked_side }
 import ./share { first_share }
 
 pub data Seam { span: Span, is_hinge: Bool }
@@ -13,7 +13,10 @@ const most_seams = 4
 
 // Returns the seams that leave both parts their minimum along the axis, nearest to their preferred
 // sizes first. They're hinges whenever a hinge would do.
-pub fn find_seams(grid: Grid, axis: Axis, first: Shape, second: Shape, range: Span) -> List<Seam> {
+pub fn find_seams(grid: Grid, split: Split, range: Span) -> List<Seam> {
+  claim every seam in result { range.contains(seam.span) }
+
+  Split { axis, first, second, .. } = split
   earliest = earliest_end(grid, axis, first, range.start) else return []
   latest = latest_start(grid, axis, second, range) else return []
 
@@ -21,7 +24,7 @@ pub fn find_seams(grid: Grid, axis: Axis, first: Shape, second: Shape, range: Sp
     grid.track(axis).hinges().filter(hinge => earliest <= hinge.start and hinge.end <= latest)
   gap = gap_between(grid, axis, first, second)
   spare = latest - earliest - (gap else 0)
-  ideal = earliest + first_share(max(spare, 0), axis, first, second)
+  ideal = earliest + first_share(max(spare, 0), split)
   if not hinges.is_empty() {
     hinges.sort_by(hinge => (hinge.start - ideal).abs())
     return hinges.first_items(most_seams).map(hinge => Seam { span: hinge, is_hinge: true })
@@ -41,10 +44,13 @@ fn gap_between(grid: Grid, axis: Axis, first: Shape, second: Shape) -> Length? {
 // Returns where the shape ends if it's packed as tightly as it can be from start on, or none if it
 // runs off the screen.
 fn earliest_end(grid: Grid, axis: Axis, shape: Shape, start: Length) -> Length? {
+  claim if result is some(end) { start <= end }
+  decreases shape.size()
+
   track = grid.track(axis)
   match shape {
     :single(guest) => track.earliest_end(start, guest.needs.minimum(axis), guest.needs.may_straddle)
-    :split(along, first, second) => {
+    :split(Split { axis: along, first, second, .. }) => {
       end = try earliest_end(grid, axis, first, start)
       if along != axis { return max(end, try earliest_end(grid, axis, second, start)) }
       gap = gap_between(grid, axis, first, second)
@@ -56,6 +62,8 @@ fn earliest_end(grid: Grid, axis: Axis, shape: Shape, start: Length) -> Length? 
 // Returns the last place in range from which the shape still fits in it. It's a binary search,
 // since a shape that fits from one place also fits from any before it.
 fn latest_start(grid: Grid, axis: Axis, shape: Shape, range: Span) -> Length? {
+  claim if result is some(start) { start <= range.end }
+
   var low = range.start, high = range.end, found: Length? = none
   while low < high {
     middle = low + (high - low) / 2

@@ -2,25 +2,43 @@
 import ./app { Needs, Pane }
 import ./geometry { Axis }
 
+// There are only this many panes, which limits every recursion over a shape.
+pub const most_guests = 3
+
 // A pane that's a candidate for the screen.
 pub data Guest { pane: Pane, needs: Needs }
 
 pub fn Guest.floats(self) -> Bool { @needs.when_crowded == :float }
 
+pub type Shape = single(Guest) | split(Split)
+
+type GuestCount = Int where 1 <= it <= most_guests
+
 // A split along x puts its first part before its second, and one along y puts it above.
-pub type Shape = single(Guest) | split(Axis, Shape, Shape)
+pub data Split { axis: Axis, first: Shape, second: Shape, size: GuestCount }
+  where size == first.size() + second.size()
+
+// How many guests it has.
+pub fn Shape.size(self) -> GuestCount {
+  match self {
+    :single(_) => 1
+    :split(split) => split.size
+  }
+}
 
 pub spec fn Shape.guests(self) -> [Guest] {
+  claim result.size == @size()
+
   match self {
     :single(guest) => [guest]
-    :split(_, first, second) => first.guests() + second.guests()
+    :split(Split { first, second, .. }) => first.guests() + second.guests()
   }
 }
 
 // Returns every shape that keeps the guests in the order given. Where nothing else tells two apart,
 // the one that comes first is the more usual.
-// allow(deep-input): each call has fewer guests than its caller, and there are at most three.
 pub fn shapes_of(guests: [Guest]) -> List<Shape> {
+  require guests.size <= most_guests
   claim every shape in result { shape.guests() == guests }
   decreases guests.size
 
@@ -39,11 +57,20 @@ pub fn shapes_of(guests: [Guest]) -> List<Shape> {
 }
 
 fn splits_of(axis: Axis, firsts: [Shape], seconds: [Shape]) -> List<Shape> {
-  claim every shape in result {
-    shape is :split(_, first, second) and firsts.has(first) and seconds.has(second)
+  proved require every first in firsts {
+    every second in seconds { first.size() + second.size() <= most_guests }
   }
 
-  firsts.flat_map(first => seconds.map(second => Shape.split(axis, first, second)))
+  claim every shape in result {
+    shape is :split(Split { first, second, .. }) and firsts.has(first) and seconds.has(second)
+  }
+
+  firsts.flat_map(first => seconds.map(second => Shape.split(Split {
+    axis,
+    first,
+    second,
+    size: first.size() + second.size(),
+  })))
 }
 
 pub type Side = first | second
@@ -56,15 +83,19 @@ pub fn stacked_side(first: Shape, second: Shape) -> Side? {
 }
 
 fn Shape.has(self, pane: Pane) -> Bool {
+  decreases @size()
+
   match self {
     :single(guest) => guest.pane == pane
-    :split(_, first, second) => first.has(pane) or second.has(pane)
+    :split(Split { first, second, .. }) => first.has(pane) or second.has(pane)
   }
 }
 
 fn Shape.may_stack(self) -> Bool {
+  decreases @size()
+
   match self {
     :single(guest) => guest.needs.when_crowded == :stack
-    :split(_, first, second) => first.may_stack() and second.may_stack()
+    :split(Split { first, second, .. }) => first.may_stack() and second.may_stack()
   }
 }

@@ -1,18 +1,19 @@
 // Shares out the room that's left once every pane has its minimum.
-import ./geometry { Axis }
-import ./shape { Shape }
+import ./geometry { Axis, Length, longest }
+import ./shape { Shape, Split }
 
 // What a shape asks for along one axis. A pane that has no preferred size is flexible.
 data Appetite { minimum: Int, preferred: Int, flexible_panes: Int, panes: Int }
 
 // Returns how much of spare goes to the first of two neighbors. They grow toward their preferred
 // sizes together. The rest goes to the flexible panes, or to all if none is flexible.
-pub fn first_share(spare: Int, axis: Axis, first: Shape, second: Shape) -> Int {
-  require spare >= 0
+pub fn first_share(spare: Length, split: Split) -> Int {
+  claim 0 <= result <= spare
 
-  a = appetite(first, axis)
-  b = appetite(second, axis)
+  a = appetite(split.first, split.axis)
+  b = appetite(split.second, split.axis)
   a_wants = a.preferred - a.minimum
+  prove a_wants <= 2 * longest
   both_want = a_wants + b.preferred - b.minimum
   if spare < both_want { return spare * a_wants / both_want }
 
@@ -26,6 +27,10 @@ pub fn first_share(spare: Int, axis: Axis, first: Shape, second: Shape) -> Int {
 }
 
 fn appetite(shape: Shape, axis: Axis) -> Appetite {
+  claim 0 <= result.minimum <= result.preferred <= shape.size() * longest
+  claim 0 <= result.flexible_panes <= shape.size() and 1 <= result.panes <= shape.size()
+  decreases shape.size()
+
   match shape {
     :single(guest) => {
       minimum = guest.needs.minimum(axis)
@@ -37,7 +42,7 @@ fn appetite(shape: Shape, axis: Axis) -> Appetite {
         panes: 1,
       }
     }
-    :split(along, first, second) => {
+    :split(Split { axis: along, first, second, .. }) => {
       combine(appetite(first, axis), appetite(second, axis), (a, b) => {
         if along == axis { a + b } else { max(a, b) }
       })

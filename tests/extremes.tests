@@ -1,4 +1,4 @@
-// The proofs only cover calls that return, so these tests look for a panic.
+// Runs the package on the largest and oddest inputs.
 import panes { App, Hinge, Insets, Length, Needs, Pane, Screen, Visit, arrange, preview_back }
 import ./worlds { enlarged, world_of }
 
