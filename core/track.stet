@@ -166,9 +166,11 @@ pub fn Track.hinges(self) -> List<Span> {
 // visible length.
 pub fn Track.earliest_end(self, start: Length, length: Length, may_straddle: Bool) -> Length? {
   var missing = length
-  for piece in @pieces_in(@bounds.clip(start, max(start, @bounds.end))) {
-    if piece.length() >= missing { return piece.start + missing }
-    if may_straddle { missing -= piece.length() }
+  for piece in @pieces {
+    if piece.end <= start { continue }
+    part = Span { ..piece, start: max(start, piece.start) }
+    if part.length() >= missing { return part.start + missing }
+    if may_straddle { missing -= part.length() }
   }
 
   none
