@@ -37,6 +37,9 @@
   more than four hinges, the four that are nearest to their preferred sizes are compared.
 - Two panes meet at a hinge whenever they can. Three may pass one up, for a better layout.
 - A stack always includes the detail pane. The list stacks above it, and the supporting pane below.
+  If both of two panes may stack, the lower is the one that's `:stacked`.
+- Beside another pane, a stack has the largest of its panes' minimum widths and of their preferred
+  ones.
 - A sheet is centered at the bottom of the last region that suits its size best. With no preferred
   size, it's as wide as the region and half as tall. If it may straddle, and its minimum along an
   axis needs that, it takes the whole screen along that axis.

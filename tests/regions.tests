@@ -33,3 +33,9 @@ test "a screen may have no regions" {
   expect Screen { ..phone, insets: Insets { top: 500, bottom: 500 } }.regions().is_empty()
   expect Screen { ..phone, hinges: [Hinge.vertical(-1, 500)] }.regions().is_empty()
 }
+
+test "rectangles overlap only if they share a point" {
+  middle = rect(10, 10, 20, 20)
+  expect middle.overlaps(each(middle, rect(0, 0, 11, 11), rect(19, 19, 30, 30)))
+  expect not middle.overlaps(each(rect(0, 0, 10, 30), rect(20, 0, 30, 30), rect(0, 20, 30, 30)))
+}

@@ -61,6 +61,44 @@ test "of several hinges, panes meet at the one that leaves the least blank" {
     == [400, 400]
 }
 
+test "of many hinges, those nearest to the preferred widths are compared" {
+  screen = Screen { ..flat(2000), hinges: List.filled_by(19, at => Hinge.vertical(100 + at * 100)) }
+  list = Needs { preferred_width: 1320, may_straddle: true }
+  expect widths(screen, App { list, detail: Needs { min_width: 200, may_straddle: true } })
+    == [1300, 700]
+}
+
+test "four hinges are all compared, even the one that's farthest from the preferred widths" {
+  screen = Screen { ..flat(500), hinges: List.filled_by(4, at => Hinge.vertical(100 + at * 100)) }
+  list = Needs { preferred_width: 400 }
+  expect widths(screen, App { list, detail: Needs { may_straddle: true } }) == [100, 400]
+}
+
+test "of two hinges that are equally good, panes meet at the first" {
+  trifold = Screen { ..flat(1200), hinges: [Hinge.vertical(400), Hinge.vertical(800)] }
+  layout = arrange(trifold, App { list: Needs {}, detail: Needs {} }, visits([:detail]))
+  expect layout.list?.rect.left == 0 and layout.detail?.rect.left == 400
+}
+
+test "three panes don't pass up a hinge for a layout that's only as good" {
+  hinges = [Hinge.vertical(100), Hinge.vertical(400), Hinge.vertical(500, 200)]
+  row = App {
+    list: Needs { min_width: 100, may_straddle: true },
+    detail: Needs { min_width: 300, preferred_width: 300, may_straddle: true },
+    supporting: Needs { min_width: 100, preferred_width: 500 },
+  }
+
+  expect widths(Screen { ..flat(1300), hinges }, row) == [100, 400, 600]
+}
+
+test "a stack grows from the larger of its panes' minimum widths toward the larger preferred one" {
+  // The list needs the whole height, so nothing can stack under it.
+  list = Needs { min_width: 200, preferred_width: 300, min_height: 800 }
+  detail = Needs { min_width: 400, preferred_width: 600 }
+  supporting = Needs { min_width: 300, preferred_width: 700, when_crowded: :stack }
+  expect widths(flat(800), App { list, detail, supporting }) == [250, 550, 550]
+}
+
 test "the largest lengths don't overflow" {
   most = 0x7fff_ffff
   greedy = Needs { preferred_width: most, preferred_height: most }

@@ -57,3 +57,9 @@ test "all three stack, whichever was visited last" {
   list = Needs { min_width: 300, when_crowded: :stack }
   expect shown(phone, App { ..app, list }, [:supporting, :list]) == [:list, :detail, :supporting]
 }
+
+test "of two panes that may stack, the lower is the stacked one" {
+  detail = Needs { min_width: 380, when_crowded: :stack }
+  expect described(phone, App { ..app, list: none, detail }, [:detail])
+    == ["detail tiled 400x580 at (0, 0)", "supporting stacked 400x200 at (0, 600)"]
+}
