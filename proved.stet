@@ -21,21 +21,16 @@ pub proof fn going_back_can_be_seen(screen: Screen, app: App, history: [Visit]) 
       and arrange(screen, app, history[..back.history_size + 1]) returns later {
     steps = history[..back.history_size + 1]
     prove look_the_same(now, later)
-    prove steps[..steps.size - 1] == history[..back.history_size]
     one_step_can_be_seen(screen, app, steps)
-    prove differ_in_plain_sight(later, earlier, screen)
     prove earlier == back.layout
-    looks_decide(screen, now, later, earlier)
+    twin_differs_too(screen, now, later, earlier)
   }
 }
 
-proof fn looks_decide(screen: Screen, one: Layout, twin: Layout, other: Layout) {
+// A layout that looks the same as another differs from a third at the same points.
+proof fn twin_differs_too(screen: Screen, one: Layout, twin: Layout, other: Layout) {
   require look_the_same(one, twin), differ_in_plain_sight(twin, other, screen)
   claim differ_in_plain_sight(one, other, screen)
-
-  prove every pane: Pane, x: Int, y: Int {
-    differ_at(one, other, pane, x, y) == differ_at(twin, other, pane, x, y)
-  }
 }
 
 proof fn one_step_can_be_seen(screen: Screen, app: App, history: [Visit]) {

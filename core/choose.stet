@@ -48,6 +48,7 @@ pub fn choose(screen: Screen, app: App, recents: Recents) -> Layout? {
   })
 }
 
+// A visit that repeats the one before it leaves the layout as it was.
 pub proof fn repeated_visit_changes_nothing(screen: Screen, app: App, history: [Visit]) {
   require history.size >= 2, app.needs(history[history.size - 1].pane) is not none
 
@@ -133,9 +134,7 @@ fn Party.admit(self, grid: Grid, candidates: [Guest]) -> Party {
   claim every guest in result.guests { @guests.has(guest) or candidates.has(guest) }
 
   var party = self
-  for at, candidate in candidates {
-    invariant party.guests.size <= @guests.size + at
-
+  for candidate in candidates {
     guests = party.guests + [candidate]
     if divide(grid, guests) is some(layout) { party = Party { guests, layout } }
   }

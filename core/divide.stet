@@ -76,8 +76,6 @@ fn fill(grid: Grid, shape: Shape, area: Rect) -> Plan? {
           seats(grid, plan.layout, shape.guests()) and is_inside(plan.layout, area)
         }
 
-        invariant if best is some(plan) { plan.cost.is_bounded(shape.size(), area) }
-
         first_area = area.with_span(axis, Span { ..range, end: seam.span.start })
         second_area = area.with_span(axis, Span { ..range, start: seam.span.end })
         proof areas_add(area, axis, seam.span)
@@ -109,6 +107,7 @@ fn fill(grid: Grid, shape: Shape, area: Rect) -> Plan? {
   }
 }
 
+// The two sides of a seam are no larger than the area that it cuts.
 proof fn areas_add(area: Rect, axis: Axis, seam: Span) {
   require area.along(axis).contains(seam)
 

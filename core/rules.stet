@@ -200,8 +200,8 @@ pub spec fn look_the_same(one: Layout, other: Layout) -> Bool {
   }
 }
 
-// Whether one layout has the pane on top at (x, y) and the other doesn't, or has it with another
-// item or as another kind of thing. It ignores what happens to the pane anywhere else.
+// Whether one layout has the pane on top at (x, y) and the other doesn't, or they disagree on its
+// item or on whether it's a sheet. It ignores what happens to the pane anywhere else.
 pub spec fn differ_at(one: Layout, other: Layout, pane: Pane, x: Int, y: Int) -> Bool {
   if is_on_top(one, pane, x, y) and is_on_top(other, pane, x, y) {
     one.get(pane) is some(a)

@@ -69,8 +69,6 @@ pub fn Screen.regions(self) -> List<Rect> {
       every column in columns.pieces { regions.has(rect_of(column, done)) }
     }
 
-    invariant are_in_reading_order(regions)
-
     regions.append(columns.pieces.map(column => rect_of(column, row)))
   }
 
@@ -119,6 +117,7 @@ internal spec fn Screen.is_clear(self, axis: Axis, span: Span) -> Bool {
   }
 }
 
+// A track shows as many units of a span as the hinges leave of it on the screen.
 internal proof fn track_counts_what_is_visible(
   screen: Screen,
   track: Track,

@@ -13,7 +13,6 @@ pub fn first_share(spare: Length, split: Split) -> Int {
   a = appetite(split.first, split.axis)
   b = appetite(split.second, split.axis)
   a_wants = a.preferred - a.minimum
-  prove a_wants <= 2 * longest
   both_want = a_wants + b.preferred - b.minimum
   if spare < both_want { return spare * a_wants / both_want }
 

@@ -2,7 +2,6 @@
 import ./app { Needs }
 import ./geometry { Axis, Rect, Span, rect_of }
 import ./grid { Grid }
-import ./track { held_span_is_all_shown }
 
 // Returns a sheet's place, which is centered at the bottom of a region. The needs have to be ones
 // that most meets, where most is the largest rectangle that the pane could have.
@@ -10,11 +9,7 @@ pub fn sheet_rect(grid: Grid, needs: Needs, most: Rect) -> Rect {
   proved require grid.suits(most, needs)
   claim grid.suits(result, needs)
 
-  x = sheet_span(grid, :x, needs, most)
-  y = sheet_span(grid, :y, needs, most)
-  proof held_span_is_all_shown(grid.track(:x), x)
-  proof held_span_is_all_shown(grid.track(:y), y)
-  rect_of(x, y)
+  rect_of(sheet_span(grid, :x, needs, most), sheet_span(grid, :y, needs, most))
 }
 
 fn sheet_span(grid: Grid, axis: Axis, needs: Needs, most: Rect) -> Span {

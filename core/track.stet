@@ -80,9 +80,6 @@ pub fn Track.best_span(self, range: Span, may_straddle: Bool) -> Span? {
       if range == @bounds and @admits(span, true) {
         @count_shown(span.start, span.end) <= @count_shown(whole.start, whole.end)
       }
-    } by {
-      counts_add(self, whole.start, span.start, span.end)
-      counts_add(self, whole.start, span.end, whole.end)
     }
 
     return whole
@@ -131,25 +128,16 @@ pub fn Track.visible_length(self, range: Span) -> Length {
     part = range.clip(piece.start, piece.end)
     prove @count_shown(done, part.start) == 0
     prove @count_shown(part.start, part.end) == part.length()
-    proof counts_add(self, range.start, done, part.start)
-    proof counts_add(self, range.start, part.start, part.end)
     total += part.length()
     spec done = part.end
   }
 
   prove @count_shown(done, range.end) == 0
-  proof counts_add(self, range.start, done, range.end)
   total
 }
 
-pub proof fn held_span_is_all_shown(track: Track, span: Span) {
+proof fn held_span_is_all_shown(track: Track, span: Span) {
   claim if track.holds(span) { track.count_shown(span.start, span.end) == span.length() }
-}
-
-proof fn counts_add(track: Track, start: Int, middle: Int, end: Int) {
-  require start <= middle <= end
-  claim track.count_shown(start, end)
-    == track.count_shown(start, middle) + track.count_shown(middle, end)
 }
 
 // Returns what lies between each piece and the next.
