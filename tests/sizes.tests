@@ -95,8 +95,8 @@ test "a stack grows from the larger of its panes' minimum widths toward the larg
   // The list needs the whole height, so nothing can stack under it.
   list = Needs { min_width: 200, preferred_width: 300, min_height: 800 }
   detail = Needs { min_width: 400, preferred_width: 600 }
-  supporting = Needs { min_width: 300, preferred_width: 700, when_crowded: :stack }
-  expect widths(flat(800), App { list, detail, supporting }) == [250, 550, 550]
+  supporting = Needs { min_width: 300, preferred_width: 800, when_crowded: :stack }
+  expect widths(flat(800), App { list, detail, supporting }) == [240, 560, 560]
 }
 
 test "the largest lengths don't overflow" {
