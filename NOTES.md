@@ -9,14 +9,19 @@
   pane is current doesn't show, so a step that changes only that is skipped.
 - **What if hinges and insets leave no screen at all?** The current pane can't be visible then, so
   the call fails, and doesn't return an empty rectangle.
+- **Should the panes' sizes be balanced when none has a preferred size?** We don't compare them. So
+  with a hinge at 800 of 1000, three small panes get 800, 100 and 100, and not 400, 400 and 200. A
+  preferred size settles it.
 
 ## Rules that must always hold
-1. The pane that I'm in is always visible, and nothing covers it.
+1. The pane that I'm in is always visible, and nothing covers it. It has its minimum size if the
+   screen has room for that.
 2. A pane that forbids it never lies across a hinge or a fold, or under one.
-3. No other pane is shown smaller than its minimum size.
+3. No other pane is shown smaller than its minimum size, not counting what a hinge hides.
 4. Panes stay on the screen, and only a sheet lies over another pane.
 5. Going back always changes what I see, and never skips a step that would have.
 6. What I'm told that going back will change is just what it changes.
+7. Asking for a layout never crashes or hangs my app.
 
 ## Other rules
 - A pane that was never visited is shown with the empty item if there's room. Among such panes, the

@@ -88,7 +88,8 @@ Lengths are whole numbers below 2^31, in any one unit, measured from the screen'
 2. If all the panes fit, all are shown. Otherwise they're offered room in turn, most recently
    visited first, and those that float last. A current pane that floats and gets no room is a sheet.
 3. Panes keep the order list, detail, supporting. They sit side by side or across a hinge from each
-   other, and stack only if nothing else fits. They meet at a hinge where they can.
+   other, and stack only if nothing else fits. They meet at a hinge where they can, though three
+   may pass one up for a better layout.
 
 NOTES.md has the finer rules. A layout takes about 6 µs on a screen with one hinge, and going back
 takes one layout for each step that it looks at.
@@ -99,27 +100,47 @@ For every screen, app and history:
 
 - The current pane is shown, and no pane overlaps it unless it's a sheet itself. No other pane is a
   sheet, and only a sheet overlaps another pane.
+- `shown()` lists each pane that's on the screen once, with a sheet last. Drawing in that order puts
+  nothing over the current pane.
+- The current pane gets its minimum width and height, even as a sheet. If no place that it may have
+  is wide or tall enough, it gets as much as the best one would give.
+- No companion is smaller than its minimum. A sheet may cover part of one, but never all of it.
+- What a hinge hides doesn't count toward either minimum.
 - Every pane that's shown is inside the insets, isn't empty, and has corners that no hinge hides. It
   has the item of its latest visit.
 - A pane that forbids it never lies across or under a hinge or a fold.
-- A companion's rectangle is never smaller than its minimum. A sheet may cover part of it.
 - Going back lands on the latest step that looks different, and is none only if there's no such
-  step. Its layout is the one that `arrange` gives there, and its changes are just those that happen.
+  step. Its layout is the one that `arrange` gives there, and its changes are just those that
+  happen. Some of the difference is at a point that no sheet or hinge hides.
+- `regions()` lists the largest rectangles inside the insets that no hinge hides or cuts. It leaves
+  none out, and goes row by row from the top left.
 - A call fails only if the history is empty or visits a pane that the app lacks, or if no point of
   the screen is usable.
+- No call panics or runs forever.
 
-The proofs cover calls that return. Some arithmetic is checked at run time, and that it never panics
-is only tested, with generated inputs and lengths up to the largest.
+The proofs stop at these limits:
+
+- They don't say that any companion is shown, or that a pane gets more than its minimum. That's only
+  tested.
+- They don't cover running out of memory, or how long a call takes.
+- A length that's out of range, or a `Rect` that's inside out, is checked where your code makes it,
+  and panics there. Convert a number from outside with `Length.of`, which returns none.
+- Some checks are still in the built code, though they're proved never to fail. A caller's own
+  `must not panic` doesn't take that proof into account, so use `must only panic explicitly`.
+
+core/rules.stet defines the terms that the claims use.
 
 ## What's only tested
 
-On thousands of small screens, against a model that tries every cut:
+On thousands of small screens, against models that try every cut:
 
 - A pane is hidden, stacked or floated only when the rules above leave it no better place.
-- What a hinge hides doesn't count toward a minimum, and the current pane gets its own if it can.
+- The layout is the best by the order in NOTES.md, and each pane takes the right region.
+- Panes in a row or a stack fill their region, and share it by their preferred sizes.
+- A sheet is in the right place, and only a pane that may stack is `:stacked`.
 - Panes keep their gap, and right to left is an exact mirror image.
 - Nothing moves when the user steps to a pane that's already showing, unless the pane that they
   leave was a sheet or below its minimum.
 
-Preferred sizes, the choice of region, a sheet's place, the order of `shown()` and `regions()` are
-tested by examples.
+Only examples test the width of a stack that's beside another pane, which of two equally good
+layouts is chosen, and the choice among more than three hinges on one axis.
