@@ -1,4 +1,4 @@
-import panes { App, Needs, Screen }
+import panes { App, Insets, Needs, Screen }
 import ./helpers { book, described, flat, laptop, phone, shown }
 
 const app = App {
@@ -62,4 +62,44 @@ test "of two panes that may stack, the lower is the stacked one" {
   detail = Needs { min_width: 380, when_crowded: :stack }
   expect described(phone, App { ..app, list: none, detail }, [:detail])
     == ["detail tiled 400x580 at (0, 0)", "supporting stacked 400x200 at (0, 600)"]
+}
+
+// A bar on one side leaves a book with a page that's 400 wide and one that's 352.
+const narrow_right = Screen { ..book, insets: Insets { right: 48 } }
+const narrow_left = Screen { ..book, insets: Insets { left: 48 } }
+
+const wide_stacker = Needs { min_width: 360, when_crowded: :stack }
+
+test "a pane that's too wide for the detail pane's page doesn't stack on the other page" {
+  detail = Needs { min_width: 320 }
+  other = Needs { min_width: 280 }
+  expect described(narrow_right, App { list: other, detail, supporting: wide_stacker }, [:detail])
+    == ["list tiled 400x700 at (0, 0)", "detail tiled 352x700 at (440, 0)"]
+
+  expect described(narrow_left, App { list: wide_stacker, detail, supporting: other }, [
+    :supporting,
+    :detail,
+  ]) == ["detail tiled 352x700 at (48, 0)", "supporting tiled 400x700 at (440, 0)"]
+}
+
+test "two panes share a page if a third can only stack with them there" {
+  small = Needs { min_width: 150 }
+  expect described(narrow_right, App { list: small, detail: small, supporting: wide_stacker }, [
+    :detail,
+  ])
+    == [
+      "list tiled 200x350 at (0, 0)",
+      "detail tiled 200x350 at (200, 0)",
+      "supporting stacked 400x350 at (0, 350)",
+    ]
+}
+
+test "a pane stacks on the detail pane's page, though the list has the first" {
+  list = Needs { min_width: 500, may_straddle: true }
+  detail = Needs { min_width: 300 }
+  expect described(book, App { list, detail, supporting: wide_stacker }, [:detail]) == [
+    "list tiled 540x350 at (0, 0)",
+    "detail tiled 300x350 at (540, 0)",
+    "supporting stacked 400x350 at (440, 350)",
+  ]
 }
