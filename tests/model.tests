@@ -4,11 +4,14 @@ import panes {
   App, Hinge, Insets, Layout, Mode, Needs, Orientation, Pane, Rect, Screen, Visit, arrange,
   preview_back,
 }
-import ./worlds { World, world_of }
+import ./worlds { World, crowded_world_of, world_of }
 
 const world_count = 4000
+const crowded_world_count = 1500
 
 pub data Range { start: Int, end: Int }
+
+pub fn overlap(a: Range, b: Range) -> Bool { a.start < b.end and b.start < a.end }
 
 // An axis is named by the orientation of the hinges that cut it.
 pub data Area { x: Range, y: Range }
@@ -160,7 +163,9 @@ fn is_usable(screen: Screen) -> Bool { has_room(screen, whole(screen), Needs {})
 pub fn layout_of(world: World) -> Layout { arrange(world.screen, world.app, world.history) }
 
 pub fn usable_worlds() -> List<World> {
-  List.filled_by(world_count, seed => world_of(seed)).filter(world => is_usable(world.screen))
+  worlds = List.filled_by(world_count, seed => world_of(seed))
+    + List.filled_by(crowded_world_count, seed => crowded_world_of(seed))
+  worlds.filter(world => is_usable(world.screen))
 }
 
 test "a call fails only on a screen with no visible point" {

@@ -1,6 +1,8 @@
 // Checks where sheets go and which panes are called stacked, on the small worlds.
 import panes { Needs, Orientation, Pane, Screen }
-import ./model { Area, Range, area_of, current_member, layout_of, runs, usable_worlds, whole }
+import ./model {
+  Area, Range, area_of, current_member, layout_of, overlap, runs, usable_worlds, whole,
+}
 import ./worlds { World }
 
 fn length(range: Range) -> Int { range.end - range.start }
@@ -73,7 +75,8 @@ test "a sheet is centered at the bottom of the last region that suits it best" {
 // Whether one area is above the other with just the gap between them, inside one run.
 fn is_stack(world: World, upper: Area, lower: Area) -> Bool {
   rows = runs(world.screen, :horizontal, whole(world.screen).y)
-  upper.y.end + world.app.gap == lower.y.start
+  overlap(upper.x, lower.x)
+    and upper.y.end + world.app.gap == lower.y.start
     and rows.any(row => row.start < upper.y.end and lower.y.start < row.end)
 }
 
@@ -97,4 +100,22 @@ test "a stacked pane is one that may stack, and is above or below another with n
   }
 
   expect stacks >= 100
+}
+
+test "the list is only stacked on the supporting pane if the detail pane is above or below one" {
+  var stacks = 0
+  for world in usable_worlds() {
+    layout = layout_of(world)
+    if layout.shown().any(((_, placement)) => placement.mode == :sheet) { continue }
+
+    list = area_of(layout.list?.rect else continue)
+    supporting = area_of(layout.supporting?.rect else continue)
+    if not is_stack(world, list, supporting) { continue }
+
+    stacks += 1
+    detail = area_of(layout.detail?.rect else panic("a stack includes the detail pane"))
+    expect overlap(detail.x, list.x) or overlap(detail.x, supporting.x)
+  }
+
+  expect stacks >= 50
 }

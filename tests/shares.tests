@@ -1,6 +1,6 @@
 // Checks the sizes of panes that share a region, against shares that are worked out in floats.
 import panes { Orientation }
-import ./model { Range, area_of, current_member, layout_of, runs, usable_worlds, whole }
+import ./model { Range, area_of, current_member, layout_of, overlap, runs, usable_worlds, whole }
 import ./worlds { World, enlarged }
 
 // The worlds are enlarged, so that a wrong share can't pass for rounding.
@@ -53,8 +53,6 @@ fn fair_length(one: Sharer, row: [Sharer], room: Int) -> F64 {
 
   F64(one.minimum + one.want()) + extra
 }
-
-fn overlap(a: Range, b: Range) -> Bool { a.start < b.end and b.start < a.end }
 
 // Returns the panes that lie in a line along the run, if they have it to themselves. Any other pane
 // has to be clear of the run, or cross all of it elsewhere.

@@ -24,6 +24,39 @@ pub fn world_of(seed: Int) -> World {
   World { screen, app, history }
 }
 
+// Three wide panes that mostly stack, on a screen that hinges divide. Few other worlds have a stack
+// of three that meets a hinge.
+pub fn crowded_world_of(seed: Int) -> World {
+  var rng = random.new(seed)
+  width = 7 + rng.below(6)
+  height = 4 + rng.below(4)
+  var hinges = List<Hinge>()
+  for _ in 0..=rng.below(2) {
+    hinges.push(Hinge.vertical(1 + rng.below(width - 1), rng.below(2)))
+  }
+
+  if rng.below(3) == 0 { hinges.push(Hinge.horizontal(1 + rng.below(height - 1))) }
+
+  app = App {
+    list: crowded_needs(edit rng),
+    detail: crowded_needs(edit rng),
+    supporting: crowded_needs(edit rng),
+    gap: rng.below(2),
+  }
+
+  history = List.filled_by(3, _ => Visit { pane: Pane.all[rng.below(3)] })
+  World { screen: Screen { width, height, hinges }, app, history }
+}
+
+fn crowded_needs(edit rng: Rng) -> Needs {
+  Needs {
+    ..some_needs(edit rng),
+    min_width: 1 + rng.below(7),
+    when_crowded: if rng.below(3) == 0 { :hide } else { :stack },
+    waits_for_visit: false,
+  }
+}
+
 // Its hinges may overlap, and may be outside it.
 fn some_screen(edit rng: Rng) -> Screen {
   width = rng.below(15)
