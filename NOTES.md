@@ -43,6 +43,8 @@
 - Two panes meet at a hinge whenever they can. Three may pass one up, for a better layout.
 - A stack always includes the detail pane. The list stacks above it, and the supporting pane below.
   If both of two panes may stack, the lower is the one that's `:stacked`.
+- A pane that's stacked with two that are side by side lies above or below both. If it can't
+  straddle, those two meet in its column of regions, which is the largest one that they can meet in.
 - Beside another pane, a stack has the largest of its panes' minimum widths and of their preferred
   ones.
 - A sheet is centered at the bottom of the last region that suits its size best. With no preferred

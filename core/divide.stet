@@ -55,23 +55,24 @@ pub fn divide(grid: Grid, guests: [Guest]) -> Layout? {
   claim if result is some(layout) { seats(grid, layout, guests) }
 
   shapes = shapes_of(guests.sorted_by(guest => Int(guest.pane)))
-  plans = shapes.filter_map(shape => fill(grid, shape, grid.bounds()))
+  plans = shapes.filter_map(shape => fill(grid, shape, grid.bounds(), none))
   plans.min_by(plan => plan.cost)?.layout
 }
 
-fn fill(grid: Grid, shape: Shape, area: Rect) -> Plan? {
+// If there's a column, every pane has to reach it.
+fn fill(grid: Grid, shape: Shape, area: Rect, column: Span?) -> Plan? {
   claim if result is some(plan) { seats(grid, plan.layout, shape.guests()) }
   claim if result is some(plan) { is_inside(plan.layout, area) }
   claim if result is some(plan) { plan.cost.is_bounded(shape.size(), area) }
   decreases shape.size()
 
   match shape {
-    :single(guest) => seat(grid, guest, area)
+    :single(guest) => seat(grid, guest, area, column)
     :split(split) => {
       Split { axis, first, second, .. } = split
       range = area.along(axis)
       var best: Plan? = none
-      for seam in find_seams(grid, split, range) {
+      for seam in find_seams(grid, split, area, column) {
         invariant if best is some(plan) {
           seats(grid, plan.layout, shape.guests()) and is_inside(plan.layout, area)
         }
@@ -79,8 +80,8 @@ fn fill(grid: Grid, shape: Shape, area: Rect) -> Plan? {
         first_area = area.with_span(axis, Span { ..range, end: seam.span.start })
         second_area = area.with_span(axis, Span { ..range, start: seam.span.end })
         proof areas_add(area, axis, seam.span)
-        var before = fill(grid, first, first_area) else continue
-        var after = fill(grid, second, second_area) else continue
+        var before = fill(grid, first, first_area, seam.column) else continue
+        var after = fill(grid, second, second_area, seam.column) else continue
 
         // The shares at this gap counted a pane that's beyond a hinge. Another shape has the same
         // row, and cuts at that hinge first.
@@ -118,14 +119,19 @@ proof fn areas_add(area: Rect, axis: Axis, seam: Span) {
 }
 
 // Gives the guest as much of area as it can have, if that meets its minimum.
-fn seat(grid: Grid, guest: Guest, area: Rect) -> Plan? {
+fn seat(grid: Grid, guest: Guest, area: Rect, column: Span?) -> Plan? {
   claim if result is some(plan) {
     seats(grid, plan.layout, [guest]) and is_inside(plan.layout, area)
   }
 
   claim if result is some(plan) { plan.cost.is_bounded(1, area) }
 
-  rect = try grid.best_rect(area, guest.needs.may_straddle)
+  var within = area
+  if column is some(span) and not guest.needs.may_straddle {
+    within = area.with_span(:x, area.along(:x).clip(span.start, span.end))
+  }
+
+  rect = try grid.best_rect(within, guest.needs.may_straddle)
   if not grid.meets_minimum(rect, guest.needs) { return none }
 
   cost = Cost {

@@ -1,24 +1,26 @@
 // Finds where to cut an area for the two parts of a split. What lies between them is their seam,
 // which is either a hinge or the app's gap.
-import ./geometry { Axis, Length, Span }
+import ./geometry { Axis, Length, Rect, Span }
 import ./grid { Grid }
 import ./shape { Shape, Split, stacked_side }
 import ./share { first_share }
 
-pub data Seam { span: Span, is_hinge: Bool }
+// The column, if there is one, is a piece of the x axis that every pane on both sides has to reach.
+pub data Seam { span: Span, is_hinge: Bool, column: Span? = none }
 
 // Each seam that's offered gets laid out in full, so with no limit the work would grow as the cube
 // of the number of hinges. Devices have one or two.
 const most_seams = 4
 
 // Returns the seams that leave both parts their minimum along the axis, nearest to their preferred
-// sizes first. They're hinges whenever a hinge would do.
-pub fn find_seams(grid: Grid, split: Split, range: Span) -> List<Seam> {
-  claim every seam in result { range.contains(seam.span) }
+// sizes first. They're hinges whenever a hinge would do, unless both parts have to reach a column.
+pub fn find_seams(grid: Grid, split: Split, area: Rect, column: Span?) -> List<Seam> {
+  claim every seam in result { area.along(split.axis).contains(seam.span) }
 
   Split { axis, first, second, .. } = split
-  earliest = earliest_end(grid, axis, first, range.start) else return []
-  latest = latest_start(grid, axis, second, range) else return []
+  var leeway = leeway_of(grid, split, area.along(axis)) else return []
+  if column is some(span) { leeway = leeway.within(span, split) }
+  Leeway { earliest, latest } = leeway
 
   var hinges =
     grid.track(axis).hinges().filter(hinge => earliest <= hinge.start and hinge.end <= latest)
@@ -33,7 +35,53 @@ pub fn find_seams(grid: Grid, split: Split, range: Span) -> List<Seam> {
   // No hinge is between earliest and latest, so the two are in one region.
   length = gap else return []
   if spare < 0 { return [] }
-  [Seam { span: Span { start: ideal, end: ideal + length }, is_hinge: false }]
+  seam = Seam { span: Span { start: ideal, end: ideal + length }, is_hinge: false, column }
+  row = row_needing_column(split) else return [seam]
+  [Seam { ..seam, column: column_for(grid, row, area.along(:x)) else return [] }]
+}
+
+// The first place where a split's first part could end, and the last where its second could begin.
+data Leeway { earliest: Int, latest: Int }
+
+fn leeway_of(grid: Grid, split: Split, range: Span) -> Leeway? {
+  Leeway {
+    earliest: try earliest_end(grid, split.axis, split.first, range.start),
+    latest: try latest_start(grid, split.axis, split.second, range),
+  }
+}
+
+// What's left of a row's leeway if both of its panes have to reach the column.
+fn Leeway.within(self, column: Span, row: Split) -> Leeway {
+  Leeway {
+    earliest: max(@earliest, column.start + foothold(row.first)),
+    latest: min(@latest, column.end - foothold(row.second)),
+  }
+}
+
+// How much a pane needs of a column that it has to reach.
+fn foothold(shape: Shape) -> Length {
+  if shape is :single(guest) and not guest.needs.may_straddle { guest.needs.minimum(:x) } else { 1 }
+}
+
+// Returns the two panes that are side by side, if the split stacks them with a third that can't
+// straddle. Left to take the largest region, that one could end up above or below just one of them.
+fn row_needing_column(split: Split) -> Split? {
+  (row, lone) = match (split.first, split.second) {
+    (:split(row), :single(lone)) | (:single(lone), :split(row)) => (row, lone)
+    else => return none
+  }
+
+  if split.axis == :y and row.axis == :x and not lone.needs.may_straddle { row } else { none }
+}
+
+// Returns the largest column in which the row's two panes could meet.
+fn column_for(grid: Grid, row: Split, range: Span) -> Span? {
+  leeway = try leeway_of(grid, row, range)
+  track = grid.track(:x)
+  track.largest(track.pieces.filter(column => {
+    Leeway { earliest, latest } = leeway.within(column, row)
+    earliest + grid.gap <= latest
+  }))
 }
 
 // Returns the room to leave between two parts in one region, or none if only a hinge may part them.

@@ -85,12 +85,15 @@ pub fn Track.best_span(self, range: Span, may_straddle: Bool) -> Span? {
     return whole
   }
 
-  // Of equal pieces, the one nearest the middle keeps the panes of a three-part screen together.
-  middle_twice = @bounds.start + @bounds.end
-  best =
-    try pieces.min_by(piece => (-piece.length(), (piece.start + piece.end - middle_twice).abs()))
+  best = try @largest(pieces)
   proof held_span_is_all_shown(self, best)
   best
+}
+
+// Of equal pieces, the one nearest the middle keeps the panes of a three-part screen together.
+pub fn Track.largest(self, pieces: [Span]) -> Span? {
+  middle_twice = @bounds.start + @bounds.end
+  pieces.min_by(piece => (-piece.length(), (piece.start + piece.end - middle_twice).abs()))
 }
 
 // Whether range is inside one piece, and so clear of every hinge.

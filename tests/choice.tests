@@ -2,8 +2,8 @@
 // the best of them. It calls none of the package's own geometry.
 import panes { Orientation, Screen }
 import ./model {
-  Area, Member, Range, all_stack, area_of, expected_members, has_room, is_at_hinge, layout_of, room,
-  runs, usable_worlds, whole,
+  Area, Member, Range, all_stack, area_of, expected_members, has_room, is_at_hinge, layout_of,
+  needs_column, reaching, room, runs, usable_worlds, whole,
 }
 import ./worlds { World }
 
@@ -25,21 +25,26 @@ fn taken(screen: Screen, axis: Orientation, side: Range, may_straddle: Bool) -> 
     return Range { start: all[0].start, end: all[all.size - 1].end }
   }
 
+  best_first(screen, axis, all)[0]
+}
+
+fn best_first(screen: Screen, axis: Orientation, all: [Range]) -> List<Range> {
   bounds = whole(screen).range(axis)
   all.sorted_by(run => {
     (run.start - run.end, ((run.start - bounds.start) - (bounds.end - run.end)).abs(), run.start)
-  })[0]
+  })
 }
 
 fn visible(screen: Screen, area: Area, axis: Orientation) -> Int {
   room(screen, axis, area.range(axis), true)
 }
 
-fn alone(screen: Screen, side: Area, member: Member) -> Candidate {
+// The pane may use this part of its side.
+fn alone(screen: Screen, side: Area, part: Area, member: Member) -> Candidate {
   needs = member.needs
   area = Area {
-    x: taken(screen, :vertical, side.x, needs.may_straddle),
-    y: taken(screen, :horizontal, side.y, needs.may_straddle),
+    x: taken(screen, :vertical, part.x, needs.may_straddle),
+    y: taken(screen, :horizontal, part.y, needs.may_straddle),
   }
 
   width = visible(screen, area, :vertical)
@@ -59,10 +64,11 @@ fn distance(length: Int, minimum: Int, preferred: Int?) -> Int {
 }
 
 // Every way to seat the members by cutting area in two, and then each part in turn.
-fn cuts(world: World, area: Area, members: [Member]) -> List<Candidate> {
+fn cuts(world: World, area: Area, members: [Member], column: Range? = none) -> List<Candidate> {
   if members is [only] {
-    if not has_room(world.screen, area, only.needs) { return [] }
-    return [alone(world.screen, area, only)]
+    part = reaching(area, column, only.needs) else return []
+    if not has_room(world.screen, part, only.needs) { return [] }
+    return [alone(world.screen, area, part, only)]
   }
 
   var all = List<Candidate>()
@@ -78,9 +84,21 @@ fn cuts(world: World, area: Area, members: [Member]) -> List<Candidate> {
         hinge = if is_at_hinge(world.screen, axis, at) { at } else { none }
         if hinge is none and axis == :horizontal and not can_stack { continue }
         start = hinge else (at + world.app.gap)
-        seconds = cuts(world, area.with_range(axis, Range { ..range, start }), after)
-        for first in cuts(world, area.with_range(axis, Range { ..range, end: at }), before) {
-          for second in seconds { all.push(joined(first, second, axis, hinge)) }
+        var columns: List<Range?> = [column]
+        if axis == :horizontal and hinge is none and needs_column(before, after) {
+          columns = best_first(world.screen, :vertical, runs(world.screen, :vertical, area.x))
+            .map(run => some(run))
+        }
+
+        // Each shape takes the best column that it fits in.
+        var placed = Set<Text>()
+        for shared in columns {
+          seconds = cuts(world, area.with_range(axis, Range { ..range, start }), after, shared)
+          found = cuts(world, area.with_range(axis, Range { ..range, end: at }), before, shared)
+            .flat_map(first => seconds.map(second => joined(first, second, axis, hinge)))
+            .filter(one => not placed.has(one.shape))
+          placed.extend(found.map(one => one.shape))
+          all.extend(found)
         }
       }
     }

@@ -81,9 +81,36 @@ pub fn has_room(screen: Screen, area: Area, needs: Needs) -> Bool {
 
 pub data Member { pane: Pane, needs: Needs }
 
+// Returns the part of area that a pane may use if it has to reach the column, or none if it can't.
+pub fn reaching(area: Area, column: Range?, needs: Needs) -> Area? {
+  range = column else return area
+  if not overlap(area.x, range) { return none }
+  if needs.may_straddle { return area }
+  Area {
+    ..area,
+    x: Range { start: max(area.x.start, range.start), end: min(area.x.end, range.end) },
+  }
+}
+
+// Whether a stack of these two parts has one pane that can't straddle, and two that have to reach
+// it.
+pub fn needs_column(before: [Member], after: [Member]) -> Bool {
+  lone = if before.size == 1 { before[0] } else { after[0] }
+  before.size + after.size == 3 and not lone.needs.may_straddle
+}
+
 // Whether some cuts of area give every member its minimum. They're in screen order along x.
-fn fits(world: World, area: Area, members: [Member], may_stack: Bool) -> Bool {
-  if members is [only] { return has_room(world.screen, area, only.needs) }
+fn fits(
+  world: World,
+  area: Area,
+  members: [Member],
+  may_stack: Bool,
+  column: Range? = none,
+) -> Bool {
+  if members is [only] {
+    return reaching(area, column, only.needs) is some(part)
+      and has_room(world.screen, part, only.needs)
+  }
 
   for split in 1..members.size {
     before = members[..split]
@@ -104,9 +131,16 @@ fn fits(world: World, area: Area, members: [Member], may_stack: Bool) -> Bool {
           start: if at_hinge { at } else { at + world.app.gap },
         })
 
-        if fits(world, if is_flipped { high } else { low }, before, may_stack)
-            and fits(world, if is_flipped { low } else { high }, after, may_stack) {
-          return true
+        var columns: List<Range?> = [column]
+        if axis == :horizontal and not at_hinge and needs_column(before, after) {
+          columns = runs(world.screen, :vertical, area.x).map(run => some(run))
+        }
+
+        for shared in columns {
+          if fits(world, if is_flipped { high } else { low }, before, may_stack, shared)
+              and fits(world, if is_flipped { low } else { high }, after, may_stack, shared) {
+            return true
+          }
         }
       }
     }
