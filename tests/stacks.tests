@@ -103,3 +103,14 @@ test "a pane stacks on the detail pane's page, though the list has the first" {
     "supporting stacked 400x350 at (440, 350)",
   ]
 }
+
+test "a pane that's beside a stack, and ends at a fold, isn't called stacked" {
+  list = Needs { min_width: 300, when_crowded: :stack }
+  detail = Needs { min_width: 400, min_height: 600, may_straddle: true, when_crowded: :stack }
+  supporting = Needs { min_width: 700, min_height: 240 }
+  expect described(laptop, App { list, detail, supporting }, [:detail]) == [
+    "list tiled 300x420 at (0, 0)",
+    "detail stacked 400x600 at (300, 0)",
+    "supporting tiled 700x240 at (0, 600)",
+  ]
+}
