@@ -4,7 +4,7 @@ import panes {
   App, Hinge, Insets, Layout, Mode, Needs, Orientation, Pane, Rect, Screen, Visit, arrange,
   preview_back,
 }
-import ./worlds { World, crowded_world_of, world_of }
+import ./worlds { World, crowded_world_of, tall_world_of, world_of }
 
 const world_count = 4000
 const crowded_world_count = 1500
@@ -199,6 +199,7 @@ pub fn layout_of(world: World) -> Layout { arrange(world.screen, world.app, worl
 pub fn usable_worlds() -> List<World> {
   worlds = List.filled_by(world_count, seed => world_of(seed))
     + List.filled_by(crowded_world_count, seed => crowded_world_of(seed))
+    + List.filled_by(crowded_world_count, seed => tall_world_of(seed))
   worlds.filter(world => is_usable(world.screen))
 }
 

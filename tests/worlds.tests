@@ -48,6 +48,24 @@ pub fn crowded_world_of(seed: Int) -> World {
   World { screen: Screen { width, height, hinges }, app, history }
 }
 
+// The same, on a screen that a fold cuts into rows. One pane is taller than either row.
+pub fn tall_world_of(seed: Int) -> World {
+  world = crowded_world_of(seed)
+  screen = Screen { ..world.screen, height: 8, hinges: [Hinge.horizontal(4)] }
+  app = world.app
+  World {
+    ..world,
+    screen,
+    app: match seed % 3 {
+      0 => App { ..app, list: app.list.map(needs => tall(needs)) }
+      1 => App { ..app, detail: tall(app.detail) }
+      else => App { ..app, supporting: app.supporting.map(needs => tall(needs)) }
+    },
+  }
+}
+
+fn tall(needs: Needs) -> Needs { Needs { ..needs, min_height: 5, may_straddle: true } }
+
 fn crowded_needs(edit rng: Rng) -> Needs {
   Needs {
     ..some_needs(edit rng),
