@@ -40,10 +40,14 @@ spec fn Cost.is_bounded(self, panes: Int, area: Rect) -> Bool {
 // The hinge axis is the one along which the plan's two parts meet at a hinge, if they do.
 data Plan { layout: Layout, cost: Cost, hinge_axis: Axis? = none }
 
-inline fn Plan.stacked(self) -> Plan {
+// A pane that a hinge parts from the seam is only beside the stack, so it keeps its mode.
+inline fn Plan.stacked(self, grid: Grid, seam: Span) -> Plan {
   Plan {
     ..self,
-    layout: @layout.map((_, placement) => Placement { ..placement, mode: :stacked }),
+    layout: @layout.map((_, placement) => {
+      is_in_stack = grid.track(:y).share_a_piece(placement.rect.along(:y), seam)
+      Placement { ..placement, mode: if is_in_stack { :stacked } else { placement.mode } }
+    }),
     cost: Cost { ..@cost, stacks: @cost.stacks + 1 },
   }
 }
@@ -91,8 +95,8 @@ fn fill(grid: Grid, shape: Shape, area: Rect, column: Span?) -> Plan? {
 
         if axis == :y and not seam.is_hinge {
           match try stacked_side(first, second) {
-            :first => before = before.stacked()
-            :second => after = after.stacked()
+            :first => before = before.stacked(grid, seam.span)
+            :second => after = after.stacked(grid, seam.span)
           }
         }
 

@@ -99,6 +99,10 @@ pub fn Track.largest(self, pieces: [Span]) -> Span? {
 // Whether range is inside one piece, and so clear of every hinge.
 pub fn Track.holds(self, range: Span) -> Bool { @pieces.any(piece => piece.contains(range)) }
 
+pub fn Track.share_a_piece(self, one: Span, other: Span) -> Bool {
+  @pieces.any(piece => piece.overlaps(one) and piece.overlaps(other))
+}
+
 // Whether a pane could have this span. Even one that may straddle begins and ends in the open.
 pub spec fn Track.admits(self, span: Span, may_straddle: Bool) -> Bool {
   span.start < span.end
