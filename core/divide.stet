@@ -94,7 +94,7 @@ fn fill(grid: Grid, shape: Shape, area: Rect, column: Span?) -> Plan? {
         }
 
         if axis == :y and not seam.is_hinge {
-          match try stacked_side(first, second) {
+          match stacked_side(first, second) else never {
             :first => before = before.stacked(grid, seam.span)
             :second => after = after.stacked(grid, seam.span)
           }

@@ -16,6 +16,9 @@ const most_seams = 4
 // sizes first. They're hinges whenever a hinge would do, unless both parts have to reach a column.
 pub fn find_seams(grid: Grid, split: Split, area: Rect, column: Span?) -> List<Seam> {
   claim every seam in result { area.along(split.axis).contains(seam.span) }
+  claim every seam in result {
+    seam.is_hinge or split.axis == :x or stacked_side(split.first, split.second) is not none
+  }
 
   Split { axis, first, second, .. } = split
   var leeway = leeway_of(grid, split, area.along(axis)) else return []
