@@ -88,8 +88,8 @@ Lengths are whole numbers below 2^31, in any one unit, measured from the screen'
 2. If all the panes fit, all are shown. Otherwise they're offered room in turn, most recently
    visited first, and those that float last. A current pane that floats and gets no room is a sheet.
 3. Panes keep the order list, detail, supporting. They sit side by side or across a hinge from each
-   other, and stack only if nothing else fits. They meet at a hinge where they can, though three
-   may pass one up for a better layout.
+   other, and stack only if nothing else fits. They meet at a hinge where they can, unless
+   that makes for a worse layout or leaves a pane out.
 
 NOTES.md has the finer rules. A layout takes about 6 µs on a screen with one hinge, and going back
 takes one layout for each step that it looks at.
@@ -104,7 +104,7 @@ For every screen, app and history:
   nothing over the current pane.
 - The current pane gets its minimum width and height, even as a sheet. If no place that it may have
   is wide or tall enough, it gets as much as the best one would give.
-- No companion is smaller than its minimum. A sheet may cover part of one, but never all of it.
+- No companion is smaller than its minimum. A sheet may cover all but a sliver of one.
 - What a hinge hides doesn't count toward either minimum.
 - Every pane that's shown is inside the insets, isn't empty, and has corners that no hinge hides. It
   has the item of its latest visit.
@@ -120,8 +120,9 @@ For every screen, app and history:
 
 The proofs stop at these limits:
 
-- They don't say that any companion is shown, or that a pane gets more than its minimum. That's only
-  tested.
+- They don't say that any companion is shown, or that a pane gets more than its minimum. Nor do they say
+  that `when_crowded` and `waits_for_visit` are obeyed, or which reason a call fails with. That's
+  only tested.
 - They don't cover running out of memory, or how long a call takes.
 - A length that's out of range, or a `Rect` that's inside out, is checked where your code makes it,
   and panics there. Convert a number from outside with `Length.of`, which returns none.
@@ -137,7 +138,9 @@ On thousands of small screens, against models that try every cut:
 - A pane is hidden, stacked or floated only when the rules above leave it no better place.
 - The layout is the best by the order in NOTES.md, and each pane takes the right region.
 - Panes in a row or a stack fill their region, and share it by their preferred sizes.
-- A sheet is in the right place, and only a pane that may stack is `:stacked`.
+- A sheet is in the right place.
+- A `:stacked` pane is one that may stack, and is right above or below another in its region. The
+  detail pane is in the column of every stack.
 - Panes keep their gap, and right to left is an exact mirror image.
 - Nothing moves when the user steps to a pane that's already showing, unless the pane that they
   leave was a sheet or below its minimum.

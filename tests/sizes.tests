@@ -91,6 +91,12 @@ test "three panes don't pass up a hinge for a layout that's only as good" {
   expect widths(Screen { ..flat(1300), hinges }, row) == [100, 400, 600]
 }
 
+test "two panes sit side by side if meeting at a horizontal hinge would leave more blank" {
+  screen = Screen { ..flat(1200), hinges: [Hinge.horizontal(100), Hinge.horizontal(700)] }
+  list = Needs { min_height: 200, preferred_width: 300 }
+  expect widths(screen, App { list, detail: Needs { may_straddle: true } }) == [300, 900]
+}
+
 test "a stack grows from the larger of its panes' minimum widths toward the larger preferred one" {
   // The list needs the whole height, so nothing can stack under it.
   list = Needs { min_width: 200, preferred_width: 300, min_height: 800 }
