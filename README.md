@@ -120,9 +120,9 @@ For every screen, app and history:
 
 The proofs stop at these limits:
 
-- They don't say that any companion is shown, or that a pane gets more than its minimum. Nor do they say
-  that `when_crowded` and `waits_for_visit` are obeyed, or which reason a call fails with. That's
-  only tested.
+- They don't say that any companion is shown, that a pane gets more than its minimum, that
+  `when_crowded` and `waits_for_visit` are obeyed, or which reason a call fails with. Those are only
+  tested.
 - They don't cover running out of memory, or how long a call takes.
 - A length that's out of range, or a `Rect` that's inside out, is checked where your code makes it,
   and panics there. Convert a number from outside with `Length.of`, which returns none.

@@ -22,6 +22,8 @@ pub proof fn going_back_can_be_seen(screen: Screen, app: App, history: [Visit]) 
     steps = history[..back.history_size + 1]
     prove look_the_same(now, later)
     one_step_can_be_seen(screen, app, steps)
+
+    // The step that going back stops at is the one whose layout it returns.
     prove earlier == back.layout
     twin_differs_too(screen, now, later, earlier)
   }
