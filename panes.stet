@@ -9,12 +9,14 @@ must terminate
 
 import ./core/app as apps
 import ./core/change
-import ./core/choose { choose }
+import ./core/choose { choose, choose_tiling }
+import ./core/divider
 import ./core/geometry
 import ./core/history as histories { Recents, stepping_back_is_exact }
 import ./core/layout as layouts
 import ./core/rules
 import ./core/screen as screens
+import ./core/tiling { Tiling }
 
 pub type Length = geometry.Length
 pub type Position = geometry.Position
@@ -36,6 +38,8 @@ pub type Layout = layouts.Layout
 pub type Placement = layouts.Placement
 pub type Mode = layouts.Mode
 pub type Change = change.Change
+
+pub type Divider = divider.Divider
 
 pub type Problem = no_usable_region | empty_history | no_such_pane(Pane)
 
@@ -121,6 +125,12 @@ pub fn changes_between(from: Layout, to: Layout) -> List<Change> {
   change.between(from, to)
 }
 
+// Lists the dividers of the layout that arrange gives, the list's first. There are none while a
+// sheet shows.
+pub fn dividers(screen: Screen, app: App, history: [Visit]) -> List<Divider> fails Problem {
+  tiling_of(screen, app, history).dividers()
+}
+
 fn check_history(app: App, history: [Visit]) fails Problem {
   if history.is_empty() { fail :empty_history }
   if history.first_where(visit => app.needs(visit.pane) is none) is some(visit) {
@@ -132,6 +142,11 @@ fn lay_out(screen: Screen, app: App, recents: Recents) -> Layout fails Problem {
   require app.needs(recents.current) is not none
 
   choose(screen, app, recents) else fail :no_usable_region
+}
+
+fn tiling_of(screen: Screen, app: App, history: [Visit]) -> Tiling fails Problem {
+  check_history(app, history)
+  choose_tiling(screen, app, Recents.of(history)) else fail :no_usable_region
 }
 
 spec fn has_answer(screen: Screen, app: App, history: [Visit]) -> Bool {

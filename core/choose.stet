@@ -12,6 +12,7 @@ import ./rules {
 import ./screen { Screen }
 import ./shape { Guest, most_guests }
 import ./sheet { sheet_rect }
+import ./tiling { Tiling }
 
 // Returns none if the screen has no usable region.
 pub fn choose(screen: Screen, app: App, recents: Recents) -> Layout? {
@@ -36,16 +37,25 @@ pub fn choose(screen: Screen, app: App, recents: Recents) -> Layout? {
     }
   }
 
-  needs = app.needs(recents.current) else never
-  grid = Grid.new(screen, app.gap)
+  tiling = try choose_tiling(screen, app, recents)
+  grid = tiling.grid
   proof grid_is_faithful(grid, screen)
   proof grid_measures_truly(grid, screen)
-  proof grid_misses_no_place(grid, screen, needs)
-  current = Guest { pane: recents.current, needs }
-  layout = try choose_on_grid(grid, current, companions(app, recents))
-  layout.map((pane, placement) => {
+  proof grid_misses_no_place(grid, screen, app.needs(recents.current) else never)
+  tiling.layout.map((pane, placement) => {
     Placement { ..placement, rect: grid.on_screen(placement.rect), item: recents.item(pane) }
   })
+}
+
+// Returns none if the screen has no usable region.
+pub fn choose_tiling(screen: Screen, app: App, recents: Recents) -> Tiling? {
+  require app.needs(recents.current) is not none
+
+  needs = app.needs(recents.current) else never
+  grid = Grid.new(screen, app.gap)
+  current = Guest { pane: recents.current, needs }
+  layout = try choose_on_grid(grid, current, companions(app, recents))
+  Tiling.new(grid, app, layout)
 }
 
 // A visit that repeats the one before it leaves the layout as it was.

@@ -8,6 +8,10 @@ pub type Position = Int where -0x8000_0000 <= it <= 0x7fff_ffff
 
 pub type Axis = x | y
 
+pub fn Axis.other(self) -> Axis {
+  if self == :x { :y } else { :x }
+}
+
 // A stretch of one axis, which includes its start and not its end.
 pub data Span { start: Length, end: Length } where start <= end
 

@@ -106,6 +106,8 @@ pub fn Grid.on_screen(self, rect: Rect) -> Rect {
   if @is_mirrored { rect.with_span(:x, @columns.bounds.mirror(rect.along(:x))) } else { rect }
 }
 
+pub fn Grid.mirrors(self, axis: Axis) -> Bool { @is_mirrored and axis == :x }
+
 pub fn Grid.track(self, axis: Axis) -> read Track {
   match axis {
     :x => @columns

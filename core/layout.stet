@@ -42,6 +42,16 @@ pub fn Layout.shown(self) -> List<(Pane, Placement)> {
   shown.sorted_by(((_, placement)) => placement.mode == :sheet)
 }
 
+// Returns none if the pane is offscreen or a sheet.
+internal fn Layout.tile(self, pane: Pane) -> Rect? {
+  placement = try @get(pane)
+  if placement.mode == :sheet { none } else { placement.rect }
+}
+
+internal fn Layout.has_sheet(self) -> Bool {
+  @list?.mode == :sheet or @detail?.mode == :sheet or @supporting?.mode == :sheet
+}
+
 internal fn Layout.and_pane(self, pane: Pane, placement: Placement) -> Layout {
   match pane {
     :list => Layout { ..self, list: placement }

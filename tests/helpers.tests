@@ -19,6 +19,38 @@ pub const mail = App {
   gap: 20,
 }
 
+// The app, the histories and the screens on which dividers are tested.
+pub const aside = Needs {
+  min_width: 280,
+  min_height: 160,
+  preferred_width: 320,
+  preferred_height: 240,
+  when_crowded: :stack,
+  waits_for_visit: true,
+}
+
+pub const reader = App {
+  list: Needs { min_width: 280, min_height: 200, preferred_width: 320 },
+  detail: Needs { min_width: 360, min_height: 280 },
+  supporting: aside,
+  gap: 24,
+}
+
+pub const floating_reader = App { ..reader, supporting: Needs { ..aside, when_crowded: :float } }
+
+pub const straddling_reader = App {
+  ..reader,
+  detail: Needs { ..reader.detail, may_straddle: true },
+}
+
+pub const two_visits = visits([:list, :detail])
+pub const three_visits = visits([:list, :detail, :supporting])
+
+pub const tablet = flat(1280)
+pub const upright = Screen { width: 800, height: 1280 }
+pub const folded = Screen { width: 841, height: 701, hinges: [Hinge.vertical(420)] }
+pub const hinged = Screen { width: 1114, height: 720, hinges: [Hinge.vertical(540, 34)] }
+
 pub fn shown(screen: Screen, app: App, order: [Pane]) -> List<Pane> {
   arrange(screen, app, visits(order)).shown().map(((pane, _)) => pane)
 }

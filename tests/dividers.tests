@@ -1,0 +1,94 @@
+import panes { App, Hinge, Needs, Screen, Visit, dividers }
+import ./helpers {
+  flat, floating_reader, folded, hinged, laptop, phone, reader, straddling_reader, tablet,
+  three_visits, two_visits, upright, visits,
+}
+
+// Returns a line for each divider, such as "list vertical 24x800 at (320, 0), 280 to 896".
+fn listed(screen: Screen, app: App, history: [Visit]) -> List<Text> {
+  dividers(screen, app, history).map(each => {
+    "{each.pane.name} {each.orientation.name} {each.rect}, {each.lowest} to {each.highest}"
+  })
+}
+
+test "two panes side by side have the list's divider" {
+  expect listed(tablet, reader, two_visits) == ["list vertical 24x800 at (320, 0), 280 to 896"]
+}
+
+test "from right to left, a position is still the left edge" {
+  screen = Screen { ..tablet, direction: :right_to_left }
+  expect listed(screen, reader, two_visits) == ["list vertical 24x800 at (936, 0), 360 to 976"]
+  expect dividers(screen, reader, two_visits)[0].position() == 936
+}
+
+test "each of two dividers has the range that the other leaves it" {
+  expect listed(tablet, reader, three_visits) == [
+    "list vertical 24x800 at (320, 0), 280 to 552",
+    "supporting vertical 24x800 at (936, 0), 704 to 976",
+  ]
+}
+
+test "a stack has a horizontal divider" {
+  expect listed(folded, reader, three_visits)
+    == ["supporting horizontal 421x24 at (420, 437), 280 to 517"]
+  expect dividers(folded, reader, three_visits)[0].position() == 437
+
+  expect listed(upright, reader, three_visits) == [
+    "list vertical 24x1280 at (320, 0), 280 to 416",
+    "supporting horizontal 456x24 at (344, 1016), 280 to 1096",
+  ]
+}
+
+test "what a hinge hides doesn't widen a range" {
+  expect listed(hinged, straddling_reader, three_visits) == [
+    "list vertical 24x720 at (320, 0), 280 to 352",
+    "supporting vertical 24x720 at (770, 0), 738 to 810",
+  ]
+}
+
+test "a lone pane, a hinge, a fold and a sheet have no divider" {
+  expect listed(phone, reader, two_visits) == []
+  expect listed(hinged, App { ..reader, gap: each(0, 24, 34) }, two_visits) == []
+  expect listed(folded, App { ..reader, gap: each(0, 24) }, two_visits) == []
+  expect listed(upright, floating_reader, three_visits) == []
+}
+
+test "a gap of 0 is a divider" {
+  expect listed(tablet, App { ..reader, gap: 0 }, two_visits)
+    == ["list vertical 0x800 at (320, 0), 280 to 920"]
+}
+
+test "with no detail pane showing, the divider is the list's" {
+  expect listed(flat(600), reader, visits([:list, :supporting]))
+    == ["list vertical 24x800 at (288, 0), 280 to 296"]
+}
+
+test "a pane that straddles keeps a unit in the divider's region" {
+  app = App {
+    list: Needs { min_width: 100 },
+    detail: Needs { min_width: 450, may_straddle: true },
+    gap: 10,
+  }
+
+  screen = Screen { ..flat(1000), hinges: [Hinge.vertical(551)] }
+  expect dividers(screen, app, two_visits).map(each => each.highest) == [540]
+}
+
+test "a divider below the list is the supporting pane's, though the detail pane ends at a fold" {
+  app = App {
+    list: Needs { min_width: 300, min_height: 500, may_straddle: true },
+    detail: Needs { min_width: 400 },
+    supporting: Needs { min_width: 700, min_height: 200, when_crowded: :stack },
+  }
+
+  expect listed(laptop, app, three_visits) == [
+    "list vertical 0x420 at (300, 0), 300 to 300",
+    "supporting horizontal 300x0 at (0, 570), 500 to 640",
+  ]
+}
+
+test "listing dividers fails for the same reasons as arranging" {
+  expect dividers(tablet, reader, []) fails :empty_history
+  expect dividers(flat(0), reader, two_visits) fails :no_usable_region
+  expect dividers(tablet, App { ..reader, list: none }, two_visits) fails :no_such_pane(:list)
+}
