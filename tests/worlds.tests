@@ -64,6 +64,28 @@ pub fn tall_world_of(seed: Int) -> World {
   }
 }
 
+// Three panes of many sizes, on a screen that's cut both ways. A pane often ends at a hinge that
+// its neighbor crosses, so their edges don't line up.
+pub fn ragged_world_of(seed: Int) -> World {
+  var rng = random.new(seed)
+  var hinges: List<Hinge> = [Hinge.horizontal(2 + rng.below(7), rng.below(2))]
+  if rng.below(2) == 0 { hinges.push(Hinge.vertical(2 + rng.below(10), rng.below(2))) }
+  direction = Direction.all[rng.below(2)]
+  app = App {
+    list: ragged_needs(edit rng),
+    detail: ragged_needs(edit rng),
+    supporting: ragged_needs(edit rng),
+    gap: rng.below(2),
+  }
+
+  history = List.filled_by(3, _ => Visit { pane: Pane.all[rng.below(3)] })
+  World { screen: Screen { width: 14, height: 11, hinges, direction }, app, history }
+}
+
+fn ragged_needs(edit rng: Rng) -> Needs {
+  Needs { ..crowded_needs(edit rng), min_width: 3 + rng.below(6), min_height: rng.below(8) }
+}
+
 fn tall(needs: Needs) -> Needs { Needs { ..needs, min_height: 5, may_straddle: true } }
 
 fn crowded_needs(edit rng: Rng) -> Needs {

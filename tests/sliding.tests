@@ -1,0 +1,161 @@
+// Compares dividers with a slow model, which looks for them on every line of a small screen and
+// slides them a unit at a time. It calls none of the package's own geometry.
+import panes { Divider, Layout, Orientation, Pane, Rect, dividers }
+import ./helpers { rect }
+import ./model { Area, Range, area_of, layout_of, overlap, room, runs, usable_worlds, whole }
+import ./worlds { World, ragged_world_of }
+
+type Tiles = Map<Pane, Area>
+
+// The axis is the one that the divider moves along. The followers have an edge on its area.
+data Line { pane: Pane, axis: Orientation, area: Area, followers: List<Pane> }
+
+fn Line.gap(self) -> Range { @area.range(@axis) }
+
+fn across(axis: Orientation) -> Orientation {
+  if axis == :vertical { :horizontal } else { :vertical }
+}
+
+fn tiles_of(layout: Layout) -> Tiles {
+  Map.of(layout.shown(), ((pane, placement)) => (pane, area_of(placement.rect)))
+}
+
+fn rect_of(area: Area) -> Rect { rect(area.x.start, area.y.start, area.x.end, area.y.end) }
+
+fn has_sheet(layout: Layout) -> Bool {
+  layout.shown().any(((_, placement)) => placement.mode == :sheet)
+}
+
+fn lines_of(world: World, tiles: Tiles) -> List<Line> {
+  var lines = List<Line>()
+  for axis in Orientation.all {
+    for run in runs(world.screen, axis, whole(world.screen).range(axis)) {
+      for start in run.start + 1..run.end - world.app.gap {
+        gap = Range { start, end: start + world.app.gap }
+        if line_at(tiles, axis, gap) is some(line) { lines.push(line) }
+      }
+    }
+  }
+
+  lines.sorted_by(line => Int(line.pane))
+}
+
+fn line_at(tiles: Tiles, axis: Orientation, gap: Range) -> Line? {
+  before = tiles.values().filter(area => area.range(axis).end == gap.start)
+  after = tiles.values().filter(area => area.range(axis).start == gap.end)
+  facing = before.flat_map(a => after.filter_map(b => {
+    one = a.range(across(axis))
+    other = b.range(across(axis))
+    if not overlap(one, other) { return none }
+    Range { start: max(one.start, other.start), end: min(one.end, other.end) }
+  }))
+
+  length = Range {
+    start: try facing.map(range => range.start).min(),
+    end: try facing.map(range => range.end).max(),
+  }
+
+  followers = tiles.keys().filter(pane => {
+    (before + after).has(tiles[pane]) and overlap(tiles[pane].range(across(axis)), length)
+  })
+
+  parts_supporting = followers.has(:supporting)
+    and tiles.get(:detail) is some(detail)
+    and (detail.range(axis).end <= gap.start) != before.has(tiles[:supporting])
+
+  Line {
+    pane: if parts_supporting { :supporting } else { :list },
+    axis,
+    area: Area { x: length, y: length }.with_range(axis, gap),
+    followers,
+  }
+}
+
+// The tiles with the divider at this position, whether or not it could go there.
+fn slid(tiles: Tiles, line: Line, position: Int) -> Tiles {
+  var moved = copy tiles
+  for pane in line.followers {
+    range = tiles[pane].range(line.axis)
+    moved[pane] = tiles[pane].with_range(
+      line.axis,
+      if range.end == line.gap().start {
+        Range { ..range, end: position }
+      } else {
+        Range { ..range, start: position + line.gap().end - line.gap().start }
+      },
+    )
+  }
+
+  moved
+}
+
+fn size_of(world: World, area: Area, axis: Orientation) -> Int {
+  room(world.screen, axis, area.range(axis), true)
+}
+
+fn can_reach(world: World, tiles: Tiles, line: Line, position: Int) -> Bool {
+  region = runs(world.screen, line.axis, whole(world.screen).range(line.axis))
+      .first_where(run => run.start < line.gap().start < run.end)
+    else panic("it's in a region")
+  moved = slid(tiles, line, position)
+  line.followers.all(pane => {
+    needs = world.app.needs(pane) else panic("only the app's panes are shown")
+    minimum = if line.axis == :vertical { needs.min_width } else { needs.min_height }
+    size_of(world, moved[pane], line.axis) >= max(1, minimum)
+      and overlap(moved[pane].range(line.axis), region)
+  })
+}
+
+// Every position that the divider could have, in order.
+fn positions(world: World, tiles: Tiles, line: Line) -> List<Int> {
+  size = whole(world.screen).range(line.axis).end
+  List.filled_by(size, at => at).filter(at => can_reach(world, tiles, line, at))
+}
+
+fn expected_dividers(world: World, layout: Layout) -> List<Divider> {
+  if has_sheet(layout) { return [] }
+
+  tiles = tiles_of(layout)
+  lines_of(world, tiles).map(line => {
+    reached = positions(world, tiles, line)
+    Divider {
+      pane: line.pane,
+      orientation: line.axis,
+      rect: rect_of(line.area),
+      lowest: reached[0],
+      highest: reached[reached.size - 1],
+    }
+  })
+}
+
+fn worlds() -> List<World> {
+  usable_worlds() + List.filled_by(3000, seed => ragged_world_of(seed))
+}
+
+// Whether a pane has an edge in line with the divider, but beyond its end.
+fn leaves_a_pane_behind(tiles: Tiles, line: Line) -> Bool {
+  tiles.any((pane, area) => {
+    range = area.range(line.axis)
+    not line.followers.has(pane)
+      and (range.end == line.gap().start or range.start == line.gap().end)
+  })
+}
+
+test "the dividers are just where panes face each other, and go as far as their panes allow" {
+  var kinds = Map<(Pane, Orientation, Int), Int>(), ragged = 0
+  for world in worlds() {
+    layout = layout_of(world)
+    expect dividers(world.screen, world.app, world.history) == expected_dividers(world, layout)
+    if has_sheet(layout) { continue }
+
+    tiles = tiles_of(layout)
+    for line in lines_of(world, tiles) {
+      kinds.increment((line.pane, line.axis, line.followers.size))
+      if leaves_a_pane_behind(tiles, line) { ragged += 1 }
+    }
+  }
+
+  // The worlds reach each pane's divider on each axis, with two followers and with three.
+  expect kinds.size == 8 and kinds.all((_, count) => count >= 10)
+  expect ragged >= 10
+}
