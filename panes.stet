@@ -16,6 +16,7 @@ import ./core/history as histories { Recents, stepping_back_is_exact }
 import ./core/layout as layouts
 import ./core/rules
 import ./core/screen as screens
+import ./core/sizes as remembered
 import ./core/tiling { Tiling }
 
 pub type Length = geometry.Length
@@ -40,6 +41,7 @@ pub type Mode = layouts.Mode
 pub type Change = change.Change
 
 pub type Divider = divider.Divider
+pub type Sizes = remembered.Sizes
 
 pub type Problem = no_usable_region | empty_history | no_such_pane(Pane)
 
@@ -54,7 +56,9 @@ Problem is Shown {
 }
 
 // Lays the app out on the screen. The history is oldest first, and ends with the current pane.
-pub fn arrange(screen: Screen, app: App, history: [Visit]) -> Layout fails Problem {
+// The remembered sizes move the dividers once the layout has been chosen.
+pub fn arrange(screen: Screen, app: App, history: [Visit], sizes: Sizes = Sizes {}) -> Layout
+    fails Problem {
   claim succeeds == has_answer(screen, app, history)
   claim if succeeds { rules.shows_uncovered(result, current_pane(history)) }
   claim if succeeds { rules.draws_uncovered(result.shown(), current_pane(history)) }
@@ -75,7 +79,7 @@ pub fn arrange(screen: Screen, app: App, history: [Visit]) -> Layout fails Probl
   claim if succeeds { rules.shows_latest_items(result, history) }
 
   check_history(app, history)
-  lay_out(screen, app, Recents.of(history))
+  lay_out(screen, app, Recents.of(history), sizes)
 }
 
 // What going back would do. To go back, truncate the history to history_size.
@@ -83,33 +87,37 @@ pub data Back { history_size: Size, layout: Layout, changes: List<Change> }
 
 // Finds the latest point in the history at which this screen would look different. Returns none if
 // there isn't one, so that going back should leave these panes altogether.
-pub fn preview_back(screen: Screen, app: App, history: [Visit]) -> Back? fails Problem {
+pub fn preview_back(screen: Screen, app: App, history: [Visit], sizes: Sizes = Sizes {}) -> Back?
+    fails Problem {
   claim succeeds == has_answer(screen, app, history)
   claim if succeeds and result is some(back) {
     1 <= back.history_size < history.size
-      and back.layout == arrange(screen, app, history[..back.history_size])
-      and back.changes == changes_between(arrange(screen, app, history), back.layout)
-      and not rules.look_the_same(arrange(screen, app, history), back.layout)
+      and back.layout == arrange(screen, app, history[..back.history_size], sizes)
+      and back.changes == changes_between(arrange(screen, app, history, sizes), back.layout)
+      and not rules.look_the_same(arrange(screen, app, history, sizes), back.layout)
   }
 
   claim if succeeds {
     every skipped in (result?.history_size else 0) + 1..history.size {
-      rules.look_the_same(arrange(screen, app, history), arrange(screen, app, history[..skipped]))
+      rules.look_the_same(
+        arrange(screen, app, history, sizes),
+        arrange(screen, app, history[..skipped], sizes),
+      )
     }
   }
 
   check_history(app, history)
   var recents = Recents.of(history)
-  now = lay_out(screen, app, recents)
+  now = lay_out(screen, app, recents, sizes)
   for size in reverse 1..history.size {
     invariant recents == Recents.of(history[..size])
     invariant every skipped in size..history.size {
-      rules.look_the_same(now, arrange(screen, app, history[..skipped]))
+      rules.look_the_same(now, arrange(screen, app, history[..skipped], sizes))
     }
 
     proof stepping_back_is_exact(history[..size + 1])
     recents = recents.step_back(history[..size])
-    layout = lay_out(screen, app, recents)
+    layout = lay_out(screen, app, recents, sizes)
     changes = changes_between(now, layout)
     if not changes.is_empty() { return Back { history_size: size, layout, changes } }
   }
@@ -127,8 +135,13 @@ pub fn changes_between(from: Layout, to: Layout) -> List<Change> {
 
 // Lists the dividers of the layout that arrange gives, the list's first. There are none while a
 // sheet shows.
-pub fn dividers(screen: Screen, app: App, history: [Visit]) -> List<Divider> fails Problem {
-  tiling_of(screen, app, history).dividers()
+pub fn dividers(
+  screen: Screen,
+  app: App,
+  history: [Visit],
+  sizes: Sizes = Sizes {},
+) -> List<Divider> fails Problem {
+  tiling_of(screen, app, history).dividers(sizes)
 }
 
 fn check_history(app: App, history: [Visit]) fails Problem {
@@ -138,10 +151,10 @@ fn check_history(app: App, history: [Visit]) fails Problem {
   }
 }
 
-fn lay_out(screen: Screen, app: App, recents: Recents) -> Layout fails Problem {
+fn lay_out(screen: Screen, app: App, recents: Recents, sizes: Sizes) -> Layout fails Problem {
   require app.needs(recents.current) is not none
 
-  choose(screen, app, recents) else fail :no_usable_region
+  choose(screen, app, recents, sizes) else fail :no_usable_region
 }
 
 fn tiling_of(screen: Screen, app: App, history: [Visit]) -> Tiling fails Problem {

@@ -12,10 +12,11 @@ import ./rules {
 import ./screen { Screen }
 import ./shape { Guest, most_guests }
 import ./sheet { sheet_rect }
+import ./sizes { Sizes }
 import ./tiling { Tiling }
 
 // Returns none if the screen has no usable region.
-pub fn choose(screen: Screen, app: App, recents: Recents) -> Layout? {
+pub fn choose(screen: Screen, app: App, recents: Recents, sizes: Sizes) -> Layout? {
   require app.needs(recents.current) is not none
   claim if result is none {
     every x: Int, y: Int { not is_usable(screen, x, y) }
@@ -42,11 +43,21 @@ pub fn choose(screen: Screen, app: App, recents: Recents) -> Layout? {
   proof grid_is_faithful(grid, screen)
   proof grid_measures_truly(grid, screen)
   proof grid_misses_no_place(grid, screen, app.needs(recents.current) else never)
-  tiling.layout.map((pane, placement) => {
+  layout = without_buried(tiling.resized(sizes), recents.current)
+  layout.map((pane, placement) => {
     Placement { ..placement, rect: grid.on_screen(placement.rect), item: recents.item(pane) }
   })
 }
 
+// A pane that a sheet covers completely is offscreen. Only the current pane can be a sheet.
+fn without_buried(layout: Layout, current: Pane) -> Layout {
+  own = layout.get(current) else never
+  layout.map((pane, placement) => {
+    if pane != current and own.rect.contains(placement.rect) { none } else { placement }
+  })
+}
+
+// Chooses the layout that remembered sizes apply to, in which a sheet may still bury a pane.
 // Returns none if the screen has no usable region.
 pub fn choose_tiling(screen: Screen, app: App, recents: Recents) -> Tiling? {
   require app.needs(recents.current) is not none
@@ -59,14 +70,19 @@ pub fn choose_tiling(screen: Screen, app: App, recents: Recents) -> Tiling? {
 }
 
 // A visit that repeats the one before it leaves the layout as it was.
-pub proof fn repeated_visit_changes_nothing(screen: Screen, app: App, history: [Visit]) {
+pub proof fn repeated_visit_changes_nothing(
+  screen: Screen,
+  app: App,
+  history: [Visit],
+  sizes: Sizes,
+) {
   require history.size >= 2, app.needs(history[history.size - 1].pane) is not none
 
   spec later = Recents.of(history)
   spec earlier = Recents.of(history[..history.size - 1])
   claim if history[history.size - 1] == history[history.size - 2]
-      and choose(screen, app, later) returns a
-      and choose(screen, app, earlier) returns b {
+      and choose(screen, app, later, sizes) returns a
+      and choose(screen, app, earlier, sizes) returns b {
     a == b
   }
 
@@ -167,9 +183,7 @@ fn join_or_float(grid: Grid, current: Guest, most: Rect, others: [Guest]) -> Lay
   if layout.get(current.pane) is not none { return layout }
 
   rect = sheet_rect(grid, current.needs, most)
-  layout
-    .map((_, placement) => if rect.contains(placement.rect) { none } else { placement })
-    .and_pane(current.pane, Placement { rect, mode: :sheet })
+  layout.and_pane(current.pane, Placement { rect, mode: :sheet })
 }
 
 // The package's rules, for a layout that's still in the grid's coordinates.
@@ -179,7 +193,7 @@ spec fn is_sound(grid: Grid, layout: Layout, current: Guest, others: [Guest]) ->
     and grid.admits(own.rect, current.needs.may_straddle)
     and every pane: Pane {
       if pane != current.pane and layout.get(pane) is some(placement) {
-        placement.mode != :sheet and not own.rect.contains(placement.rect) and any guest in others {
+        placement.mode != :sheet and any guest in others {
           guest.pane == pane and grid.suits(placement.rect, guest.needs)
         }
       }

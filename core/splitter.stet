@@ -10,6 +10,8 @@ import ./layout { Layout }
 pub data Splitter {
   owner: Pane,
   axis: Axis,
+  // The owner's size along the axis, not counting what a hinge hides.
+  size: Length,
   // Its position on the screen, and whether that rises as its owner grows.
   home: Length,
   grows_forward: Bool,
@@ -52,6 +54,7 @@ fn find_along(grid: Grid, app: App, layout: Layout, owner: Pane, axis: Axis) -> 
   Splitter {
     owner,
     axis,
+    size: grid.visible_length(own, axis),
     home: grid.on_screen(own.with_span(axis, gap)).along(axis).start,
     grows_forward: (owner == :list) != grid.mirrors(axis),
     room_to_shrink: min(behind, spare(grid, app, layout, owner, axis)),

@@ -1,0 +1,91 @@
+import panes { App, Needs, Screen, Sizes, Visit, arrange, dividers, preview_back }
+import ./helpers {
+  aside, flat, floating_reader, folded, hinged, reader, rects, straddling_reader, tablet,
+  three_visits, two_visits, upright, widths,
+}
+
+test "a remembered width follows the app from screen to screen" {
+  sizes = Sizes { list_width: 500 }
+  phone = Screen { width: 411, height: 891 }
+  expect rects(upright, reader, two_visits, sizes) == ["416x1280 at (0, 0)", "360x1280 at (440, 0)"]
+  expect rects(phone, reader, two_visits, sizes) == ["411x891 at (0, 0)"]
+  expect dividers(phone, reader, two_visits, sizes) == []
+  expect rects(hinged, reader, two_visits, sizes) == ["540x720 at (0, 0)", "540x720 at (574, 0)"]
+  expect dividers(hinged, reader, two_visits, sizes) == []
+  expect widths(tablet, reader, two_visits, sizes) == [500, 756]
+}
+
+test "the supporting pane gives way first, and then the list" {
+  sizes = Sizes { list_width: 600, supporting_width: 500 }
+  expect widths(flat(1920), reader, three_visits, sizes) == [600, 772, 500]
+  expect widths(flat(1400), reader, three_visits, sizes) == [600, 360, 392]
+  expect widths(flat(1200), reader, three_visits, sizes) == [512, 360, 280]
+}
+
+test "a divider with no remembered size doesn't give way" {
+  expect widths(tablet, reader, three_visits, Sizes { list_width: 600 }) == [552, 360, 320]
+  expect widths(tablet, reader, three_visits, Sizes { supporting_width: 600 }) == [320, 360, 552]
+}
+
+test "a size below the minimum counts as the minimum" {
+  sizes = Sizes { list_width: 0, supporting_width: 0 }
+  expect widths(tablet, reader, three_visits, sizes) == [280, 672, 280]
+}
+
+test "a width and a height are remembered separately" {
+  sizes = Sizes { supporting_height: 377, list_height: 250 }
+  expect rects(folded, reader, three_visits, sizes)[1..]
+    == ["421x300 at (420, 0)", "421x377 at (420, 324)"]
+  expect widths(tablet, reader, three_visits, sizes) == [320, 592, 320]
+}
+
+test "a remembered size doesn't count what a hinge hides" {
+  app = App { ..reader, list: Needs { min_width: 600, may_straddle: true } }
+  expect widths(hinged, app, two_visits, Sizes { list_width: 650 }) == [684, 406]
+  expect widths(hinged, straddling_reader, three_visits, Sizes { list_width: 550 })
+    == [352, 394, 320]
+}
+
+test "panes under a sheet take their sizes, and the sheet ignores them" {
+  sizes = Sizes { list_width: 400, supporting_width: 500, supporting_height: 500 }
+  expect rects(upright, floating_reader, three_visits, sizes)
+    == ["400x1280 at (0, 0)", "376x1280 at (424, 0)", "320x240 at (240, 1040)"]
+  expect dividers(upright, floating_reader, three_visits, sizes) == []
+
+  back = preview_back(upright, floating_reader, three_visits, sizes) else panic("the sheet closes")
+  expect back.history_size == 2 and back.changes == [:disappears(:supporting)]
+  expect back.layout == arrange(upright, floating_reader, two_visits, sizes)
+  expect back.layout.list?.rect.width() == 400
+}
+
+// The sheet covers the lower 640 of the screen, and the detail pane is stacked below the list.
+fn covering(list_height: Int) -> App {
+  App {
+    list: Needs { min_width: 600, preferred_height: list_height, when_crowded: :stack },
+    detail: Needs { min_width: 600 },
+    supporting: Needs {
+      ..aside,
+      preferred_width: none,
+      preferred_height: 640,
+      when_crowded: :float,
+    },
+  }
+}
+
+test "whether a sheet covers a pane completely is judged after the sizes apply" {
+  expect arrange(upright, covering(639), three_visits).detail is not none
+  expect arrange(upright, covering(639), three_visits, Sizes { list_height: 640 }).detail is none
+  expect arrange(upright, covering(640), three_visits).detail is none
+  expect arrange(upright, covering(640), three_visits, Sizes { list_height: 639 }).detail
+    is not none
+}
+
+test "going back compares the layouts that the sizes give" {
+  // With no size remembered, the list is wider while the supporting pane is away.
+  app = App { ..reader, list: Needs { min_width: 280 } }
+  history = two_visits + [Visit { pane: :supporting }]
+  expect preview_back(tablet, app, history)?.changes
+    == [:moves(:list), :moves(:detail), :disappears(:supporting)]
+  expect preview_back(tablet, app, history, Sizes { list_width: 300 })?.changes
+    == [:moves(:detail), :disappears(:supporting)]
+}
