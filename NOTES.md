@@ -5,8 +5,8 @@
   divider's rectangle. If the list is on a laptop's top half, a pane on the bottom half stays where
   it is, and doesn't limit the range. The alternative is to move every edge on the divider's line.
 - **Whose is a divider across which the supporting pane faces only the list?** We say the supporting
-  pane's, if the detail pane is on the list's side of its line. Otherwise the list could have two
-  dividers, and a caller couldn't name them apart.
+  pane's, if the detail pane is on the list's side of its line before any size applies. Otherwise
+  the list could have two dividers, or a divider could change its name in the middle of a drag.
 
 ## Rules that must always hold
 These hold whatever sizes are remembered.

@@ -4,10 +4,11 @@ import panes {
   App, Hinge, Insets, Layout, Mode, Needs, Orientation, Pane, Rect, Screen, Visit, arrange,
   preview_back,
 }
-import ./worlds { World, crowded_world_of, tall_world_of, world_of }
+import ./worlds { World, crowded_world_of, ragged_world_of, tall_world_of, with_sizes, world_of }
 
 const world_count = 4000
 const crowded_world_count = 1500
+const ragged_world_count = 3000
 
 pub data Range { start: Int, end: Int }
 
@@ -194,13 +195,21 @@ pub fn expected_members(world: World) -> (List<Member>, Bool) {
 
 fn is_usable(screen: Screen) -> Bool { has_room(screen, whole(screen), Needs {}) }
 
-pub fn layout_of(world: World) -> Layout { arrange(world.screen, world.app, world.history) }
+pub fn layout_of(world: World) -> Layout {
+  arrange(world.screen, world.app, world.history, world.sizes)
+}
 
 pub fn usable_worlds() -> List<World> {
   worlds = List.filled_by(world_count, seed => world_of(seed))
     + List.filled_by(crowded_world_count, seed => crowded_world_of(seed))
     + List.filled_by(crowded_world_count, seed => tall_world_of(seed))
   worlds.filter(world => is_usable(world.screen))
+}
+
+// Those worlds and the ragged ones, each with nothing remembered and with some sizes.
+pub fn sized_worlds() -> List<World> {
+  worlds = usable_worlds() + List.filled_by(ragged_world_count, seed => ragged_world_of(seed))
+  worlds + List.filled_by(worlds.size, at => with_sizes(worlds[at], -at))
 }
 
 test "a call fails only on a screen with no visible point" {
@@ -236,7 +245,8 @@ test "a pane is hidden, stacked or floated only when no cuts could avoid it" {
   expect modes.size == 8 and modes.all((_, count) => count >= 10)
 }
 
-fn without_sheet(world: World, members: [Member]) -> Layout {
+// What's behind a sheet, with no sizes remembered.
+pub fn without_sheet(world: World, members: [Member]) -> Layout {
   current = current_member(world).pane
   never_fits = Needs { min_width: 1000 }
   app = match current {
@@ -264,7 +274,7 @@ fn never_floating(app: App, member: Member) -> App {
   }
 }
 
-fn expect_only_covered_are_dropped(behind: Layout, layout: Layout, current: Pane) {
+pub fn expect_only_covered_are_dropped(behind: Layout, layout: Layout, current: Pane) {
   sheet = layout.get(current)?.rect else panic("the current pane is shown")
   for pane in Pane.all.filter(each => each != current) {
     is_seen = behind.get(pane) is some(placement)
@@ -283,7 +293,7 @@ fn points(rect: Rect) -> List<(Int, Int)> {
 }
 
 test "every pane has its minimum in visible units, and keeps off the hinges that it forbids" {
-  for world in usable_worlds() {
+  for world in sized_worlds() {
     current = current_member(world)
     for (pane, placement) in layout_of(world).shown() {
       needs = if pane == current.pane {
@@ -308,7 +318,7 @@ test "every pane has its minimum in visible units, and keeps off the hinges that
 }
 
 test "tiled panes have a hinge or the gap between them" {
-  for world in usable_worlds() {
+  for world in sized_worlds() {
     tiled =
       layout_of(world).shown().map(((_, placement)) => placement).filter(p => p.mode != :sheet)
     for i, a in tiled {
@@ -346,20 +356,20 @@ fn picture(layout: Layout) -> Map<(Int, Int), Text> {
 }
 
 test "going back stops at the latest step that paints another picture" {
-  for world in usable_worlds() {
+  for world in sized_worlds() {
     layouts = List
       .filled_by(world.history.size, at => at + 1)
-      .map(size => arrange(world.screen, world.app, world.history[..size]))
+      .map(size => arrange(world.screen, world.app, world.history[..size], world.sizes))
     now = picture(layout_of(world))
     at = layouts.find_last_where(layout => picture(layout) != now)
-    back = preview_back(world.screen, world.app, world.history)
+    back = preview_back(world.screen, world.app, world.history, world.sizes)
     expect back?.history_size == at.map(index => index + 1)
     if at is some(index) { expect back?.layout == layouts[index] }
   }
 }
 
 test "turning the screen around and reading it the other way mirrors the layout" {
-  for world in usable_worlds() {
+  for world in sized_worlds() {
     screen = world.screen
     turned = Screen {
       ..screen,
@@ -380,7 +390,7 @@ test "turning the screen around and reading it the other way mirrors the layout"
 }
 
 test "nothing moves when the user steps to a pane that's showing" {
-  for world in usable_worlds() {
+  for world in sized_worlds() {
     layout = layout_of(world)
     current = current_member(world)
 

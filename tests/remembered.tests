@@ -1,4 +1,4 @@
-import panes { App, Needs, Screen, Sizes, Visit, arrange, dividers, preview_back }
+import panes { App, Hinge, Needs, Screen, Sizes, Visit, arrange, dividers, preview_back }
 import ./helpers {
   aside, flat, floating_reader, folded, hinged, reader, rects, straddling_reader, tablet,
   three_visits, two_visits, upright, widths,
@@ -44,6 +44,22 @@ test "a remembered size doesn't count what a hinge hides" {
   expect widths(hinged, app, two_visits, Sizes { list_width: 650 }) == [684, 406]
   expect widths(hinged, straddling_reader, three_visits, Sizes { list_width: 550 })
     == [352, 394, 320]
+}
+
+test "a pane that's only in line with a divider stays, and the divider keeps its name" {
+  screen = Screen { width: 1000, height: 700, hinges: [Hinge.horizontal(400)] }
+  app = App {
+    list: Needs { min_width: 300, preferred_width: 700 },
+    detail: Needs { min_width: 500, preferred_width: 700 },
+    supporting: Needs { min_width: 300, min_height: 350, preferred_width: 300 },
+  }
+
+  expect rects(screen, app, three_visits, Sizes {})
+    == ["700x400 at (0, 0)", "700x300 at (0, 400)", "300x400 at (700, 0)"]
+  sizes = Sizes { supporting_width: 600 }
+  expect rects(screen, app, three_visits, sizes)
+    == ["400x400 at (0, 0)", "700x300 at (0, 400)", "600x400 at (400, 0)"]
+  expect dividers(screen, app, three_visits, sizes).map(each => each.pane) == [:supporting]
 }
 
 test "panes under a sheet take their sizes, and the sheet ignores them" {

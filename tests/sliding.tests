@@ -1,14 +1,18 @@
 // Compares dividers with a slow model, which looks for them on every line of a small screen and
 // slides them a unit at a time. It calls none of the package's own geometry.
-import panes { Divider, Layout, Orientation, Pane, Rect, dividers }
+import panes { Divider, Layout, Orientation, Pane, Placement, Rect, Sizes, dividers }
 import ./helpers { rect }
-import ./model { Area, Range, area_of, layout_of, overlap, room, runs, usable_worlds, whole }
-import ./worlds { World, ragged_world_of }
+import ./model {
+  Area, Range, area_of, layout_of, overlap, room, runs, sized_worlds, whole, expected_members,
+  without_sheet, expect_only_covered_are_dropped, current_member,
+}
+import ./worlds { World }
 
 type Tiles = Map<Pane, Area>
 
-// The axis is the one that the divider moves along. The followers have an edge on its area.
-data Line { pane: Pane, axis: Orientation, area: Area, followers: List<Pane> }
+// The axis is the one that the divider moves along. The followers have an edge on its area,
+// and those that are before it end there.
+data Line { pane: Pane, axis: Orientation, area: Area, followers: List<Pane>, before: List<Pane> }
 
 fn Line.gap(self) -> Range { @area.range(@axis) }
 
@@ -68,6 +72,7 @@ fn line_at(tiles: Tiles, axis: Orientation, gap: Range) -> Line? {
     axis,
     area: Area { x: length, y: length }.with_range(axis, gap),
     followers,
+    before: followers.filter(pane => before.has(tiles[pane])),
   }
 }
 
@@ -78,7 +83,7 @@ fn slid(tiles: Tiles, line: Line, position: Int) -> Tiles {
     range = tiles[pane].range(line.axis)
     moved[pane] = tiles[pane].with_range(
       line.axis,
-      if range.end == line.gap().start {
+      if line.before.has(pane) {
         Range { ..range, end: position }
       } else {
         Range { ..range, start: position + line.gap().end - line.gap().start }
@@ -93,43 +98,45 @@ fn size_of(world: World, area: Area, axis: Orientation) -> Int {
   room(world.screen, axis, area.range(axis), true)
 }
 
-fn can_reach(world: World, tiles: Tiles, line: Line, position: Int) -> Bool {
+// Whether each of the divider's followers has its minimum, and a unit in the divider's region.
+fn is_allowed(world: World, tiles: Tiles, line: Line) -> Bool {
   region = runs(world.screen, line.axis, whole(world.screen).range(line.axis))
       .first_where(run => run.start < line.gap().start < run.end)
     else panic("it's in a region")
-  moved = slid(tiles, line, position)
   line.followers.all(pane => {
     needs = world.app.needs(pane) else panic("only the app's panes are shown")
     minimum = if line.axis == :vertical { needs.min_width } else { needs.min_height }
-    size_of(world, moved[pane], line.axis) >= max(1, minimum)
-      and overlap(moved[pane].range(line.axis), region)
+    size_of(world, tiles[pane], line.axis) >= max(1, minimum)
+      and overlap(tiles[pane].range(line.axis), region)
   })
 }
 
 // Every position that the divider could have, in order.
 fn positions(world: World, tiles: Tiles, line: Line) -> List<Int> {
   size = whole(world.screen).range(line.axis).end
-  List.filled_by(size, at => at).filter(at => can_reach(world, tiles, line, at))
+  List.filled_by(size, at => at).filter(at => is_allowed(world, slid(tiles, line, at), line))
 }
 
 fn expected_dividers(world: World, layout: Layout) -> List<Divider> {
   if has_sheet(layout) { return [] }
 
+  // A divider keeps its name as it moves, so that's taken from the layout as it was chosen.
+  chosen = lines_of(world, tiles_of(layout_of(World { ..world, sizes: Sizes {} })))
   tiles = tiles_of(layout)
-  lines_of(world, tiles).map(line => {
+  lines = lines_of(world, tiles)
+  expect lines.size == chosen.size
+  chosen.map(home => {
+    line = lines.first_where(each => each.axis == home.axis and each.followers == home.followers)
+      else panic("a divider keeps its followers")
     reached = positions(world, tiles, line)
     Divider {
-      pane: line.pane,
+      pane: home.pane,
       orientation: line.axis,
       rect: rect_of(line.area),
       lowest: reached[0],
       highest: reached[reached.size - 1],
     }
   })
-}
-
-fn worlds() -> List<World> {
-  usable_worlds() + List.filled_by(3000, seed => ragged_world_of(seed))
 }
 
 // Whether a pane has an edge in line with the divider, but beyond its end.
@@ -143,9 +150,10 @@ fn leaves_a_pane_behind(tiles: Tiles, line: Line) -> Bool {
 
 test "the dividers are just where panes face each other, and go as far as their panes allow" {
   var kinds = Map<(Pane, Orientation, Int), Int>(), ragged = 0
-  for world in worlds() {
+  for world in sized_worlds() {
     layout = layout_of(world)
-    expect dividers(world.screen, world.app, world.history) == expected_dividers(world, layout)
+    expect dividers(world.screen, world.app, world.history, world.sizes)
+      == expected_dividers(world, layout)
     if has_sheet(layout) { continue }
 
     tiles = tiles_of(layout)
@@ -158,4 +166,58 @@ test "the dividers are just where panes face each other, and go as far as their 
   // The worlds reach each pane's divider on each axis, with two followers and with three.
   expect kinds.size == 8 and kinds.all((_, count) => count >= 10)
   expect ragged >= 10
+}
+
+fn remembered(sizes: Sizes, line: Line) -> Int? {
+  match (line.pane, line.axis) {
+    (:list, :vertical) => sizes.list_width
+    (:list, :horizontal) => sizes.list_height
+    (_, :vertical) => sizes.supporting_width
+    (_, :horizontal) => sizes.supporting_height
+  }
+}
+
+// Tries the dividers that have a size at every pair of positions. It keeps the pair that's nearest
+// to the list's size, and then to the supporting pane's.
+fn expected_resizing(world: World, chosen: Layout) -> Layout {
+  start = tiles_of(chosen)
+  lines = lines_of(world, start).filter(line => remembered(world.sizes, line) is not none)
+  var tries: List<Tiles> = [start]
+  for line in lines {
+    size = whole(world.screen).range(line.axis).end
+    tries = tries.flat_map(tiles => List.filled_by(size, at => slid(tiles, line, at)))
+  }
+
+  allowed = tries.filter(tiles => lines.all(line => is_allowed(world, tiles, line)))
+  best = allowed.min_by(tiles => lines.map(line => {
+    wanted = remembered(world.sizes, line) else panic("the others were left out")
+    (size_of(world, tiles[line.pane], line.axis) - wanted).abs()
+  })) else panic("the dividers can stay where they are")
+
+  Layout {
+    list: chosen.list.map(own => Placement { ..own, rect: rect_of(best[:list]) }),
+    detail: chosen.detail.map(own => Placement { ..own, rect: rect_of(best[:detail]) }),
+    supporting: chosen.supporting.map(own => Placement { ..own, rect: rect_of(best[:supporting]) }),
+  }
+}
+
+test "the sizes move the dividers as near as they can go, and change nothing else" {
+  var resized = 0, buried_or_bared = 0
+  for world in sized_worlds() {
+    layout = layout_of(world)
+    chosen = layout_of(World { ..world, sizes: Sizes {} })
+    if layout != chosen { resized += 1 }
+    if not has_sheet(chosen) {
+      expect layout == expected_resizing(world, chosen)
+      continue
+    }
+
+    current = current_member(world).pane
+    expect layout.get(current) == chosen.get(current)
+    behind = without_sheet(world, expected_members(world).0)
+    expect_only_covered_are_dropped(expected_resizing(world, behind), layout, current)
+    if layout.shown().size != chosen.shown().size { buried_or_bared += 1 }
+  }
+
+  expect resized >= 1000 and buried_or_bared >= 1
 }

@@ -1,8 +1,10 @@
 // Small screens and apps, on which a test can look at every point.
-import panes { App, Direction, Hinge, Insets, Length, Needs, Pane, Screen, Visit, WhenCrowded }
+import panes {
+  App, Direction, Hinge, Insets, Length, Needs, Pane, Screen, Sizes, Visit, WhenCrowded,
+}
 import random { Rng }
 
-pub data World { screen: Screen, app: App, history: List<Visit> }
+pub data World { screen: Screen, app: App, history: List<Visit>, sizes: Sizes = Sizes {} }
 
 // A seed gives a busier world than generated values do, whose sizes are mostly 0 or huge.
 pub fn world_of(seed: Int) -> World {
@@ -127,6 +129,23 @@ fn some_needs(edit rng: Rng) -> Needs {
     when_crowded: WhenCrowded.all[rng.below(3)],
     waits_for_visit: rng.below(5) == 0,
   }
+}
+
+// Each size is remembered in two worlds of three, and may be too small or too large.
+pub fn with_sizes(world: World, seed: Int) -> World {
+  var rng = random.new(seed)
+  sizes = Sizes {
+    list_width: some_size(edit rng),
+    list_height: some_size(edit rng),
+    supporting_width: some_size(edit rng),
+    supporting_height: some_size(edit rng),
+  }
+
+  World { ..world, sizes }
+}
+
+fn some_size(edit rng: Rng) -> Length? {
+  if rng.below(3) == 0 { none } else { rng.below(12) }
 }
 
 // Multiplies every length, and leaves out the insets.
