@@ -144,6 +144,19 @@ pub fn dividers(
   tiling_of(screen, app, history).dividers(sizes)
 }
 
+// Drags the pane's divider to position, or to the nearer end of its range, and returns the sizes to
+// pass to later calls. If the pane has no divider listed, they're the same as before.
+pub fn drag(
+  screen: Screen,
+  app: App,
+  history: [Visit],
+  sizes: Sizes,
+  pane: Pane,
+  position: Int,
+) -> Sizes fails Problem {
+  tiling_of(screen, app, history).drag(sizes, pane, position)
+}
+
 fn check_history(app: App, history: [Visit]) fails Problem {
   if history.is_empty() { fail :empty_history }
   if history.first_where(visit => app.needs(visit.pane) is none) is some(visit) {

@@ -18,3 +18,14 @@ internal fn Sizes.get(self, pane: Pane, axis: Axis) -> Length? {
     :supporting => if axis == :x { @supporting_width } else { @supporting_height }
   }
 }
+
+internal fn Sizes.and_size(self, pane: Pane, axis: Axis, size: Length) -> Sizes {
+  require pane != :detail
+
+  match (pane, axis) {
+    (:list, :x) => Sizes { ..self, list_width: size }
+    (:list, :y) => Sizes { ..self, list_height: size }
+    (_, :x) => Sizes { ..self, supporting_width: size }
+    (_, :y) => Sizes { ..self, supporting_height: size }
+  }
+}

@@ -101,3 +101,7 @@ pub fn Splitter.pushes(self, pane: Pane) -> Bool {
 pub fn Splitter.position_at(self, growth: Int) -> Int {
   if @grows_forward { @home + growth } else { @home - growth }
 }
+
+pub fn Splitter.growth_at(self, position: Length) -> Int {
+  if @grows_forward { position - @home } else { @home - position }
+}

@@ -105,6 +105,22 @@ pub fn Tiling.dividers(self, sizes: Sizes) -> List<Divider> {
   dividers
 }
 
+// Returns the sizes that put the pane's divider as near to position as it can go.
+pub fn Tiling.drag(self, sizes: Sizes, pane: Pane, position: Int) -> Sizes {
+  if @layout.has_sheet() { return sizes }
+
+  splitter = @splitter(pane) else return sizes
+  growths = @growths(sizes)
+  Divider { lowest, highest, .. } = @divider(splitter, growths)
+  growth = splitter.growth_at(position.clamp(lowest, highest))
+  dragged = sizes.and_size(pane, splitter.axis, splitter.size + growth)
+
+  // If the other divider still wanted a size that it doesn't have, this drag could move it.
+  other = @splitter(opposite(pane)) else return dragged
+  if sizes.get(other.owner, other.axis) is none { return dragged }
+  dragged.and_size(other.owner, other.axis, other.size + growths.of(other.owner))
+}
+
 fn Tiling.divider(self, splitter: Splitter, growths: Growths) -> Divider {
   Splitter { owner, axis, .. } = splitter
   position = splitter.position_at(growths.of(owner))

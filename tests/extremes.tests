@@ -1,14 +1,21 @@
 // Runs the package on the largest and oddest inputs.
-import panes { App, Hinge, Insets, Length, Needs, Pane, Screen, Visit, arrange, preview_back }
+import panes {
+  App, Hinge, Insets, Length, Needs, Pane, Screen, Sizes, Visit, arrange, dividers, drag,
+  preview_back,
+}
 import ./worlds { enlarged, world_of }
 
 test "any screen, app and history gets an answer or a reason" (
   screen: Screen,
   app: App,
   history: List<Visit>,
+  sizes: Sizes,
+  pane: Pane,
+  position: Int,
 ) {
-  _ = arrange(screen, app, history) catch _ { return }
-  _ = preview_back(screen, app, history)
+  _ = arrange(screen, app, history, sizes) catch _ { return }
+  _ = preview_back(screen, app, history, sizes)
+  _ = dividers(screen, app, history, drag(screen, app, history, sizes, pane, position))
 }
 
 test "the largest screen shows the current pane, whatever the needs" (
@@ -48,6 +55,17 @@ test "the same panes fit when every length is huge" {
     expect found.any(((_, placement)) => placement.mode == :sheet) == has_sheet
     expect has_sheet or found.map(((pane, _)) => pane) == expected.map(((pane, _)) => pane)
   }
+}
+
+test "a divider can be dragged across the largest screen" {
+  longest = 0x7fff_ffff
+  screen = Screen { width: longest, height: longest }
+  app = App { list: Needs {}, detail: Needs {} }
+  history = [Visit { pane: :list }]
+  expect drag(screen, app, history, Sizes {}, :list, Int.min_value()).list_width == 1
+  expect drag(screen, app, history, Sizes {}, :list, Int.max_value()).list_width == longest - 1
+  mirrored = Screen { ..screen, direction: :right_to_left }
+  expect drag(mirrored, app, history, Sizes {}, :list, Int.min_value()).list_width == longest - 1
 }
 
 test "a screen may have thousands of hinges" {

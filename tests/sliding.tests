@@ -1,6 +1,6 @@
 // Compares dividers with a slow model, which looks for them on every line of a small screen and
 // slides them a unit at a time. It calls none of the package's own geometry.
-import panes { Divider, Layout, Orientation, Pane, Placement, Rect, Sizes, dividers }
+import panes { Divider, Layout, Orientation, Pane, Placement, Rect, Sizes, dividers, drag }
 import ./helpers { rect }
 import ./model {
   Area, Range, area_of, layout_of, overlap, room, runs, sized_worlds, whole, expected_members,
@@ -168,8 +168,8 @@ test "the dividers are just where panes face each other, and go as far as their 
   expect ragged >= 10
 }
 
-fn remembered(sizes: Sizes, line: Line) -> Int? {
-  match (line.pane, line.axis) {
+fn remembered(sizes: Sizes, pane: Pane, axis: Orientation) -> Int? {
+  match (pane, axis) {
     (:list, :vertical) => sizes.list_width
     (:list, :horizontal) => sizes.list_height
     (_, :vertical) => sizes.supporting_width
@@ -181,7 +181,8 @@ fn remembered(sizes: Sizes, line: Line) -> Int? {
 // to the list's size, and then to the supporting pane's.
 fn expected_resizing(world: World, chosen: Layout) -> Layout {
   start = tiles_of(chosen)
-  lines = lines_of(world, start).filter(line => remembered(world.sizes, line) is not none)
+  lines =
+    lines_of(world, start).filter(line => remembered(world.sizes, line.pane, line.axis) is not none)
   var tries: List<Tiles> = [start]
   for line in lines {
     size = whole(world.screen).range(line.axis).end
@@ -190,14 +191,21 @@ fn expected_resizing(world: World, chosen: Layout) -> Layout {
 
   allowed = tries.filter(tiles => lines.all(line => is_allowed(world, tiles, line)))
   best = allowed.min_by(tiles => lines.map(line => {
-    wanted = remembered(world.sizes, line) else panic("the others were left out")
+    wanted = remembered(world.sizes, line.pane, line.axis) else panic("the others were left out")
     (size_of(world, tiles[line.pane], line.axis) - wanted).abs()
   })) else panic("the dividers can stay where they are")
 
+  with_tiles(chosen, best)
+}
+
+fn with_tiles(layout: Layout, tiles: Tiles) -> Layout {
   Layout {
-    list: chosen.list.map(own => Placement { ..own, rect: rect_of(best[:list]) }),
-    detail: chosen.detail.map(own => Placement { ..own, rect: rect_of(best[:detail]) }),
-    supporting: chosen.supporting.map(own => Placement { ..own, rect: rect_of(best[:supporting]) }),
+    list: layout.list.map(own => Placement { ..own, rect: rect_of(tiles[:list]) }),
+    detail: layout.detail.map(own => Placement { ..own, rect: rect_of(tiles[:detail]) }),
+    supporting: layout.supporting.map(own => Placement {
+      ..own,
+      rect: rect_of(tiles[:supporting]),
+    }),
   }
 }
 
@@ -220,4 +228,53 @@ test "the sizes move the dividers as near as they can go, and change nothing els
   }
 
   expect resized >= 1000 and buried_or_bared >= 1
+}
+
+fn remembering(sizes: Sizes, divider: Divider, size: Int) -> Sizes {
+  match (divider.pane, divider.orientation) {
+    (:list, :vertical) => Sizes { ..sizes, list_width: size }
+    (:list, :horizontal) => Sizes { ..sizes, list_height: size }
+    (_, :vertical) => Sizes { ..sizes, supporting_width: size }
+    (_, :horizontal) => Sizes { ..sizes, supporting_height: size }
+  }
+}
+
+// What a drag of the pane's divider leaves remembered, if it gives these tiles.
+fn expected_sizes(world: World, listed: [Divider], pane: Pane, tiles: Tiles) -> Sizes {
+  var sizes = world.sizes
+  for each in listed {
+    if each.pane == pane or remembered(sizes, each.pane, each.orientation) is not none {
+      sizes = remembering(sizes, each, size_of(world, tiles[each.pane], each.orientation))
+    }
+  }
+
+  sizes
+}
+
+fn expect_drag_lands(world: World, listed: [Divider], pane: Pane, position: Int) {
+  sizes = drag(world.screen, world.app, world.history, world.sizes, pane, position)
+  own = listed.first_where(each => each.pane == pane) else {
+    expect sizes == world.sizes
+    return
+  }
+
+  landing = position.clamp(own.lowest, own.highest)
+  expect dividers(world.screen, world.app, world.history, sizes)
+      .map(each => (each.pane, Int(each.position())))
+    == listed.map(each => (each.pane, if each == own { landing } else { each.position() }))
+
+  before = layout_of(world)
+  line = lines_of(world, tiles_of(before))
+      .first_where(each => each.axis == own.orientation and rect_of(each.area) == own.rect)
+    else panic("the model has each divider")
+  tiles = slid(tiles_of(before), line, landing)
+  expect layout_of(World { ..world, sizes }) == with_tiles(before, tiles)
+  expect sizes == expected_sizes(world, listed, pane, tiles)
+}
+
+test "a drag slides just its divider, and remembers just the sizes that it should" {
+  for at, world in sized_worlds() {
+    listed = dividers(world.screen, world.app, world.history, world.sizes)
+    for pane in Pane.all { expect_drag_lands(world, listed, pane, at % 17 - 1) }
+  }
 }

@@ -1,0 +1,80 @@
+import panes { App, Pane, Screen, Sizes, arrange, changes_between, drag }
+import ./helpers {
+  flat, floating_reader, folded, hinged, reader, rects, straddling_reader, tablet, three_visits,
+  two_visits, upright, widths,
+}
+
+test "a divider goes where it's dragged" {
+  sizes = drag(tablet, reader, two_visits, Sizes {}, :list, 500)
+  expect sizes == Sizes { list_width: 500 }
+  expect rects(tablet, reader, two_visits, sizes) == ["500x800 at (0, 0)", "756x800 at (524, 0)"]
+
+  before = arrange(tablet, reader, two_visits)
+  after = arrange(tablet, reader, two_visits, sizes)
+  expect changes_between(before, after) == [:moves(:list), :moves(:detail)]
+}
+
+test "a drag off the screen stops at the nearer end of the range" {
+  expect drag(tablet, reader, two_visits, Sizes {}, :list, -50) == Sizes { list_width: 280 }
+  expect drag(tablet, reader, two_visits, Sizes {}, :list, 5000) == Sizes { list_width: 896 }
+}
+
+test "from right to left, a drag to the left widens the list" {
+  screen = Screen { ..tablet, direction: :right_to_left }
+  sizes = drag(screen, reader, two_visits, Sizes {}, :list, 756)
+  expect rects(screen, reader, two_visits, sizes)[0] == "500x800 at (780, 0)"
+}
+
+test "dragging a divider that isn't listed changes nothing" {
+  sizes = Sizes { list_width: 500 }
+  expect drag(hinged, reader, two_visits, sizes, :list, 300) == sizes
+  expect drag(upright, floating_reader, three_visits, sizes, :list, 300) == sizes
+  expect drag(upright, reader, two_visits, sizes, each(:detail, :supporting), 300) == sizes
+}
+
+test "a drag doesn't push the other divider" {
+  sizes = drag(tablet, reader, three_visits, Sizes {}, :list, 700)
+  expect sizes == Sizes { list_width: 552 }
+  expect widths(tablet, reader, three_visits, sizes) == [552, 360, 320]
+
+  narrow = drag(tablet, reader, three_visits, Sizes {}, :supporting, 976)
+  both = drag(tablet, reader, three_visits, narrow, :list, 700)
+  expect widths(tablet, reader, three_visits, both) == [592, 360, 280]
+}
+
+test "a drag doesn't pull the other divider, whose size becomes the one shown" {
+  wanted = Sizes { list_width: 600, supporting_width: 500 }
+  sizes = drag(flat(1400), reader, three_visits, wanted, :list, 400)
+  expect sizes == Sizes { list_width: 400, supporting_width: 392 }
+  expect widths(flat(1400), reader, three_visits, sizes) == [400, 560, 392]
+}
+
+test "a drag in a stack remembers a height, and leaves the sizes that have no divider" {
+  sizes = drag(folded, reader, three_visits, Sizes { list_width: 999 }, :supporting, 300)
+  expect sizes == Sizes { list_width: 999, supporting_height: 377 }
+  expect rects(folded, reader, three_visits, sizes)[1..]
+    == ["421x300 at (420, 0)", "421x377 at (420, 324)"]
+  expect arrange(folded, reader, three_visits, sizes).supporting?.mode == :stacked
+}
+
+test "both panes of a stack follow the divider that's beside them" {
+  sizes = drag(upright, reader, three_visits, Sizes {}, :list, 400)
+  expect rects(upright, reader, three_visits, sizes)[1..]
+    == ["376x1016 at (424, 0)", "376x240 at (424, 1040)"]
+}
+
+test "a pane that straddles keeps its minimum in plain sight" {
+  sizes = drag(hinged, straddling_reader, three_visits, Sizes {}, :list, 550)
+  expect sizes == Sizes { list_width: 352 }
+  expect rects(hinged, straddling_reader, three_visits, sizes)[1] == "394x720 at (376, 0)"
+}
+
+test "a drag fails for the same reasons as arranging" {
+  pane = each(Pane.all)
+  expect drag(tablet, reader, [], Sizes {}, pane, 0) fails :empty_history
+  expect drag(flat(0), reader, two_visits, Sizes {}, pane, 0) fails :no_usable_region
+
+  listless = App { ..reader, list: none }
+  expect drag(tablet, listless, two_visits, Sizes {}, pane, 0) fails :no_such_pane(:list)
+  expect drag(tablet, listless, two_visits[1..], Sizes {}, pane, 0) == Sizes {}
+}
