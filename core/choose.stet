@@ -38,12 +38,17 @@ pub fn choose(screen: Screen, app: App, recents: Recents, sizes: Sizes) -> Layou
     }
   }
 
-  tiling = try choose_tiling(screen, app, recents)
-  grid = tiling.grid
+  needs = app.needs(recents.current) else never
+  grid = Grid.new(screen, app.gap)
   proof grid_is_faithful(grid, screen)
   proof grid_measures_truly(grid, screen)
-  proof grid_misses_no_place(grid, screen, app.needs(recents.current) else never)
-  layout = without_buried(tiling.resized(sizes), recents.current)
+  proof grid_misses_no_place(grid, screen, needs)
+  current = Guest { pane: recents.current, needs }
+  var layout = try choose_on_grid(grid, current, companions(app, recents))
+
+  // A caller that remembers nothing doesn't pay for finding the dividers.
+  if sizes != (Sizes {}) { layout = Tiling.new(grid, app, layout).resized(sizes) }
+  if layout.has_sheet() { layout = without_buried(layout, recents.current) }
   layout.map((pane, placement) => {
     Placement { ..placement, rect: grid.on_screen(placement.rect), item: recents.item(pane) }
   })

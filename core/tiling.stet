@@ -8,12 +8,7 @@ import ./layout { Layout, Placement }
 import ./sizes { Sizes }
 import ./splitter { Splitter, opposite }
 
-pub type Tiling {
-  pub readonly grid: Grid,
-  pub readonly layout: Layout,
-  list: Splitter?,
-  supporting: Splitter?,
-}
+pub type Tiling { grid: Grid, layout: Layout, list: Splitter?, supporting: Splitter? }
 
 pub fn Tiling.new(take grid: Grid, app: App, take layout: Layout) -> Tiling {
   list = Splitter.find(grid, app, layout, :list)
