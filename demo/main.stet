@@ -1,5 +1,6 @@
 // Draws a mail app on several devices, and presses back until there's nothing to go back to.
-import panes { App, Hinge, Layout, Needs, Rect, Screen, Visit }
+// Then it drags a divider, and turns the device.
+import panes { App, Hinge, Layout, Needs, Rect, Screen, Sizes, Visit }
 
 const mail = App {
   list: Needs { min_width: 280, preferred_width: 320 },
@@ -35,6 +36,7 @@ fn main() {
   show("A book, with a pane that stacks", book, stacking_mail)
   show("A book, read from right to left", Screen { ..book, direction: :right_to_left }, mail)
   show("A laptop", laptop, mail)
+  show_drag(Screen { width: 1120, height: 800 }, 520)
 }
 
 fn show(title: Str, screen: Screen, app: App) {
@@ -54,6 +56,22 @@ fn show(title: Str, screen: Screen, app: App) {
   }
 
   Console.print("")
+}
+
+fn show_drag(screen: Screen, position: Int) {
+  history = [Visit { pane: :list, item: "Inbox" }, Visit { pane: :detail, item: "Lunch?" }]
+  for each in panes.dividers(screen, mail, history) {
+    range = "{each.lowest} to {each.highest}"
+    Console.print("The {each.pane.name}'s divider is at {each.position()}, and goes from {range}")
+  }
+
+  sizes = panes.drag(screen, mail, history, Sizes {}, :list, position)
+  Console.print("Dragged to {position}")
+  draw(screen, panes.arrange(screen, mail, history, sizes))
+
+  turned = Screen { width: screen.height, height: screen.width }
+  Console.print("Turned upright, where the list gets as near to that as it can")
+  draw(turned, panes.arrange(turned, mail, history, sizes))
 }
 
 // How much of the screen one character stands for.
