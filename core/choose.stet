@@ -13,6 +13,7 @@ import ./screen { Screen }
 import ./shape { Guest, most_guests }
 import ./sheet { sheet_rect }
 import ./sizes { Sizes }
+import ./snug { is_snug }
 import ./tiling { Tiling }
 
 // Returns none if the screen has no usable region.
@@ -195,6 +196,7 @@ fn join_or_float(grid: Grid, current: Guest, most: Rect, others: [Guest]) -> Lay
 spec fn is_sound(grid: Grid, layout: Layout, current: Guest, others: [Guest]) -> Bool {
   own = layout.get(current.pane) else return false
   only_sheets_overlap(layout)
+    and is_snug(grid, layout)
     and grid.admits(own.rect, current.needs.may_straddle)
     and every pane: Pane {
       if pane != current.pane and layout.get(pane) is some(placement) {

@@ -4,8 +4,9 @@ import ./geometry { Axis, Rect, Span, longest }
 import ./grid { Grid }
 import ./layout { Layout, Placement }
 import ./rules { only_sheets_overlap }
-import ./seam { find_seams }
-import ./shape { Guest, Shape, Split, most_guests, shapes_of, stacked_side }
+import ./seam { find_seams, is_column }
+import ./shape { Guest, Shape, Split, are_in_order, in_order, most_guests, shapes_of, stacked_side }
+import ./snug { fills, is_snug }
 
 // What counts against a layout. It's compared field by field, so the worst faults come first.
 data Cost {
@@ -58,14 +59,19 @@ pub fn divide(grid: Grid, guests: [Guest]) -> Layout? {
   require guests.size <= most_guests
   claim if result is some(layout) { seats(grid, layout, guests) }
 
-  shapes = shapes_of(guests.sorted_by(guest => Int(guest.pane)))
+  ordered = in_order(guests)
+  shapes = shapes_of(ordered)
   plans = shapes.filter_map(shape => fill(grid, shape, grid.bounds(), none))
-  plans.min_by(plan => plan.cost)?.layout
+  best = try plans.min_by(plan => plan.cost)
+  prove seats(grid, best.layout, ordered)
+  best.layout
 }
 
 // If there's a column, every pane has to reach it.
 fn fill(grid: Grid, shape: Shape, area: Rect, column: Span?) -> Plan? {
+  proved require are_in_order(shape.guests()), is_column(grid, column)
   claim if result is some(plan) { seats(grid, plan.layout, shape.guests()) }
+  claim if result is some(plan) { fills(grid, plan.layout, area) }
   claim if result is some(plan) { is_inside(plan.layout, area) }
   claim if result is some(plan) { plan.cost.is_bounded(shape.size(), area) }
   decreases shape.size()
@@ -80,6 +86,8 @@ fn fill(grid: Grid, shape: Shape, area: Rect, column: Span?) -> Plan? {
         invariant if best is some(plan) {
           seats(grid, plan.layout, shape.guests()) and is_inside(plan.layout, area)
         }
+
+        invariant if best is some(plan) { fills(grid, plan.layout, area) }
 
         first_area = area.with_span(axis, Span { ..range, end: seam.span.start })
         second_area = area.with_span(axis, Span { ..range, start: seam.span.end })
@@ -124,6 +132,8 @@ proof fn areas_add(area: Rect, axis: Axis, seam: Span) {
 
 // Gives the guest as much of area as it can have, if that meets its minimum.
 fn seat(grid: Grid, guest: Guest, area: Rect, column: Span?) -> Plan? {
+  proved require is_column(grid, column)
+  claim if result is some(plan) { fills(grid, plan.layout, area) }
   claim if result is some(plan) {
     seats(grid, plan.layout, [guest]) and is_inside(plan.layout, area)
   }
@@ -153,6 +163,7 @@ fn seat(grid: Grid, guest: Guest, area: Rect, column: Span?) -> Plan? {
 // Whether the layout shows these guests and no others, each in a place of its own that suits it.
 pub spec fn seats(grid: Grid, layout: Layout, guests: [Guest]) -> Bool {
   only_sheets_overlap(layout)
+    and is_snug(grid, layout)
     and (every guest in guests { layout.get(guest.pane) is not none })
     and every pane: Pane {
       if layout.get(pane) is some(placement) {

@@ -120,6 +120,10 @@ pub fn Grid.bounds(self) -> Rect { rect_of(@columns.bounds, @rows.bounds) }
 // Returns the most of area that one pane could have, or none if hinges hide all of it.
 pub fn Grid.best_rect(self, area: Rect, may_straddle: Bool) -> Rect? {
   claim if result is some(rect) { area.contains(rect) and @admits(rect, may_straddle) }
+  claim if result is some(rect) {
+    every axis: Axis { @track(axis).fills(rect.along(axis), area.along(axis)) }
+  }
+
   claim if area == @bounds() { (result is none) == @is_empty() }
   claim if area == @bounds() and result is some(best) {
     every rect: Rect, axis: Axis {

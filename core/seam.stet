@@ -8,6 +8,10 @@ import ./share { first_share }
 // The column, if there is one, is a piece of the x axis that every pane on both sides has to reach.
 pub data Seam { span: Span, is_hinge: Bool, column: Span? = none }
 
+pub spec fn is_column(grid: Grid, column: Span?) -> Bool {
+  if column is some(span) { grid.track(:x).is_pinned(span) }
+}
+
 // Each seam that's offered gets laid out in full, so with no limit the work would grow as the cube
 // of the number of hinges. Devices have one or two.
 const most_seams = 4
@@ -15,6 +19,16 @@ const most_seams = 4
 // Returns the seams that leave both parts their minimum along the axis, nearest to their preferred
 // sizes first. They're hinges whenever a hinge would do, unless both parts have to reach a column.
 pub fn find_seams(grid: Grid, split: Split, area: Rect, column: Span?) -> List<Seam> {
+  proved require is_column(grid, column)
+  claim every seam in result { is_column(grid, seam.column) }
+  claim every seam in result {
+    if seam.is_hinge {
+      grid.track(split.axis).is_pinned(seam.span)
+    } else {
+      seam.span.length() == grid.gap
+    }
+  }
+
   claim every seam in result { area.along(split.axis).contains(seam.span) }
   claim every seam in result {
     seam.is_hinge or split.axis == :x or stacked_side(split.first, split.second) is not none

@@ -35,6 +35,23 @@ pub spec fn Shape.guests(self) -> [Guest] {
   }
 }
 
+// Whether the guests are in the order of their panes, with no pane twice.
+pub spec fn are_in_order(guests: [Guest]) -> Bool {
+  every j in 0..guests.size {
+    every i in 0..j { Int(guests[i].pane) < Int(guests[j].pane) }
+  }
+}
+
+pub fn in_order(guests: [Guest]) -> List<Guest> {
+  claim are_in_order(result) and result.size <= most_guests
+  claim every guest in result { guests.has(guest) }
+  claim every guest in guests {
+    any kept in result { kept.pane == guest.pane }
+  }
+
+  Pane.all.filter_map(pane => copy try guests.first_where(guest => guest.pane == pane))
+}
+
 // Returns every shape that keeps the guests in the order given. Where nothing else tells two apart,
 // the one that comes first is the more usual.
 pub fn shapes_of(guests: [Guest]) -> List<Shape> {

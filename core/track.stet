@@ -52,6 +52,7 @@ fn Track.pieces_in(self, range: Span) -> List<Span> {
     part.start < part.end and range.contains(part) and @holds(part)
   }
 
+  claim every part in result { @fills(part, range) }
   claim every j in 0..result.size {
     every i in 0..j { result[i].end <= result[j].start }
   }
@@ -64,6 +65,7 @@ fn Track.pieces_in(self, range: Span) -> List<Span> {
 // Returns the most of range that one pane could have, or none if hinges hide all of it.
 pub fn Track.best_span(self, range: Span, may_straddle: Bool) -> Span? {
   claim if result is some(span) { range.contains(span) and @admits(span, may_straddle) }
+  claim if result is some(span) { @fills(span, range) }
   claim if range == @bounds { (result is none) == @pieces.is_empty() }
   claim if range == @bounds and result is some(best) {
     every span: Span {
@@ -111,6 +113,22 @@ pub spec fn Track.admits(self, span: Span, may_straddle: Bool) -> Bool {
     and (may_straddle or @holds(span))
 }
 
+// Whether a piece reaches both sides of this position. Only an edge that's there can be dragged.
+pub spec fn Track.is_mid_piece(self, at: Int) -> Bool {
+  any piece in @pieces { piece.start < at < piece.end }
+}
+
+// Whether each end of the span is at a hinge, or at the end of the track.
+pub spec fn Track.is_pinned(self, span: Span) -> Bool {
+  not @is_mid_piece(span.start) and not @is_mid_piece(span.end)
+}
+
+// Whether only a hinge stops the span short of either end of range.
+pub spec fn Track.fills(self, span: Span, range: Span) -> Bool {
+  (span.start == range.start or not @is_mid_piece(span.start))
+    and (span.end == range.end or not @is_mid_piece(span.end))
+}
+
 // Whether the unit that begins at this position is in a piece.
 pub spec fn Track.shows(self, at: Int) -> Bool {
   any piece in @pieces { piece.start <= at < piece.end }
@@ -149,6 +167,8 @@ proof fn held_span_is_all_shown(track: Track, span: Span) {
 
 // Returns what lies between each piece and the next.
 pub fn Track.hinges(self) -> List<Span> {
+  claim every hinge in result { @is_pinned(hinge) }
+
   var hinges = List<Span>()
   for at in 1..@pieces.size {
     hinges.push(Span { start: @pieces[at - 1].end, end: @pieces[at].start })

@@ -1,0 +1,71 @@
+// Why a divider can't push one pane into another. A divider only looks at the panes that face each
+// other across it, so it relies on every chosen layout having no other pane in its way.
+import ./app { Pane }
+import ./geometry { Axis, Rect }
+import ./grid { Grid }
+import ./layout { Layout }
+
+// Whether every two panes have a hinge between them, face each other across the gap, or have the
+// detail pane between them.
+pub spec fn is_snug(grid: Grid, layout: Layout) -> Bool {
+  (if layout.tile(:list) is some(list) and layout.tile(:detail) is some(detail) {
+    are_parted(grid, list, detail)
+  })
+    and (if layout.tile(:detail) is some(detail) and layout.tile(:supporting) is some(supporting) {
+      are_parted(grid, detail, supporting)
+    })
+    and (if layout.tile(:list) is some(list) and layout.tile(:supporting) is some(supporting) {
+      are_parted(grid, list, supporting)
+        or (layout.tile(:detail) is some(detail) and any axis: Axis {
+          precedes(grid, list, detail, axis) and precedes(grid, detail, supporting, axis)
+        })
+    })
+}
+
+spec fn are_parted(grid: Grid, first: Rect, second: Rect) -> Bool {
+  any axis: Axis {
+    is_walled_off(grid, first, second, axis)
+      or is_walled_off(grid, second, first, axis)
+      or are_facing(grid, first, second, axis)
+  }
+}
+
+// Whether the first is before the second, and one of their near edges is at a hinge.
+spec fn is_walled_off(grid: Grid, first: Rect, second: Rect, axis: Axis) -> Bool {
+  track = grid.track(axis)
+  end = first.along(axis).end
+  start = second.along(axis).start
+  end <= start and not (track.is_mid_piece(end) and track.is_mid_piece(start))
+}
+
+spec fn are_facing(grid: Grid, first: Rect, second: Rect, axis: Axis) -> Bool {
+  first.along(axis).end + grid.gap == second.along(axis).start
+    and first.along(axis.other()).overlaps(second.along(axis.other()))
+}
+
+spec fn precedes(grid: Grid, first: Rect, second: Rect, axis: Axis) -> Bool {
+  first.along(axis).end + grid.gap <= second.along(axis).start
+}
+
+// Whether only a hinge or another pane stops a pane short of an edge of the area.
+pub spec fn fills(grid: Grid, layout: Layout, area: Rect) -> Bool {
+  every pane: Pane, axis: Axis {
+    if layout.tile(pane) is some(rect) {
+      span = rect.along(axis)
+      (span.start == area.along(axis).start
+          or not grid.track(axis).is_mid_piece(span.start)
+          or any earlier: Pane {
+            Int(earlier) < Int(pane)
+              and layout.tile(earlier) is some(other)
+              and precedes(grid, other, rect, axis)
+          })
+        and (span.end == area.along(axis).end
+          or not grid.track(axis).is_mid_piece(span.end)
+          or any later: Pane {
+            Int(later) > Int(pane)
+              and layout.tile(later) is some(other)
+              and precedes(grid, rect, other, axis)
+          })
+    }
+  }
+}
