@@ -57,6 +57,8 @@ pub fn choose(screen: Screen, app: App, recents: Recents, sizes: Sizes) -> Layou
 
 // A pane that a sheet covers completely is offscreen. Only the current pane can be a sheet.
 fn without_buried(layout: Layout, current: Pane) -> Layout {
+  proved require layout.get(current) is not none
+
   own = layout.get(current) else never
   layout.map((pane, placement) => {
     if pane != current and own.rect.contains(placement.rect) { none } else { placement }

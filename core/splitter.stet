@@ -29,10 +29,16 @@ pub fn opposite(owner: Pane) -> Pane {
 }
 
 pub fn Splitter.find(grid: Grid, app: App, layout: Layout, owner: Pane) -> Splitter? {
+  proved require is_on_grid(grid, app, layout), owner != :detail
+  claim if result is some(found) { found.owner == owner and found.is_in(grid, app, layout) }
+
   find_along(grid, app, layout, owner, :x) else find_along(grid, app, layout, owner, :y)
 }
 
 fn find_along(grid: Grid, app: App, layout: Layout, owner: Pane, axis: Axis) -> Splitter? {
+  proved require is_on_grid(grid, app, layout), owner != :detail
+  claim if result is some(found) { found.owner == owner and found.is_in(grid, app, layout) }
+
   moves_detail = faces(grid, layout, owner, :detail, axis)
   moves_opposite =
     faces(grid, layout, owner, opposite(owner), axis) and owner_between_ends(layout, axis) == owner
@@ -87,6 +93,9 @@ fn owner_between_ends(layout: Layout, axis: Axis) -> Pane {
 
 // How much a pane has beyond its minimum. The current pane may be below that, and has none then.
 fn spare(grid: Grid, app: App, layout: Layout, pane: Pane, axis: Axis) -> Length {
+  proved require layout.tile(pane) is not none, app.needs(pane) is not none
+  claim result == spare_of(grid, app, layout, pane, axis)
+
   rect = layout.tile(pane) else never
   needs = app.needs(pane) else never
   max(0, grid.visible_length(rect, axis) - needs.minimum(axis))
@@ -99,9 +108,52 @@ pub fn Splitter.pushes(self, pane: Pane) -> Bool {
 
 // Where the divider is on the screen, once its owner has grown by this much.
 pub fn Splitter.position_at(self, growth: Int) -> Int {
+  proved require -@room_to_shrink <= growth <= @room_to_grow
+
   if @grows_forward { @home + growth } else { @home - growth }
 }
 
 pub fn Splitter.growth_at(self, position: Length) -> Int {
   if @grows_forward { position - @home } else { @home - position }
+}
+
+// Whether each pane of the layout is one of the app's, and has a place on the grid.
+pub spec fn is_on_grid(grid: Grid, app: App, layout: Layout) -> Bool {
+  every pane: Pane {
+    if layout.get(pane) is some(placement) {
+      app.needs(pane) is not none and grid.admits(placement.rect, true)
+    }
+  }
+}
+
+// Whether this is a divider of the layout, whose room stays within a piece and its panes' spare.
+pub spec fn Splitter.is_in(self, grid: Grid, app: App, layout: Layout) -> Bool {
+  own = layout.tile(@owner) else return false
+  far = opposite(@owner)
+  track = grid.track(@axis)
+  start = if @owner == :list { own.along(@axis).end } else { own.along(@axis).start - grid.gap }
+  lowest = start - (if @owner == :list { @room_to_shrink } else { @room_to_grow })
+  highest = start + (if @owner == :list { @room_to_grow } else { @room_to_shrink })
+  (@pushes(:detail) or @moves_opposite)
+    and @pushes(:detail) == faces(grid, layout, @owner, :detail, @axis)
+    and @moves_opposite
+      == (faces(grid, layout, @owner, far, @axis) and owner_between_ends(layout, @axis) == @owner)
+    and (any piece in track.pieces { piece.start < lowest and highest + grid.gap < piece.end })
+    and @size == grid.count_shown(own, @axis)
+    and @home
+      == (if grid.mirrors(@axis) {
+        track.bounds.start + track.bounds.end - start - grid.gap
+      } else {
+        start
+      })
+    and @grows_forward == ((@owner == :list) != grid.mirrors(@axis))
+    and @room_to_shrink <= spare_of(grid, app, layout, @owner, @axis)
+    and (if @moves_opposite { @room_to_grow <= spare_of(grid, app, layout, far, @axis) })
+    and if @detail_spare is some(length) { length == spare_of(grid, app, layout, :detail, @axis) }
+}
+
+pub spec fn spare_of(grid: Grid, app: App, layout: Layout, pane: Pane, axis: Axis) -> Int {
+  rect = layout.tile(pane) else return 0
+  needs = app.needs(pane) else return 0
+  max(0, grid.count_shown(rect, axis) - needs.minimum(axis))
 }

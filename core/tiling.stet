@@ -1,19 +1,33 @@
 // A layout as it was chosen, in the grid's coordinates, with the dividers between its panes. Which
 // panes follow a divider is settled here once, so the remembered sizes only say how far it moves.
-import ./app { App, Pane }
+import ./app { App, Needs, Pane }
 import ./divider { Divider }
-import ./geometry { Axis, Rect, Span, rect_of }
+import ./geometry { Axis, Rect, Span, longest, rect_of }
 import ./grid { Grid }
 import ./layout { Layout, Placement }
+import ./rules { are_apart, only_sheets_overlap }
 import ./sizes { Sizes }
-import ./splitter { Splitter, opposite }
+import ./snug { is_snug }
+import ./splitter { Splitter, is_on_grid, opposite, spare_of }
+import ./track { sliding_keeps_a_span_in_place }
 
-pub type Tiling { grid: Grid, layout: Layout, list: Splitter?, supporting: Splitter? }
+pub type Tiling {
+  pub readonly grid: Grid,
+  pub readonly app: App,
+  pub readonly layout: Layout,
+  list: Splitter?,
+  supporting: Splitter?,
+}
+  claim is_on_grid(@grid, @app, @layout) and is_snug(@grid, @layout)
+  claim if @list is some(own) { own.owner == :list and own.is_in(@grid, @app, @layout) }
+  claim if @supporting is some(own) { own.owner == :supporting and own.is_in(@grid, @app, @layout) }
 
 pub fn Tiling.new(take grid: Grid, app: App, take layout: Layout) -> Tiling {
+  proved require is_on_grid(grid, app, layout), is_snug(grid, layout)
+
   list = Splitter.find(grid, app, layout, :list)
   supporting = Splitter.find(grid, app, layout, :supporting)
-  Tiling { grid, layout, list, supporting }
+  Tiling { grid, app, layout, list, supporting }
 }
 
 fn Tiling.splitter(self, pane: Pane) -> Splitter? {
@@ -25,14 +39,31 @@ fn Tiling.splitter(self, pane: Pane) -> Splitter? {
 }
 
 // How much larger than it was chosen each divider makes its owner, which may be negative.
-data Growths { list: Int, supporting: Int }
+type Growth = Int where -longest <= it <= longest
 
-fn Growths.of(self, owner: Pane) -> Int {
+data Growths { list: Growth, supporting: Growth }
+
+fn Growths.of(self, owner: Pane) -> Growth {
   if owner == :list { @list } else { @supporting }
+}
+
+// Whether each divider is within its room, and the two leave the detail pane its minimum.
+spec fn Tiling.allows(self, growths: Growths) -> Bool {
+  @has_room(:list, growths.list)
+    and @has_room(:supporting, growths.supporting)
+    and (if @list is some(own) { growths.list <= @most_growth(own, growths.supporting) })
+    and if @supporting is some(own) { growths.supporting <= @most_growth(own, growths.list) }
+}
+
+spec fn Tiling.has_room(self, owner: Pane, growth: Int) -> Bool {
+  own = @splitter(owner) else return growth == 0
+  -own.room_to_shrink <= growth <= own.room_to_grow
 }
 
 // The supporting pane gives way first, so the list is sized as if that one were at its smallest.
 fn Tiling.growths(self, sizes: Sizes) -> Growths {
+  claim @allows(result)
+
   var supporting = 0
   if @supporting is some(splitter) and sizes.get(:supporting, splitter.axis) is not none {
     supporting = -splitter.room_to_shrink
@@ -42,21 +73,25 @@ fn Tiling.growths(self, sizes: Sizes) -> Growths {
   Growths { list, supporting: @nearest_growth(:supporting, sizes, list) }
 }
 
-fn Tiling.nearest_growth(self, owner: Pane, sizes: Sizes, other_growth: Int) -> Int {
+fn Tiling.nearest_growth(self, owner: Pane, sizes: Sizes, other_growth: Growth) -> Growth {
+  proved require if @splitter(owner) is some(own) and sizes.get(owner, own.axis) is not none {
+    -own.room_to_shrink <= @most_growth(own, other_growth)
+  }
+
   splitter = @splitter(owner) else return 0
   size = sizes.get(owner, splitter.axis) else return 0
   (size - splitter.size).clamp(-splitter.room_to_shrink, @most_growth(splitter, other_growth))
 }
 
 // The detail pane is the only one that two dividers can squeeze between them.
-fn Tiling.most_growth(self, splitter: Splitter, other_growth: Int) -> Int {
+fn Tiling.most_growth(self, splitter: Splitter, other_growth: Growth) -> Int {
   spare = splitter.detail_spare else return splitter.room_to_grow
   taken = -@gain(opposite(splitter.owner), other_growth, :detail, splitter.axis)
   min(splitter.room_to_grow, spare - taken)
 }
 
 // How much a pane gains along the axis, when the owner's divider makes that one grow by this much.
-fn Tiling.gain(self, owner: Pane, growth: Int, pane: Pane, axis: Axis) -> Int {
+fn Tiling.gain(self, owner: Pane, growth: Growth, pane: Pane, axis: Axis) -> Growth {
   splitter = @splitter(owner) else return 0
   if splitter.axis != axis { return 0 }
   if pane == owner { growth } else if splitter.pushes(pane) { -growth } else { 0 }
@@ -65,27 +100,79 @@ fn Tiling.gain(self, owner: Pane, growth: Int, pane: Pane, axis: Axis) -> Int {
 // Returns the layout with each divider as near as it can be to its pane's size. A sheet has no
 // divider, so it stays as it is.
 pub fn Tiling.resized(self, sizes: Sizes) -> Layout {
+  claim only_sheets_overlap(result)
+  claim every pane: Pane {
+    if @layout.get(pane) is some(before) {
+      result.get(pane) is some(after)
+        and after.mode == before.mode
+        and @app.needs(pane) is some(needs)
+        and is_as_good(@grid, needs, before.rect, after.rect)
+    } else {
+      result.get(pane) is none
+    }
+  }
+
   growths = @growths(sizes)
+  proof panes_stay_apart(self, growths)
   @layout.map((pane, placement) => {
     Placement { ..placement, rect: @resized_rect(pane, placement.rect, growths) }
   })
 }
 
 fn Tiling.resized_rect(self, pane: Pane, rect: Rect, growths: Growths) -> Rect {
-  rect_of(
-    @resized_span(pane, :x, rect.along(:x), growths),
-    @resized_span(pane, :y, rect.along(:y), growths),
-  )
+  proved require @allows(growths), @layout.get(pane)?.rect == rect
+  claim @app.needs(pane) is some(needs) and is_as_good(@grid, needs, rect, result)
+
+  x = @resized_span(pane, :x, rect.along(:x), growths)
+  y = @resized_span(pane, :y, rect.along(:y), growths)
+  proof sliding_keeps_a_span_in_place(@grid.track(:x), rect.along(:x), x)
+  proof sliding_keeps_a_span_in_place(@grid.track(:y), rect.along(:y), y)
+  rect_of(x, y)
 }
 
 // The list's edges at the start of an axis never move, and nor do the supporting pane's at its end.
 fn Tiling.resized_span(self, pane: Pane, axis: Axis, span: Span, growths: Growths) -> Span {
+  proved require @allows(growths), @layout.get(pane) is some(own) and own.rect.along(axis) == span
+  spec track = @grid.track(axis)
+  claim track.slides(span.start, result.start) and track.slides(span.end, result.end)
+  claim result.start < result.end
+  claim result.length() >= span.length() - spare_of(@grid, @app, @layout, pane, axis)
+
   by_list = @gain(:list, growths.list, pane, axis)
   by_supporting = @gain(:supporting, growths.supporting, pane, axis)
+  prove track.count_shown(span.start, span.end) <= span.length()
+  prove by_list + by_supporting >= -spare_of(@grid, @app, @layout, pane, axis)
   match pane {
     :list => Span { ..span, end: span.end + by_list + by_supporting }
     :detail => Span { start: span.start - by_list, end: span.end + by_supporting }
     :supporting => Span { ..span, start: span.start - by_list - by_supporting }
+  }
+}
+
+// Whether a pane could have after wherever it could have before, and is no further below its
+// minimum.
+pub spec fn is_as_good(grid: Grid, needs: Needs, before: Rect, after: Rect) -> Bool {
+  grid.admits(after, true)
+    and (if grid.admits(before, false) { grid.admits(after, false) })
+    and grid.count_shown(after, :x) >= min(needs.min_width, grid.count_shown(before, :x))
+    and grid.count_shown(after, :y) >= min(needs.min_height, grid.count_shown(before, :y))
+}
+
+proof fn panes_stay_apart(tiling: Tiling, growths: Growths) {
+  require tiling.allows(growths)
+  claim if tiling.layout.tile(:list) is some(a) and tiling.layout.tile(:detail) is some(b) {
+    are_apart(tiling.resized_rect(:list, a, growths), tiling.resized_rect(:detail, b, growths))
+  }
+
+  claim if tiling.layout.tile(:detail) is some(a) and tiling.layout.tile(:supporting) is some(b) {
+    are_apart(
+      tiling.resized_rect(:detail, a, growths),
+      tiling.resized_rect(:supporting, b, growths),
+    )
+  }
+
+  claim if tiling.layout.tile(:list) is some(a) and tiling.layout.tile(:supporting) is some(b) {
+    are_apart(tiling.resized_rect(:list, a, growths), tiling.resized_rect(:supporting, b, growths))
   }
 }
 
@@ -117,6 +204,8 @@ pub fn Tiling.drag(self, sizes: Sizes, pane: Pane, position: Int) -> Sizes {
 }
 
 fn Tiling.divider(self, splitter: Splitter, growths: Growths) -> Divider {
+  proved require @allows(growths), @splitter(splitter.owner) == splitter
+
   Splitter { owner, axis, .. } = splitter
   position = splitter.position_at(growths.of(owner))
   at_smallest = splitter.position_at(-splitter.room_to_shrink)
@@ -133,6 +222,9 @@ fn Tiling.divider(self, splitter: Splitter, growths: Growths) -> Divider {
 
 // The part of the owner from where a pane first faces it across the divider to where one last does.
 fn Tiling.faced_part(self, splitter: Splitter, growths: Growths) -> Rect {
+  proved require @allows(growths), @splitter(splitter.owner) == splitter
+  claim @grid.bounds().contains(result)
+
   across = splitter.axis.other()
   far = opposite(splitter.owner)
   one = @tile(if splitter.pushes(:detail) { :detail } else { far }, growths).along(across)
@@ -143,5 +235,7 @@ fn Tiling.faced_part(self, splitter: Splitter, growths: Growths) -> Rect {
 }
 
 fn Tiling.tile(self, pane: Pane, growths: Growths) -> Rect {
+  proved require @allows(growths), @layout.tile(pane) is not none
+
   @resized_rect(pane, @layout.tile(pane) else never, growths)
 }

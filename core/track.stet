@@ -165,6 +165,38 @@ proof fn held_span_is_all_shown(track: Track, span: Span) {
   claim if track.holds(span) { track.count_shown(span.start, span.end) == span.length() }
 }
 
+// Whether an edge stays where it is, or moves without leaving the middle of its piece.
+pub spec fn Track.slides(self, from: Int, to: Int) -> Bool {
+  from == to or any piece in @pieces {
+    piece.start < from < piece.end and piece.start < to < piece.end
+  }
+}
+
+// A span whose ends slide crosses no new hinge, and all that it gains or loses can be seen.
+pub proof fn sliding_keeps_a_span_in_place(track: Track, from: Span, to: Span) {
+  require track.slides(from.start, to.start), track.slides(from.end, to.end), to.start < to.end
+  claim every may_straddle: Bool {
+    if track.admits(from, may_straddle) { track.admits(to, may_straddle) }
+  }
+
+  claim track.count_shown(to.start, to.end) - track.count_shown(from.start, from.end)
+    == to.length() - from.length()
+
+  sliding_is_all_shown(track, from.start, to.start)
+  sliding_is_all_shown(track, from.end, to.end)
+  prove track.count_shown(0, from.end)
+    == track.count_shown(0, from.start) + track.count_shown(from.start, from.end)
+  prove track.count_shown(0, to.end)
+    == track.count_shown(0, to.start) + track.count_shown(to.start, to.end)
+}
+
+proof fn sliding_is_all_shown(track: Track, from: Length, to: Length) {
+  require track.slides(from, to)
+  claim track.count_shown(0, to) - track.count_shown(0, from) == to - from
+
+  held_span_is_all_shown(track, Span { start: min(from, to), end: max(from, to) })
+}
+
 // Returns what lies between each piece and the next.
 pub fn Track.hinges(self) -> List<Span> {
   claim every hinge in result { @is_pinned(hinge) }
