@@ -141,6 +141,16 @@ pub fn dividers(
   history: [Visit],
   sizes: Sizes = Sizes {},
 ) -> List<Divider> fails Problem {
+  claim succeeds == has_answer(screen, app, history)
+  claim if succeeds {
+    every each in result { each.lowest <= rules.position_of(each) <= each.highest }
+  }
+
+  // A pane has one divider at most, so it can name it.
+  claim if succeeds {
+    result.map(each => each.pane) is [] | [:list] | [:supporting] | [:list, :supporting]
+  }
+
   tiling_of(screen, app, history).dividers(sizes)
 }
 
@@ -154,6 +164,11 @@ pub fn drag(
   pane: Pane,
   position: Int,
 ) -> Sizes fails Problem {
+  claim succeeds == has_answer(screen, app, history)
+  claim if succeeds and dividers(screen, app, history, sizes).all(each => each.pane != pane) {
+    result == sizes
+  }
+
   tiling_of(screen, app, history).drag(sizes, pane, position)
 }
 

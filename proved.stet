@@ -1,9 +1,15 @@
 // Laws that compare several calls.
-import ./core/choose { repeated_visit_changes_nothing }
-import ./core/rules {
-  differ_at, differ_in_plain_sight, look_the_same, shows_uncovered, stays_visible,
+import ./core/choose {
+  choose_tiling, dividers_border_their_panes, dragging_keeps_the_panes,
+  repeated_visit_changes_nothing,
 }
-import ./panes { App, Layout, Pane, Screen, Sizes, Visit, arrange, preview_back }
+import ./core/history { Recents }
+import ./core/rules {
+  borders_its_pane, have_the_same_panes, lands, differ_at, differ_in_plain_sight, look_the_same,
+  shows_uncovered, stays_visible,
+}
+import ./core/tiling { dragging_lands }
+import ./panes { App, Layout, Pane, Screen, Sizes, Visit, arrange, dividers, drag, preview_back }
 
 // Going back never stops at a step whose only change is under a sheet or a hinge. The last two
 // calls repeat work that preview_back has done, for the step that it stops at and the one after it.
@@ -71,4 +77,58 @@ spec fn differ_at_corner(one: Layout, other: Layout, pane: Pane) -> Bool {
   one.get(pane) is some(own)
     and (differ_at(one, other, pane, own.rect.left, own.rect.top)
       or differ_at(one, other, pane, own.rect.right - 1, own.rect.bottom - 1))
+}
+
+// A dragged divider lands where it was put, or at the nearer end of the range that the caller was
+// told, and the other one keeps its position.
+pub proof fn a_drag_lands(
+  screen: Screen,
+  app: App,
+  history: [Visit],
+  sizes: Sizes,
+  pane: Pane,
+  position: Int,
+) {
+  claim if dividers(screen, app, history, sizes) returns before
+      and drag(screen, app, history, sizes, pane, position) returns dragged
+      and dividers(screen, app, history, dragged) returns after {
+    lands(before, after, pane, position)
+  }
+
+  if dividers(screen, app, history, sizes) returns _
+      and choose_tiling(screen, app, Recents.of(history)) returns some(tiling) {
+    dragging_lands(tiling, sizes, pane, position)
+  }
+}
+
+// No pane appears, disappears or changes its mode in a drag.
+pub proof fn a_drag_keeps_the_panes(
+  screen: Screen,
+  app: App,
+  history: [Visit],
+  sizes: Sizes,
+  pane: Pane,
+  position: Int,
+) {
+  claim if arrange(screen, app, history, sizes) returns before
+      and drag(screen, app, history, sizes, pane, position) returns dragged
+      and arrange(screen, app, history, dragged) returns after {
+    have_the_same_panes(before, after)
+  }
+
+  if arrange(screen, app, history, sizes) returns _ {
+    dragging_keeps_the_panes(screen, app, Recents.of(history), sizes, pane, position)
+  }
+}
+
+// A divider is listed where the layout has it, so its pane's edge lands wherever it does.
+pub proof fn a_divider_borders_its_pane(screen: Screen, app: App, history: [Visit], sizes: Sizes) {
+  claim if arrange(screen, app, history, sizes) returns layout
+      and dividers(screen, app, history, sizes) returns listed {
+    every divider in listed { borders_its_pane(divider, layout, screen, app) }
+  }
+
+  if arrange(screen, app, history, sizes) returns _ {
+    dividers_border_their_panes(screen, app, Recents.of(history), sizes)
+  }
 }

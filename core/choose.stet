@@ -6,15 +6,16 @@ import ./grid { Grid, grid_is_faithful, grid_measures_truly, grid_misses_no_plac
 import ./history { Recents, Visit }
 import ./layout { Layout, Placement }
 import ./rules {
-  gives_current_its_due, is_usable, keeps_companions_large_enough, keeps_off_hinges, none_is_buried,
-  only_sheets_overlap, shows_uncovered, stays_visible,
+  borders_its_pane, have_the_same_panes, gives_current_its_due, is_usable,
+  keeps_companions_large_enough, keeps_off_hinges, none_is_buried, only_sheets_overlap,
+  shows_uncovered, stays_visible,
 }
 import ./screen { Screen }
 import ./shape { Guest, most_guests }
 import ./sheet { sheet_rect }
 import ./sizes { Sizes }
 import ./snug { is_snug }
-import ./tiling { Tiling }
+import ./tiling { Tiling, no_sizes_move_nothing }
 
 // Returns none if the screen has no usable region.
 pub fn choose(screen: Screen, app: App, recents: Recents, sizes: Sizes) -> Layout? {
@@ -69,12 +70,54 @@ fn without_buried(layout: Layout, current: Pane) -> Layout {
 // Returns none if the screen has no usable region.
 pub fn choose_tiling(screen: Screen, app: App, recents: Recents) -> Tiling? {
   require app.needs(recents.current) is not none
+  claim (result is none) == not any x: Int, y: Int { is_usable(screen, x, y) }
 
   needs = app.needs(recents.current) else never
   grid = Grid.new(screen, app.gap)
+  proof grid_is_faithful(grid, screen)
   current = Guest { pane: recents.current, needs }
   layout = try choose_on_grid(grid, current, companions(app, recents))
   Tiling.new(grid, app, layout)
+}
+
+// The dividers are found apart from the layout, so this says that the two agree.
+pub proof fn dividers_border_their_panes(screen: Screen, app: App, recents: Recents, sizes: Sizes) {
+  require app.needs(recents.current) is not none
+  claim if choose(screen, app, recents, sizes) returns some(layout)
+      and choose_tiling(screen, app, recents) returns some(tiling) {
+    every divider in tiling.dividers(sizes) { borders_its_pane(divider, layout, screen, app) }
+  }
+
+  if choose(screen, app, recents, sizes) returns some(layout)
+      and choose_tiling(screen, app, recents) returns some(tiling)
+      and not tiling.layout.has_sheet() {
+    no_sizes_move_nothing(tiling)
+    resized = tiling.resized(sizes)
+    prove not resized.has_sheet()
+    prove tiling.grid.gap == app.gap
+      and tiling.grid.mirrors(:x) == (screen.direction == :right_to_left)
+    prove every pane: Pane {
+      if resized.get(pane) is some(own) {
+        layout.get(pane)?.rect == tiling.grid.on_screen(own.rect)
+      }
+    }
+  }
+}
+
+pub proof fn dragging_keeps_the_panes(
+  screen: Screen,
+  app: App,
+  recents: Recents,
+  sizes: Sizes,
+  pane: Pane,
+  position: Int,
+) {
+  require app.needs(recents.current) is not none
+  claim if choose_tiling(screen, app, recents) returns some(tiling)
+      and choose(screen, app, recents, sizes) returns some(before)
+      and choose(screen, app, recents, tiling.drag(sizes, pane, position)) returns some(after) {
+    have_the_same_panes(before, after)
+  }
 }
 
 // A visit that repeats the one before it leaves the layout as it was.

@@ -2,6 +2,7 @@
 // and share no geometry with the code that they judge.
 import ./app { App, Needs, Pane }
 import ./change { Change }
+import ./divider { Divider }
 import ./geometry { Rect }
 import ./history { Visit }
 import ./layout { Layout, Placement }
@@ -228,5 +229,48 @@ pub spec fn happens(change: Change, from: Layout, to: Layout) -> Bool {
       from.get(pane) is some(a) and to.get(pane) is some(b) and a.item != b.item
     :floats(pane) => from.get(pane) is some(a) and a.mode != :sheet and to.get(pane)?.mode == :sheet
     :docks(pane) => from.get(pane)?.mode == :sheet and to.get(pane) is some(b) and b.mode != :sheet
+  }
+}
+
+pub spec fn position_of(divider: Divider) -> Int {
+  if divider.orientation == :vertical { divider.rect.left } else { divider.rect.top }
+}
+
+// Whether the same dividers are listed, the pane's is at position or the nearer end of its range,
+// and the other is where it was.
+pub spec fn lands(before: [Divider], after: [Divider], pane: Pane, position: Int) -> Bool {
+  after.size == before.size and every at, was in before {
+    after[at].pane == was.pane
+      and after[at].orientation == was.orientation
+      and position_of(after[at])
+        == if was.pane == pane {
+          max(was.lowest, min(position, was.highest))
+        } else {
+          position_of(was)
+        }
+  }
+}
+
+// Whether the same panes are shown, in the same modes and with the same items.
+pub spec fn have_the_same_panes(one: Layout, other: Layout) -> Bool {
+  every pane: Pane {
+    one.get(pane)?.mode == other.get(pane)?.mode and one.get(pane)?.item == other.get(pane)?.item
+  }
+}
+
+// Whether the divider is the gap at its own pane's edge, on the side where the other panes are.
+pub spec fn borders_its_pane(divider: Divider, layout: Layout, screen: Screen, app: App) -> Bool {
+  own = layout.get(divider.pane)?.rect else return false
+  gap = divider.rect
+  is_list = divider.pane == :list
+  match divider.orientation {
+    :vertical => gap.right - gap.left == app.gap
+      and if is_list == (screen.direction == :left_to_right) {
+        own.right == gap.left
+      } else {
+        gap.right == own.left
+      }
+    :horizontal => gap.bottom - gap.top == app.gap
+      and if is_list { own.bottom == gap.top } else { gap.bottom == own.top }
   }
 }

@@ -5,7 +5,7 @@ import ./divider { Divider }
 import ./geometry { Axis, Rect, Span, longest, rect_of }
 import ./grid { Grid }
 import ./layout { Layout, Placement }
-import ./rules { are_apart, only_sheets_overlap }
+import ./rules { are_apart, lands, position_of, only_sheets_overlap }
 import ./sizes { Sizes }
 import ./snug { is_snug }
 import ./splitter { Splitter, is_on_grid, opposite, spare_of }
@@ -178,6 +178,10 @@ proof fn panes_stay_apart(tiling: Tiling, growths: Growths) {
 
 // Returns the dividers that a user can drag, the list's first.
 pub fn Tiling.dividers(self, sizes: Sizes) -> List<Divider> {
+  claim every each in result {
+    @resized(sizes).get(each.pane) is some(own) and @is_at_edge(each, own.rect)
+  }
+
   if @layout.has_sheet() { return [] }
 
   growths = @growths(sizes)
@@ -203,8 +207,49 @@ pub fn Tiling.drag(self, sizes: Sizes, pane: Pane, position: Int) -> Sizes {
   dragged.and_size(other.owner, other.axis, other.size + growths.of(other.owner))
 }
 
+pub proof fn no_sizes_move_nothing(tiling: Tiling) {
+  claim tiling.resized(Sizes {}) == tiling.layout
+}
+
+pub proof fn dragging_lands(tiling: Tiling, sizes: Sizes, pane: Pane, position: Int) {
+  spec dragged = tiling.drag(sizes, pane, position)
+  claim lands(tiling.dividers(sizes), tiling.dividers(dragged), pane, position)
+
+  if not tiling.layout.has_sheet() and tiling.splitter(pane) is some(own) {
+    before = tiling.growths(sizes)
+    told = tiling.divider(own, before)
+    growth = own.growth_at(position.clamp(told.lowest, told.highest))
+    prove -own.room_to_shrink <= growth <= tiling.most_growth(own, before.of(opposite(pane)))
+    after = if pane == :list {
+      Growths { ..before, list: growth }
+    } else {
+      Growths { ..before, supporting: growth }
+    }
+
+    prove tiling.allows(after)
+    sizes_that_fit_are_met(tiling, dragged, after)
+    prove position_of(tiling.divider(own, after)) == position.clamp(told.lowest, told.highest)
+  }
+}
+
+// Neither pane has to give way if the sizes can both be had.
+proof fn sizes_that_fit_are_met(tiling: Tiling, sizes: Sizes, growths: Growths) {
+  require tiling.allows(growths)
+  require tiling.asks_for(sizes, :list, growths.list)
+  require tiling.asks_for(sizes, :supporting, growths.supporting)
+  claim tiling.growths(sizes) == growths
+}
+
+spec fn Tiling.asks_for(self, sizes: Sizes, owner: Pane, growth: Int) -> Bool {
+  own = @splitter(owner) else return true
+  (sizes.get(owner, own.axis) else own.size) == own.size + growth
+}
+
 fn Tiling.divider(self, splitter: Splitter, growths: Growths) -> Divider {
   proved require @allows(growths), @splitter(splitter.owner) == splitter
+  claim result.pane == splitter.owner
+  claim position_of(result) == splitter.position_at(growths.of(splitter.owner))
+  claim @is_at_edge(result, @tile(splitter.owner, growths))
 
   Splitter { owner, axis, .. } = splitter
   position = splitter.position_at(growths.of(owner))
@@ -218,6 +263,19 @@ fn Tiling.divider(self, splitter: Splitter, growths: Growths) -> Divider {
     lowest: min(at_smallest, at_largest),
     highest: max(at_smallest, at_largest),
   }
+}
+
+// Whether the divider is the gap at the edge of rect, which is its owner's place on the grid.
+pub spec fn Tiling.is_at_edge(self, divider: Divider, rect: Rect) -> Bool {
+  axis = if divider.orientation == :vertical { Axis.x } else { :y }
+  gap = divider.rect.along(axis)
+  @grid.bounds().contains(rect)
+    and gap.length() == @grid.gap
+    and if (divider.pane == :list) != @grid.mirrors(axis) {
+      @grid.on_screen(rect).along(axis).end == gap.start
+    } else {
+      @grid.on_screen(rect).along(axis).start == gap.end
+    }
 }
 
 // The part of the owner from where a pane first faces it across the divider to where one last does.
