@@ -6,7 +6,7 @@ import ./layout { Layout, Placement }
 import ./rules { only_sheets_overlap }
 import ./seam { find_seams, is_column }
 import ./shape { Guest, Shape, Split, are_in_order, in_order, most_guests, shapes_of, stacked_side }
-import ./snug { fills, is_snug }
+import ./snug { fills, is_inside, is_snug, joining_is_snug }
 
 // What counts against a layout. It's compared field by field, so the worst faults come first.
 data Cost {
@@ -59,12 +59,16 @@ pub fn divide(grid: Grid, guests: [Guest]) -> Layout? {
   require guests.size <= most_guests
   claim if result is some(layout) { seats(grid, layout, guests) }
 
-  ordered = in_order(guests)
-  shapes = shapes_of(ordered)
-  plans = shapes.filter_map(shape => fill(grid, shape, grid.bounds(), none))
-  best = try plans.min_by(plan => plan.cost)
-  prove seats(grid, best.layout, ordered)
-  best.layout
+  var best: Plan? = none
+  for shape in shapes_of(in_order(guests)) {
+    invariant if best is some(plan) { seats(grid, plan.layout, guests) }
+
+    plan = fill(grid, shape, grid.bounds(), none) else continue
+    if best is some(other) and other.cost <= plan.cost { continue }
+    best = plan
+  }
+
+  best?.layout
 }
 
 // If there's a column, every pane has to reach it.
@@ -94,6 +98,7 @@ fn fill(grid: Grid, shape: Shape, area: Rect, column: Span?) -> Plan? {
         proof areas_add(area, axis, seam.span)
         var before = fill(grid, first, first_area, seam.column) else continue
         var after = fill(grid, second, second_area, seam.column) else continue
+        spec parts = (before.layout, after.layout)
 
         // The shares at this gap counted a pane that's beyond a hinge. Another shape has the same
         // row, and cuts at that hinge first.
@@ -112,7 +117,9 @@ fn fill(grid: Grid, shape: Shape, area: Rect, column: Span?) -> Plan? {
         if not seam.is_hinge { cost.gaps += 1 }
         if best is some(other) and other.cost <= cost { continue }
         hinge_axis = if seam.is_hinge { axis } else { none }
-        best = Plan { layout: before.layout.merged(after.layout), cost, hinge_axis }
+        layout = before.layout.merged(after.layout)
+        proof joining_is_snug(grid, area, axis, seam.span, parts.0, parts.1, layout)
+        best = Plan { layout, cost, hinge_axis }
       }
 
       best
@@ -172,10 +179,4 @@ pub spec fn seats(grid: Grid, layout: Layout, guests: [Guest]) -> Bool {
         }
       }
     }
-}
-
-spec fn is_inside(layout: Layout, area: Rect) -> Bool {
-  every pane: Pane {
-    if layout.get(pane) is some(placement) { area.contains(placement.rect) }
-  }
 }

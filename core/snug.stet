@@ -1,13 +1,14 @@
 // Why a divider can't push one pane into another. A divider only looks at the panes that face each
 // other across it, so it relies on every chosen layout having no other pane in its way.
 import ./app { Pane }
-import ./geometry { Axis, Rect }
+import ./geometry { Axis, Rect, Span }
 import ./grid { Grid }
 import ./layout { Layout }
 
 // Whether every two panes have a hinge between them, face each other across the gap, or have the
 // detail pane between them.
 pub spec fn is_snug(grid: Grid, layout: Layout) -> Bool {
+  opaque
   (if layout.tile(:list) is some(list) and layout.tile(:detail) is some(detail) {
     are_parted(grid, list, detail)
   })
@@ -49,6 +50,7 @@ spec fn precedes(grid: Grid, first: Rect, second: Rect, axis: Axis) -> Bool {
 
 // Whether only a hinge or another pane stops a pane short of an edge of the area.
 pub spec fn fills(grid: Grid, layout: Layout, area: Rect) -> Bool {
+  opaque
   every pane: Pane, axis: Axis {
     if layout.tile(pane) is some(rect) {
       span = rect.along(axis)
@@ -68,4 +70,55 @@ pub spec fn fills(grid: Grid, layout: Layout, area: Rect) -> Bool {
           })
     }
   }
+}
+
+pub spec fn is_inside(layout: Layout, area: Rect) -> Bool {
+  every pane: Pane {
+    if layout.get(pane) is some(placement) { area.contains(placement.rect) }
+  }
+}
+
+// Two parts that fill the two sides of a seam make a snug whole. One of them is a single pane, so
+// if that's only in line with a pane of the other, a hinge must have cut it short.
+pub proof fn joining_is_snug(
+  grid: Grid,
+  area: Rect,
+  axis: Axis,
+  seam: Span,
+  first: Layout,
+  second: Layout,
+  whole: Layout,
+) {
+  require area.along(axis).contains(seam)
+  require grid.track(axis).is_pinned(seam) or seam.length() == grid.gap
+  require is_snug_in(grid, first, area.with_span(axis, Span {
+    ..area.along(axis),
+    end: seam.start,
+  }))
+
+  require is_snug_in(grid, second, area.with_span(axis, Span {
+    ..area.along(axis),
+    start: seam.end,
+  }))
+
+  require every a: Pane, b: Pane {
+    if first.tile(a) is not none and second.tile(b) is not none { Int(a) < Int(b) }
+  }
+
+  require every pane: Pane {
+    whole.tile(pane) == (first.tile(pane) else second.tile(pane))
+  }
+
+  claim is_snug(grid, whole)
+  claim fills(grid, whole, area)
+}
+
+spec fn is_snug_in(grid: Grid, layout: Layout, area: Rect) -> Bool {
+  is_snug(grid, layout)
+    and fills(grid, layout, area)
+    and is_inside(layout, area)
+    and (any pane: Pane { layout.tile(pane) is not none })
+    and every pane: Pane {
+      if layout.tile(pane) is some(rect) { rect.width() > 0 and rect.height() > 0 }
+    }
 }
