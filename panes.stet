@@ -111,6 +111,8 @@ pub fn preview_back(screen: Screen, app: App, history: [Visit], sizes: Sizes = S
   now = lay_out(screen, app, recents, sizes)
   for size in reverse 1..history.size {
     invariant recents == Recents.of(history[..size])
+
+    // Each step that has been passed over looks the same as the screen does now.
     invariant every skipped in size..history.size {
       rules.look_the_same(now, arrange(screen, app, history[..skipped], sizes))
     }

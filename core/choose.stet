@@ -93,9 +93,6 @@ pub proof fn dividers_border_their_panes(screen: Screen, app: App, recents: Rece
       and not tiling.layout.has_sheet() {
     no_sizes_move_nothing(tiling)
     resized = tiling.resized(sizes)
-    prove not resized.has_sheet()
-    prove tiling.grid.gap == app.gap
-      and tiling.grid.mirrors(:x) == (screen.direction == :right_to_left)
     prove every pane: Pane {
       if resized.get(pane) is some(own) {
         layout.get(pane)?.rect == tiling.grid.on_screen(own.rect)

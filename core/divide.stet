@@ -91,6 +91,7 @@ fn fill(grid: Grid, shape: Shape, area: Rect, column: Span?) -> Plan? {
           seats(grid, plan.layout, shape.guests()) and is_inside(plan.layout, area)
         }
 
+        // The join at a seam further out relies on this to stay snug.
         invariant if best is some(plan) { fills(grid, plan.layout, area) }
 
         first_area = area.with_span(axis, Span { ..range, end: seam.span.start })

@@ -140,7 +140,6 @@ fn Tiling.resized_span(self, pane: Pane, axis: Axis, span: Span, growths: Growth
 
   by_list = @gain(:list, growths.list, pane, axis)
   by_supporting = @gain(:supporting, growths.supporting, pane, axis)
-  prove track.count_shown(span.start, span.end) <= span.length()
   prove by_list + by_supporting >= -spare_of(@grid, @app, @layout, pane, axis)
   match pane {
     :list => Span { ..span, end: span.end + by_list + by_supporting }

@@ -184,17 +184,11 @@ pub proof fn sliding_keeps_a_span_in_place(track: Track, from: Span, to: Span) {
 
   sliding_is_all_shown(track, from.start, to.start)
   sliding_is_all_shown(track, from.end, to.end)
-  prove track.count_shown(0, from.end)
-    == track.count_shown(0, from.start) + track.count_shown(from.start, from.end)
-  prove track.count_shown(0, to.end)
-    == track.count_shown(0, to.start) + track.count_shown(to.start, to.end)
 }
 
 proof fn sliding_is_all_shown(track: Track, from: Length, to: Length) {
   require track.slides(from, to)
   claim track.count_shown(0, to) - track.count_shown(0, from) == to - from
-
-  held_span_is_all_shown(track, Span { start: min(from, to), end: max(from, to) })
 }
 
 // Returns what lies between each piece and the next.
