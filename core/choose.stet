@@ -101,6 +101,7 @@ pub proof fn dividers_border_their_panes(screen: Screen, app: App, recents: Rece
   }
 }
 
+// Sizes only decide whether a pane shows if there's a sheet, and a drag changes nothing then.
 pub proof fn dragging_keeps_the_panes(
   screen: Screen,
   app: App,

@@ -126,7 +126,8 @@ pub spec fn is_on_grid(grid: Grid, app: App, layout: Layout) -> Bool {
   }
 }
 
-// Whether this is a divider of the layout, whose room stays within a piece and its panes' spare.
+// Whether this is a divider of the layout, whose room fits in its piece and in what its panes
+// spare.
 pub spec fn Splitter.is_in(self, grid: Grid, app: App, layout: Layout) -> Bool {
   own = layout.tile(@owner) else return false
   far = opposite(@owner)

@@ -1,5 +1,7 @@
 // A layout as it was chosen, in the grid's coordinates, with the dividers between its panes. Which
 // panes follow a divider is settled here once, so the remembered sizes only say how far it moves.
+part tiling_proofs
+
 import ./app { App, Needs, Pane }
 import ./divider { Divider }
 import ./geometry { Axis, Rect, Span, longest, rect_of }
@@ -11,6 +13,7 @@ import ./snug { is_snug }
 import ./splitter { Splitter, is_on_grid, opposite, spare_of }
 import ./track { sliding_keeps_a_span_in_place }
 
+// The app is kept for the claims, which compare each pane with its minimum.
 pub type Tiling {
   pub readonly grid: Grid,
   pub readonly app: App,
@@ -157,24 +160,6 @@ pub spec fn is_as_good(grid: Grid, needs: Needs, before: Rect, after: Rect) -> B
     and grid.count_shown(after, :y) >= min(needs.min_height, grid.count_shown(before, :y))
 }
 
-proof fn panes_stay_apart(tiling: Tiling, growths: Growths) {
-  require tiling.allows(growths)
-  claim if tiling.layout.tile(:list) is some(a) and tiling.layout.tile(:detail) is some(b) {
-    are_apart(tiling.resized_rect(:list, a, growths), tiling.resized_rect(:detail, b, growths))
-  }
-
-  claim if tiling.layout.tile(:detail) is some(a) and tiling.layout.tile(:supporting) is some(b) {
-    are_apart(
-      tiling.resized_rect(:detail, a, growths),
-      tiling.resized_rect(:supporting, b, growths),
-    )
-  }
-
-  claim if tiling.layout.tile(:list) is some(a) and tiling.layout.tile(:supporting) is some(b) {
-    are_apart(tiling.resized_rect(:list, a, growths), tiling.resized_rect(:supporting, b, growths))
-  }
-}
-
 // Returns the dividers that a user can drag, the list's first.
 pub fn Tiling.dividers(self, sizes: Sizes) -> List<Divider> {
   claim every each in result {
@@ -204,44 +189,6 @@ pub fn Tiling.drag(self, sizes: Sizes, pane: Pane, position: Int) -> Sizes {
   other = @splitter(opposite(pane)) else return dragged
   if sizes.get(other.owner, other.axis) is none { return dragged }
   dragged.and_size(other.owner, other.axis, other.size + growths.of(other.owner))
-}
-
-pub proof fn no_sizes_move_nothing(tiling: Tiling) {
-  claim tiling.resized(Sizes {}) == tiling.layout
-}
-
-pub proof fn dragging_lands(tiling: Tiling, sizes: Sizes, pane: Pane, position: Int) {
-  spec dragged = tiling.drag(sizes, pane, position)
-  claim lands(tiling.dividers(sizes), tiling.dividers(dragged), pane, position)
-
-  if not tiling.layout.has_sheet() and tiling.splitter(pane) is some(own) {
-    before = tiling.growths(sizes)
-    told = tiling.divider(own, before)
-    growth = own.growth_at(position.clamp(told.lowest, told.highest))
-    prove -own.room_to_shrink <= growth <= tiling.most_growth(own, before.of(opposite(pane)))
-    after = if pane == :list {
-      Growths { ..before, list: growth }
-    } else {
-      Growths { ..before, supporting: growth }
-    }
-
-    prove tiling.allows(after)
-    sizes_that_fit_are_met(tiling, dragged, after)
-    prove position_of(tiling.divider(own, after)) == position.clamp(told.lowest, told.highest)
-  }
-}
-
-// Neither pane has to give way if the sizes can both be had.
-proof fn sizes_that_fit_are_met(tiling: Tiling, sizes: Sizes, growths: Growths) {
-  require tiling.allows(growths)
-  require tiling.asks_for(sizes, :list, growths.list)
-  require tiling.asks_for(sizes, :supporting, growths.supporting)
-  claim tiling.growths(sizes) == growths
-}
-
-spec fn Tiling.asks_for(self, sizes: Sizes, owner: Pane, growth: Int) -> Bool {
-  own = @splitter(owner) else return true
-  (sizes.get(owner, own.axis) else own.size) == own.size + growth
 }
 
 fn Tiling.divider(self, splitter: Splitter, growths: Growths) -> Divider {
