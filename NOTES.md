@@ -18,7 +18,7 @@ These hold whatever sizes are remembered.
 4. Panes stay on the screen, and only a sheet lies over another pane.
 5. Going back always changes what I see, and never skips a step that would have.
 6. What I'm told that going back will change is just what it changes.
-7. Asking for a layout never crashes or hangs my app.
+7. Asking for a layout or its dividers, or dragging one, never crashes or hangs my app.
 8. A divider that I drag lands exactly where I put it, or at the nearer end of the range that I was
    told. The other divider keeps its position, and no pane appears, disappears or changes mode.
 
@@ -29,7 +29,7 @@ These hold whatever sizes are remembered.
 - A new item in the same rectangle looks different. So going back from one message to the one before
   is a step, and so is going back from a message to an empty detail pane. Which pane is current
   doesn't show, so a step that changes only that is skipped.
-- If hinges and insets leave no screen at all, the call fails, and doesn't return an empty rectangle.
+- If hinges and insets leave no screen at all, a call fails, and doesn't return an empty rectangle.
 - A minimum of 0 counts as 1, and a preferred size below the minimum counts as the minimum.
 - A hinge takes the place of the gap, so panes touch at a fold. For a margin, give the fold a
   thickness.
@@ -78,8 +78,7 @@ These hold whatever sizes are remembered.
   one of those would fall below its minimum, or lose its last unit in the divider's region.
 - A drag remembers the width or height that it gave the divider's own pane, not counting what a
   hinge hides. If the other divider wasn't at its remembered size, that size becomes the one shown.
-- Dragging a divider that isn't listed changes nothing. A drag fails only when and as asking for the
-  layout would, and isn't a step in the history.
+- A drag fails only when and as asking for the layout would, and isn't a step in the history.
 - Remembered sizes apply last, so they have no say in which panes are chosen, their modes or their
   regions. Each divider moves as near as it can to its pane's size, and one with none stays put.
 - If both sizes can't be had, the supporting pane gives way first, as far as its divider can go, and

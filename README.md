@@ -2,13 +2,14 @@
 
 Chooses which of an app's list, detail and supporting panes to show, and where, on a screen that
 hinges or folds may divide. You describe the screen, what each pane needs and the order in which
-panes were visited. You get rectangles, and what going back would visibly change. It draws nothing
-and keeps no state, so call it again whenever the screen or the history changes.
+panes were visited. You get rectangles, the dividers that a user can drag, and what going back would
+visibly change. It draws nothing and keeps no state, so call it again whenever the screen, the
+history or the remembered sizes change.
 
 Add it to a Stet program with `stet add PATH/TO/THIS/FOLDER ui/panes`, and then:
 
 ```stet
-import ui/panes { App, Hinge, Needs, Screen, Visit }
+import ui/panes { App, Hinge, Needs, Screen, Sizes, Visit }
 
 fn main() {
   app = App {
@@ -25,12 +26,25 @@ fn main() {
     Visit { pane: :list },
   ]
 
-  for (pane, placement) in panes.arrange(book, app, history).shown() {
-    Console.print("{pane.name}: {placement.rect}")
+  // Pass the sizes to every call. Nothing is remembered until the user drags a divider.
+  var sizes = Sizes {}
+  for (pane, placement) in panes.arrange(book, app, history, sizes).shown() {
+    Console.print("book, {pane.name}: {placement.rect}")
+  }
+
+  // With no hinge between them, the panes have a divider. The user drags it to 500.
+  tablet = Screen { width: 1280, height: 800 }
+  if panes.dividers(tablet, app, history, sizes).first() is some(divider) {
+    Console.print("divider: {divider.rect}, from {divider.lowest} to {divider.highest}")
+    sizes = panes.drag(tablet, app, history, sizes, divider.pane, 500)
+  }
+
+  for (pane, placement) in panes.arrange(tablet, app, history, sizes).shown() {
+    Console.print("tablet, {pane.name}: {placement.rect}")
   }
 
   // The last visit changed nothing on this screen, so going back skips it.
-  if panes.preview_back(book, app, history) is some(back) {
+  if panes.preview_back(tablet, app, history, sizes) is some(back) {
     for change in back.changes { Console.print("back: {change}") }
     history.truncate(back.history_size)
   }
@@ -40,26 +54,32 @@ fn main() {
 ```
 
 ```
-list: 400x700 at (0, 0)
-detail: 400x700 at (440, 0)
+book, list: 400x700 at (0, 0)
+book, detail: 400x700 at (440, 0)
+divider: 24x800 at (320, 0), from 280 to 896
+tablet, list: 500x800 at (0, 0)
+tablet, detail: 756x800 at (524, 0)
 back: detail shows another item
 visits left: 1
 ```
 
-demo/main.stet draws an app on a phone, a tablet, a book and a laptop. To build it, run
-`stet build demo/main.stet -o tmp/demo`, and then run `tmp/demo`.
+demo/main.stet draws an app on a phone, a tablet, a book and a laptop, and then drags a divider. To
+build it, run `stet build demo/main.stet -o tmp/demo`, and then run `tmp/demo`.
 
 ## Calls
 
 | Call | What it returns |
 |-|-|
-| `arrange(screen, app, history)` | A `Layout`. Its `get(pane)` is a `Placement`, or none if the pane is offscreen, and `shown()` lists the panes in the order to draw them. A placement has a `rect`, an `item` and a `mode`, which is `:tiled`, `:stacked` or `:sheet`. |
-| `preview_back(screen, app, history)` | A `Back`, with the `history_size` to keep, the `layout` there and the `changes`. It's none if every earlier step looks the same, so that back should leave these panes altogether. |
+| `arrange(screen, app, history, sizes)` | A `Layout`. Its `get(pane)` is a `Placement`, or none if the pane is offscreen, and `shown()` lists the panes in the order to draw them. A placement has a `rect`, an `item` and a `mode`, which is `:tiled`, `:stacked` or `:sheet`. |
+| `preview_back(screen, app, history, sizes)` | A `Back`, with the `history_size` to keep, the `layout` there and the `changes`. It's none if every earlier step looks the same, so that back should leave these panes altogether. |
+| `dividers(screen, app, history, sizes)` | That layout's `Divider`s, the list's first. Each has its `pane`, an `orientation`, the `rect` of its gap, a `position()`, and the `lowest` and `highest` positions that it can be dragged to. |
+| `drag(screen, app, history, sizes, pane, position)` | The `Sizes` that put the pane's divider at that position, or at the nearer end of its range. The position may be any `Int`. If that divider isn't listed, the sizes are unchanged. |
 | `changes_between(from, to)` | What changes between two layouts, as when a device unfolds. A pane `:appears`, `:disappears`, `:moves`, `:changes_item`, `:floats` or `:docks`. |
 | `screen.regions()` | The rectangles that the hinges and insets leave. |
 
-The first two fail with `:empty_history`, `:no_such_pane(pane)` or `:no_usable_region`. A minimized
-window can cause the last, so catch that one.
+The first four fail with `:empty_history`, `:no_such_pane(pane)` or `:no_usable_region`. A minimized
+window can cause the last, so catch that one. The first three let you leave out `sizes`, if nothing
+is remembered.
 
 ## What you describe
 
@@ -73,6 +93,9 @@ Lengths are whole numbers below 2^31, in any one unit, measured from the screen'
 - **The history** is a list of `Visit`s, oldest first, and ends with the current pane. A visit's
   `item` names what the pane shows, such as a message's id. Give one whenever the content differs,
   or going back will take two visits for the same.
+- **`Sizes`** has a `list_width`, a `list_height`, a `supporting_width` and a `supporting_height`,
+  each none until it's remembered. Read and set them to save them between runs, and set one to none
+  to forget it.
 
 | In `Needs` | Default | Meaning |
 |-|-|-|
@@ -90,13 +113,14 @@ Lengths are whole numbers below 2^31, in any one unit, measured from the screen'
 3. Panes keep the order list, detail, supporting. They sit side by side or across a hinge from each
    other, and stack only if nothing else fits. They meet at a hinge where they can, unless
    that makes for a worse layout or leaves a pane out.
+4. Last, each divider moves as near as it can to its pane's remembered size.
 
-NOTES.md has the finer rules. A layout takes about 6 µs on a screen with one hinge, and going back
-takes one layout for each step that it looks at.
+NOTES.md has the finer rules. A layout takes about 6 µs on a screen with one hinge. Listing the
+dividers or dragging one takes one layout, and going back takes one for each step that it looks at.
 
 ## What's proved
 
-For every screen, app and history:
+For every screen, app, history and remembered sizes:
 
 - The current pane is shown, and no pane overlaps it unless it's a sheet itself. No other pane is a
   sheet, and only a sheet overlaps another pane.
@@ -112,6 +136,12 @@ For every screen, app and history:
 - Going back lands on the latest step that looks different, and is none only if there's no such
   step. Its layout is the one that `arrange` gives there, and its changes are just those that
   happen. Some of the difference is at a point that no sheet or hinge hides.
+- A dragged divider lands where it was put, or at the nearer end of the range that was listed. The
+  same dividers are listed afterward, and the other one keeps its position. No pane appears,
+  disappears or changes its mode.
+- Dragging a divider that isn't listed leaves the sizes as they were.
+- A listed divider is as thick as the gap, is inside its range, and is in line with the edge of its
+  own pane in the layout that `arrange` gives. No pane has two, and the list's comes first.
 - `regions()` lists the largest rectangles inside the insets that no hinge hides or cuts. It leaves
   none out, and goes row by row from the top left.
 - A call fails only if the history is empty or visits a pane that the app lacks, or if no point of
@@ -123,6 +153,9 @@ The proofs stop at these limits:
 - They don't say that any companion is shown, that a pane gets more than its minimum, that
   `when_crowded` and `waits_for_visit` are obeyed, or which reason a call fails with. Those are only
   tested.
+- They don't say that any divider is listed, how long it is, that its range is as wide as it could
+  be, or that the panes across from its own follow it. Nor do they say which sizes a drag remembers,
+  or how those apply on another screen. Those too are only tested.
 - They don't cover running out of memory, or how long a call takes.
 - A length that's out of range, or a `Rect` that's inside out, is checked where your code makes it,
   and panics there. Convert a number from outside with `Length.of`, which returns none.
@@ -144,6 +177,12 @@ On thousands of small screens, against models that try every cut:
 - Panes keep their gap, and right to left is an exact mirror image.
 - Nothing moves when the user steps to a pane that's already showing, unless the pane that they
   leave was a sheet or below its minimum.
+- The dividers are just where panes face each other in a region, with the right pane, rectangle and
+  range, and none is listed while a sheet shows.
+- Remembered sizes move the dividers as near as they can go, with the supporting pane giving way
+  first. They change nothing else, except which panes a sheet covers completely.
+- A drag moves just the panes that have an edge on the divider, and remembers the sizes that
+  NOTES.md says.
 
 Only examples test the width of a stack that's beside another pane, which of two equally good
 layouts is chosen, and the choice among more than three hinges on one axis.
