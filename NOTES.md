@@ -1,12 +1,7 @@
 # Notes
 
 ## Open questions
-- **Does a pane follow a divider that it's only in line with?** We say no: its edge has to be on the
-  divider's rectangle. If the list is on a laptop's top half, a pane on the bottom half stays where
-  it is, and doesn't limit the range. The alternative is to move every edge on the divider's line.
-- **Whose is a divider across which the supporting pane faces only the list?** We say the supporting
-  pane's, if the detail pane is on the list's side of its line before any size applies. Otherwise
-  the list could have two dividers, or a divider could change its name in the middle of a drag.
+None.
 
 ## Rules that must always hold
 These hold whatever sizes are remembered.
@@ -70,12 +65,15 @@ These hold whatever sizes are remembered.
 ### Dividers and remembered sizes
 - There's a divider wherever panes face each other across the gap within a region, even if the gap
   is 0. There's none at a hinge or a fold, and none is listed while a sheet shows.
-- A divider that parts the supporting pane from the detail pane is the supporting pane's. Any other
-  is the list's.
+- A divider that parts the supporting pane from the detail pane is the supporting pane's. So is one
+  across which it faces only the list, if the detail pane is on the list's side of that line before
+  any size applies. Any other is the list's.
 - A divider's rectangle is the gap, from where panes first face each other across it to where they
   last do. Its position is that rectangle's left or top edge, in either reading direction.
 - Every pane with an edge on a divider follows it. With the other divider held still, it stops where
   one of those would fall below its minimum, or lose its last unit in the divider's region.
+- A pane that's only in line with a divider, beyond the end of its rectangle, doesn't follow it or
+  limit its range. So if the list is on a laptop's top half, a pane on the bottom half stays put.
 - A drag remembers the width or height that it gave the divider's own pane, not counting what a
   hinge hides. If the other divider wasn't at its remembered size, that size becomes the one shown.
 - A drag fails only when and as asking for the layout would, and isn't a step in the history.
