@@ -1,10 +1,14 @@
 # Notes
 
 ## Open questions
-None.
+- **What if the pane that I'm in is closed?** The ticket puts every closed pane away, but rule 1 says
+  that the pane I'm in is always visible, and the ticket doesn't lift that. We keep rule 1: the pane
+  shows until another is current. So going back to a closed list's visit shows the list, and an app
+  that closes the current pane has to visit another. The alternative is to treat the latest visit
+  to an open pane as the current one, which needs an answer for a history that has none.
 
 ## Rules that must always hold
-These hold whatever sizes are remembered.
+These hold whatever sizes are remembered, and whichever panes are closed.
 
 1. The pane that I'm in is always visible, and nothing covers it. It has its minimum size if the
    screen has room for that.
@@ -16,6 +20,10 @@ These hold whatever sizes are remembered.
 7. Asking for a layout or its dividers, or dragging one, never crashes or hangs my app.
 8. A divider that I drag lands exactly where I put it, or at the nearer end of the range that I was
    told. The other divider keeps its position, and no pane appears, disappears or changes mode.
+9. A closed pane is put away unless I'm in it. A pane that's put away takes no room, and the others
+   sit just where they would in an app without it.
+10. When I open a pane again, it has the item of its latest visit and the sizes that were remembered
+    for it.
 
 ## Other rules
 - A pane that was never visited is shown with the empty item if there's room. Among such panes, the
@@ -84,3 +92,10 @@ These hold whatever sizes are remembered.
 - A size that doesn't fit, or has no divider on this screen, is still remembered.
 - Panes under a sheet take their remembered sizes, and the sheet ignores them.
 - Going back compares and returns layouts with the sizes applied.
+
+### Closed panes
+- A closed pane that's current is laid out as if it were open, with its divider, and stays closed.
+- A pane that's put away has no divider, and no drag changes its remembered sizes.
+- A closed pane's visits stay in the history, and going back stops at one if it looks different.
+- Closing isn't a step. Going back compares and returns layouts with the same panes closed.
+- Closing a pane that the app lacks changes nothing, so a visit to that pane still fails.
