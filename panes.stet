@@ -10,6 +10,7 @@ must terminate
 import ./core/app as apps
 import ./core/change
 import ./core/choose { choose, choose_tiling }
+import ./core/closed as marks { without_closed }
 import ./core/divider
 import ./core/geometry
 import ./core/history as histories { Recents, stepping_back_is_exact }
@@ -42,6 +43,7 @@ pub type Change = change.Change
 
 pub type Divider = divider.Divider
 pub type Sizes = remembered.Sizes
+pub type Closed = marks.Closed
 
 pub type Problem = no_usable_region | empty_history | no_such_pane(Pane)
 
@@ -56,9 +58,15 @@ Problem is Shown {
 }
 
 // Lays the app out on the screen. The history is oldest first, and ends with the current pane.
-// The remembered sizes move the dividers once the layout has been chosen.
-pub fn arrange(screen: Screen, app: App, history: [Visit], sizes: Sizes = Sizes {}) -> Layout
-    fails Problem {
+// A closed pane is put away unless it's current. The remembered sizes move the dividers once the
+// layout has been chosen.
+pub fn arrange(
+  screen: Screen,
+  app: App,
+  history: [Visit],
+  sizes: Sizes = Sizes {},
+  closed: Closed = Closed {},
+) -> Layout fails Problem {
   claim succeeds == has_answer(screen, app, history)
   claim if succeeds { rules.shows_uncovered(result, current_pane(history)) }
   claim if succeeds { rules.draws_uncovered(result.shown(), current_pane(history)) }
@@ -79,7 +87,7 @@ pub fn arrange(screen: Screen, app: App, history: [Visit], sizes: Sizes = Sizes 
   claim if succeeds { rules.shows_latest_items(result, history) }
 
   check_history(app, history)
-  lay_out(screen, app, Recents.of(history), sizes)
+  lay_out(screen, app, Recents.of(history), sizes, closed)
 }
 
 // What going back would do. To go back, truncate the history to history_size.
@@ -87,39 +95,44 @@ pub data Back { history_size: Size, layout: Layout, changes: List<Change> }
 
 // Finds the latest point in the history at which this screen would look different. Returns none if
 // there isn't one, so that going back should leave these panes altogether.
-pub fn preview_back(screen: Screen, app: App, history: [Visit], sizes: Sizes = Sizes {}) -> Back?
-    fails Problem {
+pub fn preview_back(
+  screen: Screen,
+  app: App,
+  history: [Visit],
+  sizes: Sizes = Sizes {},
+  closed: Closed = Closed {},
+) -> Back? fails Problem {
   claim succeeds == has_answer(screen, app, history)
   claim if succeeds and result is some(back) {
     1 <= back.history_size < history.size
-      and back.layout == arrange(screen, app, history[..back.history_size], sizes)
-      and back.changes == changes_between(arrange(screen, app, history, sizes), back.layout)
-      and not rules.look_the_same(arrange(screen, app, history, sizes), back.layout)
+      and back.layout == arrange(screen, app, history[..back.history_size], sizes, closed)
+      and back.changes == changes_between(arrange(screen, app, history, sizes, closed), back.layout)
+      and not rules.look_the_same(arrange(screen, app, history, sizes, closed), back.layout)
   }
 
   claim if succeeds {
     every skipped in (result?.history_size else 0) + 1..history.size {
       rules.look_the_same(
-        arrange(screen, app, history, sizes),
-        arrange(screen, app, history[..skipped], sizes),
+        arrange(screen, app, history, sizes, closed),
+        arrange(screen, app, history[..skipped], sizes, closed),
       )
     }
   }
 
   check_history(app, history)
   var recents = Recents.of(history)
-  now = lay_out(screen, app, recents, sizes)
+  now = lay_out(screen, app, recents, sizes, closed)
   for size in reverse 1..history.size {
     invariant recents == Recents.of(history[..size])
 
     // Each step that has been passed over looks the same as the screen does now.
     invariant every skipped in size..history.size {
-      rules.look_the_same(now, arrange(screen, app, history[..skipped], sizes))
+      rules.look_the_same(now, arrange(screen, app, history[..skipped], sizes, closed))
     }
 
     proof stepping_back_is_exact(history[..size + 1])
     recents = recents.step_back(history[..size])
-    layout = lay_out(screen, app, recents, sizes)
+    layout = lay_out(screen, app, recents, sizes, closed)
     changes = changes_between(now, layout)
     if not changes.is_empty() { return Back { history_size: size, layout, changes } }
   }
@@ -181,10 +194,12 @@ fn check_history(app: App, history: [Visit]) fails Problem {
   }
 }
 
-fn lay_out(screen: Screen, app: App, recents: Recents, sizes: Sizes) -> Layout fails Problem {
+fn lay_out(screen: Screen, app: App, recents: Recents, sizes: Sizes, closed: Closed) -> Layout
+    fails Problem {
   require app.needs(recents.current) is not none
 
-  choose(screen, app, recents, sizes) else fail :no_usable_region
+  remaining = without_closed(app, closed, recents.current)
+  choose(screen, remaining, recents, sizes) else fail :no_usable_region
 }
 
 fn tiling_of(screen: Screen, app: App, history: [Visit]) -> Tiling fails Problem {

@@ -1,4 +1,4 @@
-import panes { App, Hinge, Length, Needs, Pane, Rect, Screen, Sizes, Visit, arrange }
+import panes { App, Closed, Hinge, Length, Needs, Pane, Rect, Screen, Sizes, Visit, arrange }
 
 pub fn rect(left: Length, top: Length, right: Length, bottom: Length) -> Rect {
   Rect { left, top, right, bottom }
@@ -55,12 +55,26 @@ pub fn shown(screen: Screen, app: App, order: [Pane]) -> List<Pane> {
   arrange(screen, app, visits(order)).shown().map(((pane, _)) => pane)
 }
 
-pub fn rects(screen: Screen, app: App, history: [Visit], sizes: Sizes) -> List<Text> {
-  arrange(screen, app, history, sizes).shown().map(((_, placement)) => "{placement.rect}")
+pub fn rects(
+  screen: Screen,
+  app: App,
+  history: [Visit],
+  sizes: Sizes,
+  closed: Closed = Closed {},
+) -> List<Text> {
+  arrange(screen, app, history, sizes, closed).shown().map(((_, placement)) => "{placement.rect}")
 }
 
-pub fn widths(screen: Screen, app: App, history: [Visit], sizes: Sizes) -> List<Int> {
-  arrange(screen, app, history, sizes).shown().map(((_, placement)) => Int(placement.rect.width()))
+pub fn widths(
+  screen: Screen,
+  app: App,
+  history: [Visit],
+  sizes: Sizes,
+  closed: Closed = Closed {},
+) -> List<Int> {
+  arrange(screen, app, history, sizes, closed)
+    .shown()
+    .map(((_, placement)) => Int(placement.rect.width()))
 }
 
 // Returns a line for each pane on the screen, such as "list tiled 300x800 at (0, 0)".

@@ -1,0 +1,101 @@
+import panes { App, Closed, Screen, Sizes, Visit, arrange, changes_between, preview_back }
+import ./helpers {
+  floating_reader, hinged, phone, reader, rects, straddling_reader, tablet, three_visits,
+  two_visits, upright, visits, widths,
+}
+
+const no_sizes = Sizes {}
+const list_closed = Closed { list: true }
+const supporting_closed = Closed { supporting: true }
+const both_closed = Closed { list: true, supporting: true }
+
+const inbox = Visit { pane: :list }
+const message_7 = Visit { pane: :detail, item: "message 7" }
+const message_8 = Visit { pane: :detail, item: "message 8" }
+const about_7 = Visit { pane: :supporting, item: "message 7" }
+
+test "with the list closed, the detail pane has the whole tablet" {
+  history = [inbox, message_7, message_8]
+  expect rects(tablet, reader, history, no_sizes, list_closed) == ["1280x800 at (0, 0)"]
+
+  before = arrange(tablet, reader, history)
+  after = arrange(tablet, reader, history, closed: list_closed)
+  expect changes_between(before, after) == [:disappears(:list), :moves(:detail)]
+
+  back = preview_back(tablet, reader, history, closed: list_closed) else panic("message 7 differs")
+  expect back.history_size == 2 and back.changes == [:changes_item(:detail)]
+}
+
+test "either pane or both can be closed, and one that's opened again has its item" {
+  history = [inbox, message_7, about_7, message_8]
+  expect rects(tablet, reader, history, no_sizes, supporting_closed)
+    == ["320x800 at (0, 0)", "936x800 at (344, 0)"]
+  expect rects(tablet, reader, history, no_sizes, list_closed)
+    == ["936x800 at (0, 0)", "320x800 at (960, 0)"]
+  expect rects(tablet, reader, history, no_sizes, both_closed) == ["1280x800 at (0, 0)"]
+
+  expect widths(tablet, reader, history, no_sizes, Closed {}) == [320, 592, 320]
+  expect arrange(tablet, reader, history, closed: Closed {}).supporting?.item == "message 7"
+}
+
+test "a pane that would stack or float takes the room that a closed one leaves" {
+  expect arrange(upright, reader, three_visits).supporting?.mode == :stacked
+  expect arrange(upright, floating_reader, three_visits).supporting?.mode == :sheet
+
+  app = each(reader, floating_reader)
+  expect rects(upright, app, three_visits, no_sizes, list_closed)
+    == ["456x1280 at (0, 0)", "320x1280 at (480, 0)"]
+  expect arrange(upright, app, three_visits, closed: list_closed).supporting?.mode == :tiled
+
+  back = preview_back(upright, app, three_visits, closed: list_closed) else panic("a pane leaves")
+  expect back.history_size == 2 and back.changes == [:moves(:detail), :disappears(:supporting)]
+}
+
+test "a closed pane leaves its side of a hinge to the others" {
+  expect rects(hinged, reader, three_visits, no_sizes, list_closed)
+    == ["540x720 at (0, 0)", "540x720 at (574, 0)"]
+  expect rects(hinged, reader, two_visits, no_sizes, list_closed) == ["540x720 at (0, 0)"]
+  expect rects(hinged, straddling_reader, two_visits, no_sizes, list_closed)
+    == ["1114x720 at (0, 0)"]
+}
+
+test "closing a pane that has no room anyway makes no change" {
+  screen = Screen { width: 411, height: 891 }
+  layout = arrange(screen, reader, three_visits, closed: list_closed)
+  expect layout == arrange(screen, reader, three_visits) and layout.supporting?.mode == :stacked
+  expect rects(screen, reader, three_visits, no_sizes, list_closed)
+    == ["411x627 at (0, 0)", "411x240 at (0, 651)"]
+}
+
+test "closing a pane that the app lacks changes nothing" {
+  app = App { ..reader, supporting: none }
+  expect rects(tablet, app, two_visits, no_sizes, supporting_closed)
+    == ["320x800 at (0, 0)", "936x800 at (344, 0)"]
+  expect preview_back(tablet, app, two_visits, closed: supporting_closed) is none
+  expect arrange(tablet, app, three_visits, closed: supporting_closed) fails :no_such_pane(
+    :supporting
+  )
+}
+
+test "a closed pane shows while it's current, and the other one stays away" {
+  expect arrange(each(phone, tablet), reader, [inbox], closed: list_closed).list is not none
+  expect rects(tablet, reader, three_visits, no_sizes, both_closed)
+    == ["936x800 at (0, 0)", "320x800 at (960, 0)"]
+  expect arrange(upright, floating_reader, three_visits, closed: supporting_closed)
+    == arrange(upright, floating_reader, three_visits)
+}
+
+test "going back stops at a closed pane's visit, and shows that pane" {
+  // With the list open, this step would look the same and be skipped.
+  history = visits([:list, :detail, :detail])
+  expect preview_back(tablet, reader, history) is none
+
+  back = preview_back(tablet, reader, history, closed: list_closed) else panic("the list appears")
+  expect back.history_size == 1 and back.changes == [:appears(:list), :moves(:detail)]
+}
+
+test "going back from a closed pane puts it away" {
+  history = [inbox, message_7, inbox]
+  back = preview_back(tablet, reader, history, closed: list_closed) else panic("the list leaves")
+  expect back.history_size == 2 and back.changes == [:disappears(:list), :moves(:detail)]
+}
