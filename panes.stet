@@ -155,6 +155,7 @@ pub fn dividers(
   app: App,
   history: [Visit],
   sizes: Sizes = Sizes {},
+  closed: Closed = Closed {},
 ) -> List<Divider> fails Problem {
   claim succeeds == has_answer(screen, app, history)
   claim if succeeds {
@@ -166,7 +167,7 @@ pub fn dividers(
     result.map(each => each.pane) is [] | [:list] | [:supporting] | [:list, :supporting]
   }
 
-  tiling_of(screen, app, history).dividers(sizes)
+  tiling_of(screen, app, history, closed).dividers(sizes)
 }
 
 // Drags the pane's divider to position, or to the nearer end of its range, and returns the sizes to
@@ -178,13 +179,15 @@ pub fn drag(
   sizes: Sizes,
   pane: Pane,
   position: Int,
+  closed: Closed = Closed {},
 ) -> Sizes fails Problem {
   claim succeeds == has_answer(screen, app, history)
-  claim if succeeds and dividers(screen, app, history, sizes).all(each => each.pane != pane) {
+  claim if succeeds
+      and dividers(screen, app, history, sizes, closed).all(each => each.pane != pane) {
     result == sizes
   }
 
-  tiling_of(screen, app, history).drag(sizes, pane, position)
+  tiling_of(screen, app, history, closed).drag(sizes, pane, position)
 }
 
 fn check_history(app: App, history: [Visit]) fails Problem {
@@ -202,9 +205,11 @@ fn lay_out(screen: Screen, app: App, recents: Recents, sizes: Sizes, closed: Clo
   choose(screen, remaining, recents, sizes) else fail :no_usable_region
 }
 
-fn tiling_of(screen: Screen, app: App, history: [Visit]) -> Tiling fails Problem {
+fn tiling_of(screen: Screen, app: App, history: [Visit], closed: Closed) -> Tiling fails Problem {
   check_history(app, history)
-  choose_tiling(screen, app, Recents.of(history)) else fail :no_usable_region
+  recents = Recents.of(history)
+  remaining = without_closed(app, closed, recents.current)
+  choose_tiling(screen, remaining, recents) else fail :no_usable_region
 }
 
 spec fn has_answer(screen: Screen, app: App, history: [Visit]) -> Bool {

@@ -1,7 +1,7 @@
-import panes { App, Closed, Screen, Sizes, Visit, arrange, changes_between, preview_back }
+import panes { App, Closed, Screen, Sizes, Visit, arrange, changes_between, drag, preview_back }
 import ./helpers {
-  floating_reader, hinged, phone, reader, rects, straddling_reader, tablet, three_visits,
-  two_visits, upright, visits, widths,
+  flat, floating_reader, hinged, listed, phone, reader, rects, straddling_reader, tablet,
+  three_visits, two_visits, upright, visits, widths,
 }
 
 const no_sizes = Sizes {}
@@ -98,4 +98,42 @@ test "going back from a closed pane puts it away" {
   history = [inbox, message_7, inbox]
   back = preview_back(tablet, reader, history, closed: list_closed) else panic("the list leaves")
   expect back.history_size == 2 and back.changes == [:disappears(:list), :moves(:detail)]
+}
+
+test "a pane that's put away has no divider" {
+  expect listed(tablet, reader, [inbox, message_7, message_8], list_closed) == []
+
+  history = [inbox, message_7, about_7, message_8]
+  expect listed(tablet, reader, history, supporting_closed)
+    == ["list vertical 24x800 at (320, 0), 280 to 896"]
+  expect listed(tablet, reader, history, list_closed)
+    == ["supporting vertical 24x800 at (936, 0), 360 to 976"]
+  expect listed(tablet, reader, history, both_closed) == []
+}
+
+test "a pane that's put away keeps its size through a drag, and has it when it's opened" {
+  screen = flat(1400)
+  sizes = Sizes { list_width: 500, supporting_width: 400 }
+  expect rects(screen, reader, three_visits, sizes, list_closed)
+    == ["976x800 at (0, 0)", "400x800 at (1000, 0)"]
+  expect drag(screen, reader, three_visits, sizes, :list, 300, list_closed) == sizes
+
+  dragged = drag(screen, reader, three_visits, sizes, :supporting, 776, list_closed)
+  expect dragged == Sizes { list_width: 500, supporting_width: 600 }
+  expect widths(screen, reader, three_visits, dragged, list_closed) == [776, 600]
+  expect widths(screen, reader, three_visits, dragged) == [500, 360, 492]
+}
+
+test "a closed pane has its divider while it's current" {
+  history = [message_7, inbox]
+  expect listed(tablet, reader, history, list_closed)
+    == ["list vertical 24x800 at (320, 0), 280 to 896"]
+  expect drag(tablet, reader, history, no_sizes, :list, 500, list_closed).list_width == 500
+}
+
+test "closing a pane that the app lacks leaves the other's divider" {
+  app = App { ..reader, supporting: none }
+  expect listed(tablet, app, two_visits, supporting_closed) == listed(tablet, app, two_visits)
+  expect drag(tablet, app, two_visits, no_sizes, :list, 500, supporting_closed).list_width == 500
+  expect drag(tablet, app, two_visits, no_sizes, :supporting, 500, supporting_closed) == no_sizes
 }

@@ -1,14 +1,7 @@
 import panes { App, Hinge, Needs, Screen, Visit, dividers }
 import ./helpers {
-  flat, floating_reader, folded, hinged, laptop, phone, reader, straddling_reader, tablet,
+  flat, floating_reader, folded, hinged, laptop, listed, phone, reader, straddling_reader, tablet,
   three_visits, two_visits, upright, visits,
-}
-
-// Returns a line for each divider, such as "list vertical 24x800 at (320, 0), 280 to 896".
-fn listed(screen: Screen, app: App, history: [Visit]) -> List<Text> {
-  dividers(screen, app, history).map(each => {
-    "{each.pane.name} {each.orientation.name} {each.rect}, {each.lowest} to {each.highest}"
-  })
 }
 
 test "two panes side by side have the list's divider" {

@@ -1,4 +1,6 @@
-import panes { App, Closed, Hinge, Length, Needs, Pane, Rect, Screen, Sizes, Visit, arrange }
+import panes {
+  App, Closed, Hinge, Length, Needs, Pane, Rect, Screen, Sizes, Visit, arrange, dividers,
+}
 
 pub fn rect(left: Length, top: Length, right: Length, bottom: Length) -> Rect {
   Rect { left, top, right, bottom }
@@ -81,4 +83,16 @@ pub fn widths(
 pub fn described(screen: Screen, app: App, order: [Pane]) -> List<Text> {
   layout = arrange(screen, app, visits(order))
   layout.shown().map(((pane, placement)) => "{pane.name} {placement.mode.name} {placement.rect}")
+}
+
+// Returns a line for each divider, such as "list vertical 24x800 at (320, 0), 280 to 896".
+pub fn listed(
+  screen: Screen,
+  app: App,
+  history: [Visit],
+  closed: Closed = Closed {},
+) -> List<Text> {
+  dividers(screen, app, history, closed: closed).map(each => {
+    "{each.pane.name} {each.orientation.name} {each.rect}, {each.lowest} to {each.highest}"
+  })
 }
