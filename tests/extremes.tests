@@ -1,6 +1,6 @@
 // Runs the package on the largest and oddest inputs.
 import panes {
-  App, Hinge, Insets, Length, Needs, Pane, Screen, Sizes, Visit, arrange, dividers, drag,
+  App, Closed, Hinge, Insets, Length, Needs, Pane, Screen, Sizes, Visit, arrange, dividers, drag,
   preview_back,
 }
 import ./worlds { enlarged, world_of }
@@ -12,10 +12,12 @@ test "any screen, app and history gets an answer or a reason" (
   sizes: Sizes,
   pane: Pane,
   position: Int,
+  closed: Closed,
 ) {
-  _ = arrange(screen, app, history, sizes) catch _ { return }
-  _ = preview_back(screen, app, history, sizes)
-  _ = dividers(screen, app, history, drag(screen, app, history, sizes, pane, position))
+  _ = arrange(screen, app, history, sizes, closed) catch _ { return }
+  _ = preview_back(screen, app, history, sizes, closed)
+  dragged = drag(screen, app, history, sizes, pane, position, closed)
+  _ = dividers(screen, app, history, dragged, closed)
 }
 
 test "the largest screen shows the current pane, whatever the needs" (

@@ -4,7 +4,9 @@ import panes {
   App, Hinge, Insets, Layout, Mode, Needs, Orientation, Pane, Rect, Screen, Visit, arrange,
   preview_back,
 }
-import ./worlds { World, crowded_world_of, ragged_world_of, tall_world_of, with_sizes, world_of }
+import ./worlds {
+  World, crowded_world_of, ragged_world_of, tall_world_of, with_closed, with_sizes, world_of,
+}
 
 const world_count = 4000
 const crowded_world_count = 1500
@@ -196,7 +198,7 @@ pub fn expected_members(world: World) -> (List<Member>, Bool) {
 fn is_usable(screen: Screen) -> Bool { has_room(screen, whole(screen), Needs {}) }
 
 pub fn layout_of(world: World) -> Layout {
-  arrange(world.screen, world.app, world.history, world.sizes)
+  arrange(world.screen, world.app, world.history, world.sizes, world.closed)
 }
 
 pub fn usable_worlds() -> List<World> {
@@ -210,6 +212,12 @@ pub fn usable_worlds() -> List<World> {
 pub fn sized_worlds() -> List<World> {
   worlds = usable_worlds() + List.filled_by(ragged_world_count, seed => ragged_world_of(seed))
   worlds + List.filled_by(worlds.size, at => with_sizes(worlds[at], -at))
+}
+
+// The sized worlds, each with some panes closed.
+pub fn closed_worlds() -> List<World> {
+  worlds = sized_worlds()
+  List.filled_by(worlds.size, at => with_closed(worlds[at], worlds.size + at))
 }
 
 test "a call fails only on a screen with no visible point" {
@@ -356,13 +364,16 @@ fn picture(layout: Layout) -> Map<(Int, Int), Text> {
 }
 
 test "going back stops at the latest step that paints another picture" {
-  for world in sized_worlds() {
+  set_time_limit(120s)
+  for world in sized_worlds() + closed_worlds() {
     layouts = List
       .filled_by(world.history.size, at => at + 1)
-      .map(size => arrange(world.screen, world.app, world.history[..size], world.sizes))
+      .map(
+        size => arrange(world.screen, world.app, world.history[..size], world.sizes, world.closed)
+      )
     now = picture(layout_of(world))
     at = layouts.find_last_where(layout => picture(layout) != now)
-    back = preview_back(world.screen, world.app, world.history, world.sizes)
+    back = preview_back(world.screen, world.app, world.history, world.sizes, world.closed)
     expect back?.history_size == at.map(index => index + 1)
     if at is some(index) { expect back?.layout == layouts[index] }
   }

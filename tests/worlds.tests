@@ -1,10 +1,16 @@
 // Small screens and apps, on which a test can look at every point.
 import panes {
-  App, Direction, Hinge, Insets, Length, Needs, Pane, Screen, Sizes, Visit, WhenCrowded,
+  App, Closed, Direction, Hinge, Insets, Length, Needs, Pane, Screen, Sizes, Visit, WhenCrowded,
 }
 import random { Rng }
 
-pub data World { screen: Screen, app: App, history: List<Visit>, sizes: Sizes = Sizes {} }
+pub data World {
+  screen: Screen,
+  app: App,
+  history: List<Visit>,
+  sizes: Sizes = Sizes {},
+  closed: Closed = Closed {},
+}
 
 // A seed gives a busier world than generated values do, whose sizes are mostly 0 or huge.
 pub fn world_of(seed: Int) -> World {
@@ -146,6 +152,13 @@ pub fn with_sizes(world: World, seed: Int) -> World {
 
 fn some_size(edit rng: Rng) -> Length? {
   if rng.below(3) == 0 { none } else { rng.below(12) }
+}
+
+// The list, the supporting pane or both are closed, even if the app lacks one or it's current.
+pub fn with_closed(world: World, seed: Int) -> World {
+  var rng = random.new(seed)
+  choice = rng.below(3)
+  World { ..world, closed: Closed { list: choice != 0, supporting: choice != 1 } }
 }
 
 // Multiplies every length, and leaves out the insets.
