@@ -3,31 +3,40 @@ import ./core/choose {
   choose_tiling, dividers_border_their_panes, dragging_keeps_the_panes,
   repeated_visit_changes_nothing,
 }
+import ./core/closed as marks { without_closed }
 import ./core/history { Recents }
 import ./core/rules {
   borders_its_pane, have_the_same_panes, lands, differ_at, differ_in_plain_sight, look_the_same,
   shows_uncovered, stays_visible,
 }
 import ./core/tiling { dragging_lands }
-import ./panes { App, Layout, Pane, Screen, Sizes, Visit, arrange, dividers, drag, preview_back }
+import ./panes {
+  App, Closed, Layout, Pane, Screen, Sizes, Visit, arrange, dividers, drag, preview_back,
+}
 
 // Going back never stops at a step whose only change is under a sheet or a hinge. The last two
 // calls repeat work that preview_back has done, for the step that it stops at and the one after it.
-pub proof fn going_back_can_be_seen(screen: Screen, app: App, history: [Visit], sizes: Sizes) {
-  claim if arrange(screen, app, history, sizes) returns now
-      and preview_back(screen, app, history, sizes) returns some(back)
-      and arrange(screen, app, history[..back.history_size], sizes) returns _
-      and arrange(screen, app, history[..back.history_size + 1], sizes) returns _ {
+pub proof fn going_back_can_be_seen(
+  screen: Screen,
+  app: App,
+  history: [Visit],
+  sizes: Sizes,
+  closed: Closed,
+) {
+  claim if arrange(screen, app, history, sizes, closed) returns now
+      and preview_back(screen, app, history, sizes, closed) returns some(back)
+      and arrange(screen, app, history[..back.history_size], sizes, closed) returns _
+      and arrange(screen, app, history[..back.history_size + 1], sizes, closed) returns _ {
     differ_in_plain_sight(now, back.layout, screen)
   }
 
-  if arrange(screen, app, history, sizes) returns now
-      and preview_back(screen, app, history, sizes) returns some(back)
-      and arrange(screen, app, history[..back.history_size], sizes) returns earlier
-      and arrange(screen, app, history[..back.history_size + 1], sizes) returns later {
+  if arrange(screen, app, history, sizes, closed) returns now
+      and preview_back(screen, app, history, sizes, closed) returns some(back)
+      and arrange(screen, app, history[..back.history_size], sizes, closed) returns earlier
+      and arrange(screen, app, history[..back.history_size + 1], sizes, closed) returns later {
     steps = history[..back.history_size + 1]
     prove look_the_same(now, later)
-    one_step_can_be_seen(screen, app, steps, sizes)
+    one_step_can_be_seen(screen, app, steps, sizes, closed)
 
     // The step that going back stops at is the one whose layout it returns.
     prove earlier == back.layout
@@ -41,19 +50,25 @@ proof fn twin_differs_too(screen: Screen, one: Layout, twin: Layout, other: Layo
   claim differ_in_plain_sight(one, other, screen)
 }
 
-proof fn one_step_can_be_seen(screen: Screen, app: App, history: [Visit], sizes: Sizes) {
+proof fn one_step_can_be_seen(
+  screen: Screen,
+  app: App,
+  history: [Visit],
+  sizes: Sizes,
+  closed: Closed,
+) {
   require history.size >= 2
-  claim if arrange(screen, app, history, sizes) returns later
-      and arrange(screen, app, history[..history.size - 1], sizes) returns earlier {
+  claim if arrange(screen, app, history, sizes, closed) returns later
+      and arrange(screen, app, history[..history.size - 1], sizes, closed) returns earlier {
     look_the_same(later, earlier) or differ_in_plain_sight(later, earlier, screen)
   }
 
   last = history[history.size - 1]
   before = history[history.size - 2]
-  if arrange(screen, app, history, sizes) returns later
-      and arrange(screen, app, history[..history.size - 1], sizes) returns earlier
+  if arrange(screen, app, history, sizes, closed) returns later
+      and arrange(screen, app, history[..history.size - 1], sizes, closed) returns earlier
       and not look_the_same(later, earlier) {
-    repeated_visit_changes_nothing(screen, app, history, sizes)
+    repeated_visit_changes_nothing(screen, without_closed(app, closed, last.pane), history, sizes)
     prove last != before
     prove later.get(last.pane)?.item == last.item and earlier.get(before.pane)?.item == before.item
     difference_shows(screen, later, last.pane, earlier, before.pane)
@@ -88,16 +103,20 @@ pub proof fn a_drag_lands(
   sizes: Sizes,
   pane: Pane,
   position: Int,
+  closed: Closed,
 ) {
-  claim if dividers(screen, app, history, sizes) returns before
-      and drag(screen, app, history, sizes, pane, position) returns dragged
-      and dividers(screen, app, history, dragged) returns after {
+  claim if dividers(screen, app, history, sizes, closed) returns before
+      and drag(screen, app, history, sizes, pane, position, closed) returns dragged
+      and dividers(screen, app, history, dragged, closed) returns after {
     lands(before, after, pane, position)
   }
 
-  if dividers(screen, app, history, sizes) returns _
-      and choose_tiling(screen, app, Recents.of(history)) returns some(tiling) {
-    dragging_lands(tiling, sizes, pane, position)
+  if dividers(screen, app, history, sizes, closed) returns _ {
+    recents = Recents.of(history)
+    remaining = without_closed(app, closed, recents.current)
+    if choose_tiling(screen, remaining, recents) returns some(tiling) {
+      dragging_lands(tiling, sizes, pane, position)
+    }
   }
 }
 
@@ -109,26 +128,37 @@ pub proof fn a_drag_keeps_the_panes(
   sizes: Sizes,
   pane: Pane,
   position: Int,
+  closed: Closed,
 ) {
-  claim if arrange(screen, app, history, sizes) returns before
-      and drag(screen, app, history, sizes, pane, position) returns dragged
-      and arrange(screen, app, history, dragged) returns after {
+  claim if arrange(screen, app, history, sizes, closed) returns before
+      and drag(screen, app, history, sizes, pane, position, closed) returns dragged
+      and arrange(screen, app, history, dragged, closed) returns after {
     have_the_same_panes(before, after)
   }
 
-  if arrange(screen, app, history, sizes) returns _ {
-    dragging_keeps_the_panes(screen, app, Recents.of(history), sizes, pane, position)
+  if arrange(screen, app, history, sizes, closed) returns _ {
+    recents = Recents.of(history)
+    remaining = without_closed(app, closed, recents.current)
+    dragging_keeps_the_panes(screen, remaining, recents, sizes, pane, position)
   }
 }
 
 // A divider is listed where the layout has it, so its pane's edge lands wherever it does.
-pub proof fn a_divider_borders_its_pane(screen: Screen, app: App, history: [Visit], sizes: Sizes) {
-  claim if arrange(screen, app, history, sizes) returns layout
-      and dividers(screen, app, history, sizes) returns listed {
+pub proof fn a_divider_borders_its_pane(
+  screen: Screen,
+  app: App,
+  history: [Visit],
+  sizes: Sizes,
+  closed: Closed,
+) {
+  claim if arrange(screen, app, history, sizes, closed) returns layout
+      and dividers(screen, app, history, sizes, closed) returns listed {
     every divider in listed { borders_its_pane(divider, layout, screen, app) }
   }
 
-  if arrange(screen, app, history, sizes) returns _ {
-    dividers_border_their_panes(screen, app, Recents.of(history), sizes)
+  if arrange(screen, app, history, sizes, closed) returns _ {
+    recents = Recents.of(history)
+    remaining = without_closed(app, closed, recents.current)
+    dividers_border_their_panes(screen, remaining, recents, sizes)
   }
 }
