@@ -85,6 +85,11 @@ pub fn arrange(
   }
 
   claim if succeeds { rules.shows_latest_items(result, history) }
+  claim every pane: Pane {
+    if succeeds and rules.is_put_away(pane, closed, current_pane(history)) {
+      result.get(pane) is none
+    }
+  }
 
   check_history(app, history)
   lay_out(screen, app, Recents.of(history), sizes, closed)
@@ -167,6 +172,12 @@ pub fn dividers(
     result.map(each => each.pane) is [] | [:list] | [:supporting] | [:list, :supporting]
   }
 
+  claim if succeeds {
+    every each in result {
+      not rules.is_put_away(each.pane, closed, current_pane(history))
+    }
+  }
+
   tiling_of(screen, app, history, closed).dividers(sizes)
 }
 
@@ -185,6 +196,12 @@ pub fn drag(
   claim if succeeds
       and dividers(screen, app, history, sizes, closed).all(each => each.pane != pane) {
     result == sizes
+  }
+
+  claim every away: Pane {
+    if succeeds and rules.is_put_away(away, closed, current_pane(history)) {
+      rules.remember_the_same(result, sizes, away)
+    }
   }
 
   tiling_of(screen, app, history, closed).drag(sizes, pane, position)

@@ -2,11 +2,13 @@
 // and share no geometry with the code that they judge.
 import ./app { App, Needs, Pane }
 import ./change { Change }
+import ./closed { Closed }
 import ./divider { Divider }
 import ./geometry { Rect }
 import ./history { Visit }
 import ./layout { Layout, Placement }
 import ./screen { Hinge, Orientation, Screen }
+import ./sizes { Sizes }
 
 // Whether some of rect is under the hinge, or rect reaches both sides of it.
 pub spec fn straddles(rect: Rect, hinge: Hinge) -> Bool {
@@ -272,5 +274,21 @@ pub spec fn borders_its_pane(divider: Divider, layout: Layout, screen: Screen, a
       }
     :horizontal => gap.bottom - gap.top == app.gap
       and if is_list { own.bottom == gap.top } else { gap.bottom == own.top }
+  }
+}
+
+// Whether the pane is closed, and isn't the one that the user is in.
+pub spec fn is_put_away(pane: Pane, closed: Closed, current: Pane) -> Bool {
+  pane != current
+    and ((pane == :list and closed.list) or (pane == :supporting and closed.supporting))
+}
+
+// Whether both remember the same width and the same height for the pane.
+pub spec fn remember_the_same(one: Sizes, other: Sizes, pane: Pane) -> Bool {
+  match pane {
+    :list => one.list_width == other.list_width and one.list_height == other.list_height
+    :detail => true
+    :supporting => one.supporting_width == other.supporting_width
+      and one.supporting_height == other.supporting_height
   }
 }
