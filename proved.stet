@@ -1,13 +1,13 @@
 // Laws that compare several calls.
 import ./core/choose {
-  choose_tiling, dividers_border_their_panes, dragging_keeps_the_panes,
+  absent_panes_change_nothing, choose_tiling, dividers_border_their_panes, dragging_keeps_the_panes,
   repeated_visit_changes_nothing,
 }
 import ./core/closed as marks { without_closed }
-import ./core/history { Recents }
+import ./core/history { Recents, stripping_keeps_the_rest }
 import ./core/rules {
-  borders_its_pane, have_the_same_panes, lands, differ_at, differ_in_plain_sight, look_the_same,
-  shows_uncovered, stays_visible,
+  borders_its_pane, have_the_same_panes, is_put_away, lands, differ_at, differ_in_plain_sight,
+  look_the_same, shows_uncovered, stays_visible,
 }
 import ./core/tiling { dragging_lands }
 import ./panes {
@@ -160,5 +160,37 @@ pub proof fn a_divider_borders_its_pane(
     recents = Recents.of(history)
     remaining = without_closed(app, closed, recents.current)
     dividers_border_their_panes(screen, remaining, recents, sizes)
+  }
+}
+
+// The layout is just that of an app that lacks the panes that are put away, never visited them and
+// has nothing closed.
+pub proof fn closing_is_like_lacking(
+  screen: Screen,
+  app: App,
+  history: [Visit],
+  sizes: Sizes,
+  closed: Closed,
+  smaller: App,
+  stripped: [Visit],
+) {
+  require history.size > 0
+
+  spec current = history[history.size - 1].pane
+
+  require smaller.gap == app.gap and every pane: Pane {
+    smaller.needs(pane) == if is_put_away(pane, closed, current) { none } else { app.needs(pane) }
+  }
+
+  require stripped == history.filter(visit => not is_put_away(visit.pane, closed, current))
+
+  claim if arrange(screen, app, history, sizes, closed) returns layout {
+    layout == arrange(screen, smaller, stripped, sizes)
+  }
+
+  if arrange(screen, app, history, sizes, closed) returns _ {
+    prove smaller == without_closed(app, closed, current)
+    stripping_keeps_the_rest(smaller, history, stripped)
+    absent_panes_change_nothing(screen, smaller, Recents.of(history), Recents.of(stripped), sizes)
   }
 }

@@ -146,6 +146,29 @@ pub proof fn repeated_visit_changes_nothing(
   }
 }
 
+// A layout doesn't depend on the visits to a pane that the app lacks.
+pub proof fn absent_panes_change_nothing(
+  screen: Screen,
+  app: App,
+  one: Recents,
+  other: Recents,
+  sizes: Sizes,
+) {
+  require app.needs(one.current) is not none, one.agrees_with(other, app)
+  claim if choose(screen, app, one, sizes) returns a
+      and choose(screen, app, other, sizes) returns b {
+    a == b
+  }
+
+  prove every pane: Pane {
+    if app.needs(pane) is not none {
+      one.item(pane) == other.item(pane) and one.has_visited(pane) == other.has_visited(pane)
+    }
+  }
+
+  prove companions(app, one) == companions(app, other)
+}
+
 // Returns the panes that could join the current one, in the order in which they're offered room.
 fn companions(app: App, recents: Recents) -> List<Guest> {
   claim result.size < most_guests

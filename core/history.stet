@@ -1,5 +1,7 @@
 // The order in which panes were visited.
-import ./app { Pane }
+part history_proofs
+
+import ./app { App, Pane }
 
 // The item names what the pane showed, such as a message's id. It's only ever compared, and the
 // empty one stands for what a pane shows before its first visit.
