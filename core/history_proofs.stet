@@ -32,10 +32,12 @@ pub proof fn stripping_keeps_the_rest(app: App, history: [Visit], stripped: [Vis
   }
 }
 
+// A pane that was never visited counts as earlier than all that were.
 spec fn last_at(history: [Visit], pane: Pane) -> Int {
   history.find_last_where(visit => visit.pane == pane) else -1
 }
 
+// Whether a's latest visit is the same in both, and is before b's in both or in neither.
 spec fn keeps_last_visits(history: [Visit], stripped: [Visit], a: Pane, b: Pane) -> Bool {
   history.get(last_at(history, a)) == stripped.get(last_at(stripped, a))
     and (last_at(history, a) < last_at(history, b)) == (last_at(stripped, a) < last_at(stripped, b))
@@ -51,17 +53,5 @@ proof fn stripping_keeps_last_visits(app: App, history: [Visit], a: Pane, b: Pan
   if history.last() is some(last) {
     earlier = history[..history.size - 1]
     stripping_keeps_last_visits(app, earlier, a, b)
-    prove history == earlier + [last]
-    prove visits_to(app, history)
-      == visits_to(app, earlier) + if app.needs(last.pane) is none { [] } else { [last] }
-    one_more_visit(earlier, last, a)
-    one_more_visit(earlier, last, b)
-    one_more_visit(visits_to(app, earlier), last, a)
-    one_more_visit(visits_to(app, earlier), last, b)
   }
-}
-
-proof fn one_more_visit(history: [Visit], visit: Visit, pane: Pane) {
-  claim last_at(history + [visit], pane)
-    == if visit.pane == pane { history.size } else { last_at(history, pane) }
 }
