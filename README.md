@@ -4,7 +4,7 @@ Chooses which of an app's list, detail and supporting panes to show, and where, 
 hinges or folds may divide. You describe the screen, what each pane needs and the order in which
 panes were visited. You get rectangles, the dividers that a user can drag, and what going back would
 visibly change. It draws nothing and keeps no state, so call it again whenever the screen, the
-history or the remembered sizes change.
+history, the remembered sizes or the closed panes change.
 
 Add it to a Stet program with `stet add PATH/TO/THIS/FOLDER ui/panes`, and then:
 
@@ -66,20 +66,59 @@ visits left: 1
 demo/main.stet draws an app on a phone, a tablet, a book and a laptop, and then drags a divider. To
 build it, run `stet build demo/main.stet -o tmp/demo`, and then run `tmp/demo`.
 
+## Closing a pane
+
+To close the list, the supporting pane or both, mark them in a `Closed`, and pass that last to each
+call. To open one again, clear its mark. Leave the app, the history and the sizes as they are.
+
+```stet
+import ui/panes { App, Closed, Needs, Screen, Sizes, Visit }
+
+fn main() {
+  app = App { list: Needs { min_width: 280 }, detail: Needs { min_width: 360 }, gap: 24 }
+  tablet = Screen { width: 1280, height: 800 }
+  history = [Visit { pane: :list }, Visit { pane: :detail, item: "message 7" }]
+  sizes = Sizes { list_width: 500 }
+
+  var closed = Closed { list: true }
+  for (pane, placement) in panes.arrange(tablet, app, history, sizes, closed).shown() {
+    Console.print("closed, {pane.name}: {placement.rect}")
+  }
+
+  closed.list = false
+  for (pane, placement) in panes.arrange(tablet, app, history, sizes, closed).shown() {
+    Console.print("open, {pane.name}: {placement.rect}")
+  }
+}
+```
+
+```
+closed, detail: 1280x800 at (0, 0)
+open, list: 500x800 at (0, 0)
+open, detail: 756x800 at (524, 0)
+```
+
+A closed pane is put away, so it has no divider, and the others are laid out as if the app didn't
+have it. When it's opened again, it has the item of its latest visit and its remembered sizes.
+
+**The current pane is always shown, even if it's closed.** So if the user closes the pane that
+they're in, also add a visit to another, such as the detail pane with the item that it's showing.
+Going back to a closed pane's visit shows that pane until the user leaves it, and keeps its mark.
+
 ## Calls
 
 | Call | What it returns |
 |-|-|
-| `arrange(screen, app, history, sizes)` | A `Layout`. Its `get(pane)` is a `Placement`, or none if the pane is offscreen, and `shown()` lists the panes in the order to draw them. A placement has a `rect`, an `item` and a `mode`, which is `:tiled`, `:stacked` or `:sheet`. |
-| `preview_back(screen, app, history, sizes)` | A `Back`, with the `history_size` to keep, the `layout` there and the `changes`. It's none if every earlier step looks the same, so that back should leave these panes altogether. |
-| `dividers(screen, app, history, sizes)` | That layout's `Divider`s, the list's first. Each has its `pane`, an `orientation`, the `rect` of its gap, a `position()`, and the `lowest` and `highest` positions that it can be dragged to. |
-| `drag(screen, app, history, sizes, pane, position)` | The `Sizes` that put the pane's divider at that position, or at the nearer end of its range. The position may be any `Int`. If that divider isn't listed, the sizes are unchanged. |
+| `arrange(screen, app, history, sizes, closed)` | A `Layout`. Its `get(pane)` is a `Placement`, or none if the pane is offscreen, and `shown()` lists the panes in the order to draw them. A placement has a `rect`, an `item` and a `mode`, which is `:tiled`, `:stacked` or `:sheet`. |
+| `preview_back(screen, app, history, sizes, closed)` | A `Back`, with the `history_size` to keep, the `layout` there and the `changes`. It's none if every earlier step looks the same, so that back should leave these panes altogether. |
+| `dividers(screen, app, history, sizes, closed)` | That layout's `Divider`s, the list's first. Each has its `pane`, an `orientation`, the `rect` of its gap, a `position()`, and the `lowest` and `highest` positions that it can be dragged to. |
+| `drag(screen, app, history, sizes, pane, position, closed)` | The `Sizes` that put the pane's divider at that position, or at the nearer end of its range. The position may be any `Int`. If that divider isn't listed, the sizes are unchanged. |
 | `changes_between(from, to)` | What changes between two layouts, as when a device unfolds. A pane `:appears`, `:disappears`, `:moves`, `:changes_item`, `:floats` or `:docks`. |
 | `screen.regions()` | The rectangles that the hinges and insets leave. |
 
 The first four fail with `:empty_history`, `:no_such_pane(pane)` or `:no_usable_region`. A minimized
 window can cause the last, so catch that one. The first three let you leave out `sizes`, if nothing
-is remembered.
+is remembered, and all four let you leave out `closed`. To pass only that, write `closed: closed`.
 
 ## What you describe
 
@@ -96,6 +135,8 @@ Lengths are whole numbers below 2^31, in any one unit, measured from the screen'
 - **`Sizes`** has a `list_width`, a `list_height`, a `supporting_width` and a `supporting_height`,
   each none until it's remembered. Read and set them to save them between runs, and set one to none
   to forget it.
+- **`Closed`** has a `list` and a `supporting` mark, each false until you set it. Read and set them
+  to save them between runs. A mark on a pane that the app lacks changes nothing.
 
 | In `Needs` | Default | Meaning |
 |-|-|-|
@@ -107,7 +148,8 @@ Lengths are whole numbers below 2^31, in any one unit, measured from the screen'
 
 ## How it chooses
 
-1. The current pane is always shown. If no place meets its minimum, it gets the most there is.
+1. The current pane is always shown. If no place meets its minimum, it gets the most there is. Any
+   other pane that's closed is put away, and has no part in the steps below.
 2. If all the panes fit, all are shown. Otherwise they're offered room in turn, most recently
    visited first, and those that float last. A current pane that floats and gets no room is a sheet.
 3. Panes keep the order list, detail, supporting. They sit side by side or across a hinge from each
@@ -120,7 +162,7 @@ dividers or dragging one takes one layout, and going back takes one for each ste
 
 ## What's proved
 
-For every screen, app, history and remembered sizes:
+For every screen, app, history, remembered sizes and closed panes:
 
 - The current pane is shown, and no pane overlaps it unless it's a sheet itself. No other pane is a
   sheet, and only a sheet overlaps another pane.
@@ -142,6 +184,10 @@ For every screen, app, history and remembered sizes:
 - Dragging a divider that isn't listed leaves the sizes as they were.
 - A listed divider is as thick as the gap, is inside its range, and is in line with the edge of its
   own pane in the layout that `arrange` gives. No pane has two, and the list's comes first.
+- A closed pane that isn't current is put away: it isn't shown, it has no divider, and no drag
+  changes its remembered sizes.
+- The layout is just the one that an app would get if it lacked the panes that are put away, had
+  never visited them and had nothing closed.
 - `regions()` lists the largest rectangles inside the insets that no hinge hides or cuts. It leaves
   none out, and goes row by row from the top left.
 - A call fails only if the history is empty or visits a pane that the app lacks, or if no point of
@@ -176,13 +222,14 @@ On thousands of small screens, against models that try every cut:
   detail pane is in the column of every stack.
 - Panes keep their gap, and right to left is an exact mirror image.
 - Nothing moves when the user steps to a pane that's already showing, unless the pane that they
-  leave was a sheet or below its minimum.
+  leave was a sheet, closed or below its minimum.
 - The dividers are just where panes face each other in a region, with the right pane, rectangle and
   range, and none is listed while a sheet shows.
 - Remembered sizes move the dividers as near as they can go, with the supporting pane giving way
   first. They change nothing else, except which panes a sheet covers completely.
 - A drag moves just the panes that have an edge on the divider, and remembers the sizes that
   NOTES.md says.
+- With panes put away, the dividers and the drags are those of an app without them.
 
 Only examples test the width of a stack that's beside another pane, which of two equally good
 layouts is chosen, and the choice among more than three hinges on one axis.
