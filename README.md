@@ -164,30 +164,30 @@ dividers or dragging one takes one layout, and going back takes one for each ste
 
 For every screen, app, history, remembered sizes and closed panes:
 
-- The current pane is shown, and no pane overlaps it unless it's a sheet itself. No other pane is a
-  sheet, and only a sheet overlaps another pane.
+- The current pane is shown. It's the only pane that can be a sheet, and no two panes overlap unless
+  one is a sheet.
 - `shown()` lists each pane that's on the screen once, with a sheet last. Drawing in that order puts
   nothing over the current pane.
 - The current pane gets its minimum width and height, even as a sheet. If no place that it may have
   is wide or tall enough, it gets as much as the best one would give.
-- No companion is smaller than its minimum. A sheet may cover all but a sliver of one.
-- What a hinge hides doesn't count toward either minimum.
+- No other pane is shown smaller than its minimum, though a sheet may cover all but a sliver of it.
+- What a hinge hides doesn't count toward any pane's minimum.
 - Every pane that's shown is inside the insets, isn't empty, and has corners that no hinge hides. It
   has the item of its latest visit.
 - A pane that forbids it never lies across or under a hinge or a fold.
 - Going back lands on the latest step that looks different, and is none only if there's no such
   step. Its layout is the one that `arrange` gives there, and its changes are just those that
-  happen. Some of the difference is at a point that no sheet or hinge hides.
+  happen. The user can see the difference: it's never all under a sheet or a hinge.
 - A dragged divider lands where it was put, or at the nearer end of the range that was listed. The
   same dividers are listed afterward, and the other one keeps its position. No pane appears,
   disappears or changes its mode.
 - Dragging a divider that isn't listed leaves the sizes as they were.
-- A listed divider is as thick as the gap, is inside its range, and is in line with the edge of its
-  own pane in the layout that `arrange` gives. No pane has two, and the list's comes first.
+- A listed divider is as thick as the gap, is inside its range, and is in line with its own pane's
+  edge. No pane has two, and the list's comes first.
 - A closed pane that isn't current is put away: it isn't shown, it has no divider, and no drag
   changes its remembered sizes.
-- The layout is just the one that an app would get if it lacked the panes that are put away, had
-  never visited them and had nothing closed.
+- The other panes are laid out just as if the app lacked those that are put away, and had never
+  visited them.
 - `regions()` lists the largest rectangles inside the insets that no hinge hides or cuts. It leaves
   none out, and goes row by row from the top left.
 - A call fails only if the history is empty or visits a pane that the app lacks, or if no point of
@@ -196,12 +196,14 @@ For every screen, app, history, remembered sizes and closed panes:
 
 The proofs stop at these limits:
 
-- They don't say that any companion is shown, that a pane gets more than its minimum, that
-  `when_crowded` and `waits_for_visit` are obeyed, or which reason a call fails with. Those are only
-  tested.
+- They don't say that any pane but the current one is shown, even one that was just opened again.
+  Nor do they say that panes keep their order or get more than their minimum, that `when_crowded`
+  and `waits_for_visit` are obeyed, or which reason a call fails with. Those are only tested.
 - They don't say that any divider is listed, how long it is, that its range is as wide as it could
-  be, or that the panes across from its own follow it. Nor do they say which sizes a drag remembers,
-  or how those apply on another screen. Those too are only tested.
+  be, or that the panes across from its own follow it. Those too are only tested.
+- A drag is proved to land only while the screen, the app, the history and the closed panes stay the
+  same. Which sizes it remembers is only tested. So is that a pane gets its remembered size at any
+  other time, as when the device turns, the pane is opened again or you set the size yourself.
 - They don't cover running out of memory, or how long a call takes.
 - A length that's out of range, or a `Rect` that's inside out, is checked where your code makes it,
   and panics there. Convert a number from outside with `Length.of`, which returns none.
@@ -231,5 +233,6 @@ On thousands of small screens, against models that try every cut:
   NOTES.md says.
 - With panes put away, the dividers and the drags are those of an app without them.
 
-Only examples test the width of a stack that's beside another pane, which of two equally good
-layouts is chosen, and the choice among more than three hinges on one axis.
+Only examples test the width of a stack that's beside another pane, the height of a row that's
+stacked with a third pane, which of two equally good layouts is chosen, and the choice among more
+than three hinges on one axis.
