@@ -1,0 +1,72 @@
+// Resizes a window a unit at a time, and watches how its panes are arranged.
+import panes { App, Layout, Mode, Needs, Pane, Rect, Screen, arrange }
+import ./helpers { described, flat, three_visits, two_visits }
+
+// The panes that show, and for each two of them, whether they're "beside", "above" or neither.
+data Arrangement { modes: List<(Pane, Mode)>, pairs: List<Text> }
+
+fn arrangement_of(layout: Layout) -> Arrangement {
+  shown = layout.shown()
+  var pairs = List<Text>()
+  for at, (_, later) in shown {
+    pairs.extend(shown[..at].map(((_, earlier)) => relation(earlier.rect, later.rect)))
+  }
+
+  Arrangement { modes: shown.map(((pane, placement)) => (pane, placement.mode)), pairs }
+}
+
+fn relation(a: Rect, b: Rect) -> Text {
+  if a.top < b.bottom and b.top < a.bottom { return "beside" }
+  if a.left < b.right and b.left < a.right { "above" } else { "neither" }
+}
+
+// Returns the arrangements in the order that they're gone through.
+fn expect_none_comes_back(steps: [Arrangement]) -> List<Arrangement> {
+  var seen = copy steps
+  seen.dedup()
+  for at, each in seen { expect not seen[..at].has(each) }
+
+  seen
+}
+
+test "a window that's widened between one column and three changes over once at most" {
+  side = Needs { min_width: 280, preferred_width: 320, when_crowded: :stack }
+  detail = Needs { min_width: 360, preferred_width: 600 }
+  app = App { list: side, detail, supporting: side, gap: 24 }
+
+  steps = List.filled_by(304, at => arrangement_of(arrange(flat(664 + at), app, two_visits)))
+  seen = expect_none_comes_back(steps)
+  expect seen.size <= 2
+  for each in seen {
+    expect each.modes.size == 3 and each.modes.count(((_, mode)) => mode == :stacked) == 1
+  }
+
+  expect arrangement_of(arrange(flat(663), app, two_visits)).pairs == ["above", "above", "above"]
+  expect described(flat(968), app, [:list, :detail]) == [
+    "list tiled 280x800 at (0, 0)",
+    "detail tiled 360x800 at (304, 0)",
+    "supporting tiled 280x800 at (688, 0)",
+  ]
+}
+
+test "a window that's made taller keeps three panes, and no arrangement comes back" {
+  supporting = Needs {
+    min_width: 360,
+    min_height: 400,
+    preferred_width: 560,
+    preferred_height: 600,
+  }
+
+  app = App {
+    list: Needs { ..supporting, min_width: 480, when_crowded: :stack },
+    detail: Needs { min_width: 600, min_height: 200, preferred_height: 600, when_crowded: :stack },
+    supporting,
+    gap: 8,
+  }
+
+  steps = List.filled_by(801, at => {
+    arrangement_of(arrange(Screen { width: 1114, height: 700 + at }, app, three_visits))
+  })
+
+  expect expect_none_comes_back(steps).all(each => each.modes.size == 3)
+}
