@@ -1,6 +1,8 @@
 // Resizes a window a unit at a time, and watches how its panes are arranged.
-import panes { App, Layout, Mode, Needs, Pane, Rect, Screen, arrange }
+import panes { App, Layout, Mode, Needs, Orientation, Pane, Rect, Screen, arrange }
 import ./helpers { described, flat, three_visits, two_visits }
+import ./model { expected_members, layout_of, without_sheet }
+import ./worlds { World, window_world_of, with_sizes }
 
 // The panes that show, and for each two of them, whether they're "beside", "above" or neither.
 data Arrangement { modes: List<(Pane, Mode)>, pairs: List<Text> }
@@ -69,4 +71,35 @@ test "a window that's made taller keeps three panes, and no arrangement comes ba
   })
 
   expect expect_none_comes_back(steps).all(each => each.modes.size == 3)
+}
+
+// A sheet may bury a pane at one size and not at the next, so this looks behind it.
+fn arrangement_in(world: World) -> Arrangement {
+  layout = layout_of(world)
+  (pane, _) = layout.shown().first_where(((_, placement)) => placement.mode == :sheet)
+    else return arrangement_of(layout)
+  behind = arrangement_of(without_sheet(world, expected_members(world).0))
+  Arrangement { ..behind, modes: behind.modes + [(pane, Mode.sheet)] }
+}
+
+test "as a window with no hinge grows wider or taller, no arrangement comes back" {
+  set_time_limit(120s)
+  axis = each(Orientation.all)
+  var all = Set<Arrangement>()
+  for seed in 0..1500 {
+    plain = window_world_of(seed)
+    world = if seed % 4 == 0 { with_sizes(plain, -seed) } else { plain }
+    steps = List.filled_by(40, at => {
+      var screen = world.screen
+      if axis == :vertical { screen.width = 2 + at } else { screen.height = 2 + at }
+      arrangement_in(World { ..world, screen })
+    })
+
+    all.extend(expect_none_comes_back(steps))
+  }
+
+  // The worlds reach all six ways to put three panes beside and above each other, and sheets.
+  expect Set.of(all.filter_map(each => if each.pairs.size == 3 { each.pairs } else { none })).size
+    == 6
+  expect all.any(each => each.modes.any(((_, mode)) => mode == :sheet))
 }

@@ -90,6 +90,38 @@ pub fn ragged_world_of(seed: Int) -> World {
   World { screen: Screen { width: 14, height: 11, hinges, direction }, app, history }
 }
 
+// Three panes that mostly stack and prefer far more than they need, in a window with no hinge.
+pub fn window_world_of(seed: Int) -> World {
+  var rng = random.new(seed)
+  screen = Screen {
+    width: 2 + rng.below(20),
+    height: 2 + rng.below(20),
+    insets: Insets { left: rng.below(2), bottom: rng.below(2) },
+    direction: Direction.all[rng.below(2)],
+  }
+
+  app = App {
+    list: eager_needs(edit rng),
+    detail: eager_needs(edit rng),
+    supporting: eager_needs(edit rng),
+    gap: rng.below(3),
+  }
+
+  history = List.filled_by(3, _ => Visit { pane: Pane.all[rng.below(3)] })
+  World { screen, app, history }
+}
+
+fn eager_needs(edit rng: Rng) -> Needs {
+  Needs {
+    min_width: rng.below(9),
+    min_height: rng.below(9),
+    preferred_width: if rng.below(4) == 0 { none } else { rng.below(16) },
+    preferred_height: if rng.below(4) == 0 { none } else { rng.below(16) },
+    may_straddle: rng.below(2) == 0,
+    when_crowded: if rng.below(2) == 0 { :stack } else { WhenCrowded.all[rng.below(3)] },
+  }
+}
+
 fn ragged_needs(edit rng: Rng) -> Needs {
   Needs { ..crowded_needs(edit rng), min_width: 3 + rng.below(6), min_height: rng.below(8) }
 }
