@@ -24,6 +24,8 @@ These hold whatever sizes are remembered, and whichever panes are closed.
    sit just where they would in an app without it.
 10. When I open a pane again, it has the item of its latest visit and the sizes that were remembered
     for it.
+11. As I widen a window that no hinge crosses, or make it taller, with nothing else changed, the
+    panes never return to an arrangement that they've left.
 
 ## Other rules
 - A pane that was never visited is shown with the empty item if there's room. Among such panes, the
@@ -47,10 +49,11 @@ These hold whatever sizes are remembered, and whichever panes are closed.
   all the regions that the others leave on its side.
 - A pane that can't straddle takes the largest region on its side. Of equal ones it takes the most
   central, and then the first in reading order.
-- Of the layouts that fit, the best has the fewest stacks, then the least blank space, then the
-  fewest straddling panes, and then sizes nearest to those preferred. Where two panes could meet at
-  more than four hinges, the four that are nearest to their preferred sizes are compared. So on
-  six equal panels, a list beside a detail pane that may straddle leaves the first blank.
+- Of layouts that are equal by the README's order, the best has sizes nearest to those preferred.
+  That also chooses the hinge at which two panes meet, even if it decides which is beside a third.
+- Where two panes could meet at more than four hinges, the four that are nearest to their preferred
+  sizes are compared. So on six equal panels, a list beside a detail pane that may straddle leaves
+  the first blank.
 - Two panes side by side meet at a vertical hinge whenever they can, and two that are one above the
   other at a horizontal one. Three may pass one up, for a better layout or so that all of them fit.
 - Between side by side and one above the other, two panes take the layout with less blank space,

@@ -155,7 +155,16 @@ Lengths are whole numbers below 2^31, in any one unit, measured from the screen'
 3. Panes keep the order list, detail, supporting. They sit side by side or across a hinge from each
    other, and stack only if nothing else fits. They meet at a hinge where they can, unless
    that makes for a worse layout or leaves a pane out.
-4. Last, each divider moves as near as it can to its pane's remembered size.
+4. Of the arrangements that fit, the best has the fewest stacks, then the least blank space, then the
+   fewest straddling panes. Among equals, **the one with the most pairs of panes side by side wins,
+   and then the one with the list beside the detail pane.** So the list goes beside a stack if it
+   can, whatever sizes the panes prefer.
+5. Last, each divider moves as near as it can to its pane's remembered size.
+
+An arrangement is which panes show, in which modes, and which is beside or above which, leaving aside
+what a sheet covers. As a window that no hinge crosses gets wider, or taller, the panes never return
+to an arrangement that they've left. Where a hinge crosses the window, one may still come back, since
+blank space and straddling depend on the window's size.
 
 NOTES.md has the finer rules. A layout takes about 6 µs on a screen with one hinge. Listing the
 dividers or dragging one takes one layout, and going back takes one for each step that it looks at.
@@ -218,6 +227,7 @@ On thousands of small screens, against models that try every cut:
 
 - A pane is hidden, stacked or floated only when the rules above leave it no better place.
 - The layout is the best by the order in NOTES.md, and each pane takes the right region.
+- No arrangement comes back as a window without a hinge gets wider or taller.
 - Panes in a row or a stack fill their region, and share it by their preferred sizes.
 - A sheet is in the right place.
 - A `:stacked` pane is one that may stack, and is right above or below another in its region. The

@@ -13,11 +13,35 @@ data Cost {
   stacks: Int = 0,
   blank_area: Int,
   straddling_panes: Int,
+  // This is only known once every pane has its place.
+  rank: Rank = Rank {},
   distance_from_preferred: Int,
   gaps: Int = 0,
 }
 
 Cost is Ordered
+
+// A fixed order of arrangements. In a window with no hinge, one that fits still fits when the
+// window grows, so the best can only improve. Anything that depended on sizes here could make it
+// flicker.
+data Rank { pairs_not_beside: Int = 0, is_list_not_beside_detail: Bool = false }
+
+Rank is Ordered
+
+fn rank_of(layout: Layout) -> Rank {
+  pairs: [(Pane, Pane); 3] = [(:list, :detail), (:list, :supporting), (:detail, :supporting)]
+  Rank {
+    pairs_not_beside: pairs.count(((one, other)) => is_not_beside(layout, one, other)),
+    is_list_not_beside_detail: is_not_beside(layout, :list, :detail),
+  }
+}
+
+// Whether both panes are shown, and one is wholly higher than the other.
+fn is_not_beside(layout: Layout, one: Pane, other: Pane) -> Bool {
+  layout.tile(one) is some(a)
+    and layout.tile(other) is some(b)
+    and not a.along(:y).overlaps(b.along(:y))
+}
 
 inline fn Cost.plus(self, other: Cost) -> Cost {
   Cost {
@@ -63,7 +87,8 @@ pub fn divide(grid: Grid, guests: [Guest]) -> Layout? {
   for shape in shapes_of(in_order(guests)) {
     invariant if best is some(plan) { seats(grid, plan.layout, guests) }
 
-    plan = fill(grid, shape, grid.bounds(), none) else continue
+    var plan = fill(grid, shape, grid.bounds(), none) else continue
+    plan.cost.rank = rank_of(plan.layout)
     if best is some(other) and other.cost <= plan.cost { continue }
     best = plan
   }

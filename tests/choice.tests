@@ -3,12 +3,19 @@
 import panes { Orientation, Screen }
 import ./model {
   Area, Member, Range, all_stack, area_of, expected_members, has_room, is_at_hinge, layout_of,
-  needs_column, reaching, room, runs, usable_worlds, whole,
+  needs_column, overlap, reaching, room, runs, usable_worlds, whole,
 }
 import ./worlds { World }
 
 // The worst faults come first.
-data Faults { stacks: Int = 0, blank: Int = 0, straddling: Int = 0, off_preferred: Int = 0 }
+data Faults {
+  stacks: Int = 0,
+  blank: Int = 0,
+  straddling: Int = 0,
+  pairs_not_beside: Int = 0,
+  list_not_beside_detail: Int = 0,
+  off_preferred: Int = 0,
+}
 
 Faults is Ordered
 
@@ -124,6 +131,22 @@ fn joined(a: Candidate, b: Candidate, axis: Orientation, hinge: Int?) -> Candida
   }
 }
 
+// Adds the faults of the whole arrangement. The areas are in the same order as the members.
+fn judged(candidate: Candidate, members: [Member]) -> Candidate {
+  var faults = candidate.faults
+  for j, later in candidate.areas {
+    for i, earlier in candidate.areas[..j] {
+      if overlap(earlier.y, later.y) { continue }
+      faults.pairs_not_beside += 1
+      if members[i].pane == :list and members[j].pane == :detail {
+        faults.list_not_beside_detail = 1
+      }
+    }
+  }
+
+  Candidate { ..candidate, faults }
+}
+
 // Panes meet at a hinge where they can, so this keeps the cuts of each shape that use the most.
 fn at_most_hinges(all: [Candidate]) -> List<Candidate> {
   var most = Map<Text, Int>()
@@ -143,7 +166,8 @@ test "of all the layouts that the rules allow, the one with the fewest faults is
     if floats { continue }
 
     area = whole(world.screen)
-    all = cuts(world, area, members.sorted_by(member => Int(member.pane)))
+    ordered = members.sorted_by(member => Int(member.pane))
+    all = cuts(world, area, ordered).map(one => judged(one, ordered))
     areas = layout_of(world).shown().map(((_, placement)) => area_of(placement.rect))
     matches = all.filter(one => one.areas == areas)
     expect not matches.is_empty()

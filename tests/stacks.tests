@@ -114,3 +114,21 @@ test "a pane that's beside a stack, and ends at a fold, isn't called stacked" {
     "supporting tiled 700x240 at (0, 600)",
   ]
 }
+
+test "the most panes are side by side, and then the list is beside the detail pane" {
+  // These would have their preferred sizes if the list were above the other two.
+  list = Needs { min_width: 200, preferred_width: 600, when_crowded: :stack }
+  detail = Needs { min_width: 300, preferred_width: 300 }
+  supporting = Needs { min_width: 300, preferred_width: 300, when_crowded: :stack }
+  expect described(flat(600), App { list, detail, supporting }, [:detail]) == [
+    "list tiled 300x800 at (0, 0)",
+    "detail tiled 300x400 at (300, 0)",
+    "supporting stacked 300x400 at (300, 400)",
+  ]
+
+  // The list can't be beside both, so the supporting pane is.
+  tall = Needs { ..supporting, min_height: 700 }
+  short = Needs { ..detail, min_height: 200 }
+  expect described(flat(600), App { list, detail: short, supporting: tall }, [:detail])[2]
+    == "supporting tiled 300x800 at (300, 0)"
+}
