@@ -111,6 +111,25 @@ pub fn window_world_of(seed: Int) -> World {
   World { screen, app, history }
 }
 
+// The same panes, on a screen that's cut unevenly. Some have to cross a hinge, and their neighbors
+// stop at it.
+pub fn uneven_world_of(seed: Int) -> World {
+  var rng = random.new(-seed)
+  world = window_world_of(seed)
+  width = 9 + rng.below(8)
+  height = 9 + rng.below(8)
+  var hinges = List<Hinge>()
+  if seed % 3 != 0 {
+    hinges.push(Hinge.vertical(2 + rng.below(width - 4), rng.below(2)))
+  }
+
+  if seed % 3 != 1 {
+    hinges.push(Hinge.horizontal(2 + rng.below(height - 4), rng.below(2)))
+  }
+
+  World { ..world, screen: Screen { ..world.screen, width, height, hinges } }
+}
+
 fn eager_needs(edit rng: Rng) -> Needs {
   Needs {
     min_width: rng.below(9),
