@@ -65,7 +65,10 @@ These hold whatever sizes are remembered, and whichever panes are closed.
 - A pane that's stacked with two that are side by side lies above or below both. If it can't
   straddle, those two meet in its column of regions, which is the largest one that they can meet in.
 - Beside another pane, a stack has the largest of its panes' minimum widths and of their preferred
-  ones. If either has no preferred width, it also takes a share of what's left.
+  ones. If either has no preferred width, it also takes a share of what's left. The same goes for
+  the height of two panes that are side by side, above or below a third.
+- If one of those two crosses a hinge, and the other would stay beyond it even with its share, that
+  one's preferred size doesn't count. So it may be short on its page, while the list has room to spare.
 - A sheet is centered at the bottom of the last region that suits its size best. With no preferred
   size, it's as wide as the region and half as tall. If it may straddle, and its minimum along an
   axis needs that, it takes the whole screen along that axis.

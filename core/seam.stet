@@ -1,9 +1,10 @@
 // Finds where to cut an area for the two parts of a split. What lies between them is their seam,
 // which is either a hinge or the app's gap.
+import ./berth { Berth }
 import ./geometry { Axis, Length, Rect, Span }
 import ./grid { Grid }
 import ./shape { Shape, Split, stacked_side }
-import ./share { first_share }
+import ./share { plain_share, share_at_gap }
 
 // The column, if there is one, is a piece of the x axis that every pane on both sides has to reach.
 pub data Seam { span: Span, is_hinge: Bool, column: Span? = none }
@@ -43,8 +44,8 @@ pub fn find_seams(grid: Grid, split: Split, area: Rect, column: Span?) -> List<S
     grid.track(axis).hinges().filter(hinge => earliest <= hinge.start and hinge.end <= latest)
   gap = gap_between(grid, axis, first, second)
   spare = latest - earliest - (gap else 0)
-  ideal = earliest + first_share(max(spare, 0), split)
   if not hinges.is_empty() {
+    ideal = earliest + plain_share(max(spare, 0), split)
     hinges.sort_by(hinge => (hinge.start - ideal).abs())
     return hinges.first_items(most_seams).map(hinge => Seam { span: hinge, is_hinge: true })
   }
@@ -52,7 +53,11 @@ pub fn find_seams(grid: Grid, split: Split, area: Rect, column: Span?) -> List<S
   // No hinge is between earliest and latest, so the two are in one region.
   length = gap else return []
   if spare < 0 { return [] }
-  seam = Seam { span: Span { start: ideal, end: ideal + length }, is_hinge: false, column }
+  range = area.along(axis)
+  before = Berth.new(grid.track(axis), range.start, edge: earliest)
+  after = Berth.new(grid.track(axis), range.end, edge: latest)
+  start = earliest + share_at_gap(spare, split, before, after)
+  seam = Seam { span: Span { start, end: start + length }, is_hinge: false, column }
   row = row_needing_column(split) else return [seam]
   [Seam { ..seam, column: column_for(grid, row, area.along(:x)) else return [] }]
 }

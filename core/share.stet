@@ -1,17 +1,43 @@
 // Shares out the room that's left once every pane has its minimum.
+import ./app { Pane }
+import ./berth { Berth }
 import ./geometry { Axis, Length, longest }
-import ./shape { Shape, Split }
+import ./shape { Shape, Split, most_guests }
 
 // What a shape asks for along one axis. A pane that has no preferred size is flexible.
 data Appetite { minimum: Int, preferred: Int, flexible_panes: Int, panes: Int }
 
-// Returns how much of spare goes to the first of two neighbors. They grow toward their preferred
-// sizes together. The rest goes to the flexible panes, or to all if none is flexible.
-pub fn first_share(spare: Length, split: Split) -> Int {
+// Whether this many panes could have it, which keeps the products from overflowing.
+spec fn Appetite.is_bounded(self, panes: Int) -> Bool {
+  0 <= @minimum <= @preferred <= panes * longest
+    and 0 <= @flexible_panes <= panes
+    and 1 <= @panes <= panes
+}
+
+// Returns how much of spare would go to the first of two neighbors, if no hinge were in their way.
+pub fn plain_share(spare: Length, split: Split) -> Int {
   claim 0 <= result <= spare
 
-  a = appetite(split.first, split.axis)
-  b = appetite(split.second, split.axis)
+  first_share(spare, appetite(split.first, split.axis), appetite(split.second, split.axis))
+}
+
+// Returns how much of spare goes to the first of two neighbors that have the gap between them.
+pub fn share_at_gap(spare: Length, split: Split, before: Berth, after: Berth) -> Int {
+  claim 0 <= result <= spare
+
+  Split { axis, first, second, .. } = split
+  plain = plain_share(spare, split)
+  a = appetite(first, axis, before.bystander(first, axis, plain))
+  b = appetite(second, axis, after.bystander(second, axis, spare - plain))
+  first_share(spare, a, b)
+}
+
+// The two grow toward their preferred sizes together. The rest goes to the flexible panes, or to
+// all if none is flexible.
+fn first_share(spare: Length, a: Appetite, b: Appetite) -> Int {
+  proved require any n in 1..most_guests { a.is_bounded(n) and b.is_bounded(most_guests - n) }
+  claim 0 <= result <= spare
+
   a_wants = a.preferred - a.minimum
   both_want = a_wants + b.preferred - b.minimum
   if spare < both_want { return spare * a_wants / both_want }
@@ -25,9 +51,9 @@ pub fn first_share(spare: Length, split: Split) -> Int {
   }
 }
 
-fn appetite(shape: Shape, axis: Axis) -> Appetite {
-  claim 0 <= result.minimum <= result.preferred <= shape.size() * longest
-  claim 0 <= result.flexible_panes <= shape.size() and 1 <= result.panes <= shape.size()
+// A bystander asks for no more than its minimum.
+fn appetite(shape: Shape, axis: Axis, bystander: Pane? = none) -> Appetite {
+  claim result.is_bounded(shape.size())
   decreases shape.size()
 
   match shape {
@@ -36,13 +62,13 @@ fn appetite(shape: Shape, axis: Axis) -> Appetite {
       preferred = guest.needs.preferred(axis)
       Appetite {
         minimum,
-        preferred: preferred else minimum,
+        preferred: if guest.pane == bystander { minimum } else { preferred else minimum },
         flexible_panes: if preferred is none { 1 } else { 0 },
         panes: 1,
       }
     }
     :split(Split { axis: along, first, second, .. }) => {
-      combine(appetite(first, axis), appetite(second, axis), (a, b) => {
+      combine(appetite(first, axis, bystander), appetite(second, axis, bystander), (a, b) => {
         if along == axis { a + b } else { max(a, b) }
       })
     }

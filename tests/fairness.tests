@@ -1,6 +1,6 @@
 // Checks that room only goes to a preferred size that it serves, beside panes that cross a hinge.
 import panes { App, Hinge, Layout, Length, Needs, Orientation, Pane, Screen, Sizes }
-import ./helpers { rects, three_visits }
+import ./helpers { arrangement_of, rects, three_visits }
 import ./model { layout_of, usable_worlds }
 import ./worlds { World, enlarged, uneven_world_of }
 
@@ -50,6 +50,9 @@ test "a pane that stays as it is however much it prefers takes no room from the 
       modest = layout_of(preferring(world, pane, axis, 0))
       greedy = layout_of(preferring(world, pane, axis, 150))
       if greedy.get(pane) != modest.get(pane) { continue }
+
+      // Growing in one arrangement can leave so much blank that another is chosen.
+      if arrangement_of(greedy) != arrangement_of(modest) { continue }
       expect lengths(greedy) == lengths(modest)
       unmoved += 1
     }

@@ -1,5 +1,6 @@
 import panes {
-  App, Closed, Hinge, Length, Needs, Pane, Rect, Screen, Sizes, Visit, arrange, dividers,
+  App, Closed, Hinge, Layout, Length, Mode, Needs, Pane, Rect, Screen, Sizes, Visit, arrange,
+  dividers,
 }
 
 pub fn rect(left: Length, top: Length, right: Length, bottom: Length) -> Rect {
@@ -95,4 +96,22 @@ pub fn listed(
   dividers(screen, app, history, closed: closed).map(each => {
     "{each.pane.name} {each.orientation.name} {each.rect}, {each.lowest} to {each.highest}"
   })
+}
+
+// The panes that show, and for each two of them, whether they're "beside", "above" or neither.
+pub data Arrangement { modes: List<(Pane, Mode)>, pairs: List<Text> }
+
+pub fn arrangement_of(layout: Layout) -> Arrangement {
+  shown = layout.shown()
+  var pairs = List<Text>()
+  for at, (_, later) in shown {
+    pairs.extend(shown[..at].map(((_, earlier)) => relation(earlier.rect, later.rect)))
+  }
+
+  Arrangement { modes: shown.map(((pane, placement)) => (pane, placement.mode)), pairs }
+}
+
+fn relation(a: Rect, b: Rect) -> Text {
+  if a.top < b.bottom and b.top < a.bottom { return "beside" }
+  if a.left < b.right and b.left < a.right { "above" } else { "neither" }
 }

@@ -1,26 +1,8 @@
 // Resizes a window a unit at a time, and watches how its panes are arranged.
-import panes { App, Layout, Mode, Needs, Orientation, Pane, Rect, Screen, arrange }
-import ./helpers { described, flat, three_visits, two_visits }
+import panes { App, Mode, Needs, Orientation, Screen, arrange }
+import ./helpers { Arrangement, arrangement_of, described, flat, three_visits, two_visits }
 import ./model { expected_members, layout_of, without_sheet }
 import ./worlds { World, window_world_of, with_sizes }
-
-// The panes that show, and for each two of them, whether they're "beside", "above" or neither.
-data Arrangement { modes: List<(Pane, Mode)>, pairs: List<Text> }
-
-fn arrangement_of(layout: Layout) -> Arrangement {
-  shown = layout.shown()
-  var pairs = List<Text>()
-  for at, (_, later) in shown {
-    pairs.extend(shown[..at].map(((_, earlier)) => relation(earlier.rect, later.rect)))
-  }
-
-  Arrangement { modes: shown.map(((pane, placement)) => (pane, placement.mode)), pairs }
-}
-
-fn relation(a: Rect, b: Rect) -> Text {
-  if a.top < b.bottom and b.top < a.bottom { return "beside" }
-  if a.left < b.right and b.left < a.right { "above" } else { "neither" }
-}
 
 // Returns the arrangements in the order that they're gone through.
 fn expect_none_comes_back(steps: [Arrangement]) -> List<Arrangement> {
