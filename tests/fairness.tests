@@ -1,6 +1,6 @@
-// Checks that room only goes to a preferred size that it serves, beside panes that cross a hinge.
-import panes { App, Hinge, Layout, Length, Needs, Orientation, Pane, Screen, Sizes }
-import ./helpers { arrangement_of, rects, three_visits }
+// Checks that panes get their fair share beside others that cross a hinge.
+import panes { App, Hinge, Insets, Layout, Length, Needs, Orientation, Pane, Screen, Sizes }
+import ./helpers { arrangement_of, book, rects, three_visits, two_visits, upright }
 import ./model { layout_of, usable_worlds }
 import ./worlds { World, enlarged, uneven_world_of }
 
@@ -23,6 +23,68 @@ test "a preferred width that a pane can't have takes no room from the list" {
 
   expect rects(screen, app, three_visits, Sizes {})
     == ["336x700 at (0, 0)", "480x338 at (360, 0)", "420x338 at (420, 362)"]
+}
+
+test "on a book with a bar at one side, both panes get their preferred widths and share the rest" {
+  screen = Screen { ..book, insets: Insets { right: 48 } }
+  app = App {
+    list: Needs { min_width: 160, preferred_width: 320, may_straddle: each(false, true) },
+    detail: Needs { min_width: 240, preferred_width: 400, may_straddle: true },
+    supporting: Needs { min_width: 360, when_crowded: :stack },
+    gap: 24,
+  }
+
+  expect rects(screen, app, two_visits, Sizes {})
+    == ["324x338 at (0, 0)", "444x338 at (348, 0)", "400x338 at (0, 362)"]
+}
+
+test "a row whose panes begin on either side of a fold takes only the height that they prefer" {
+  screen = Screen { ..upright, hinges: [Hinge.horizontal(300)] }
+  flexible = Needs { min_width: 600, min_height: 160, when_crowded: :stack }
+  app = App {
+    list: Needs { min_width: 280, min_height: 400, preferred_height: 400 },
+    detail: Needs { min_width: 360, min_height: 280, preferred_height: 700, may_straddle: true },
+    supporting: Needs { ..flexible, preferred_height: 500 },
+    gap: 24,
+  }
+
+  expect rects(screen, app, three_visits, Sizes {})
+    == ["348x428 at (0, 300)", "428x728 at (372, 0)", "800x528 at (0, 752)"]
+  expect rects(screen, App { ..app, supporting: flexible }, three_visits, Sizes {})
+    == ["348x400 at (0, 300)", "428x700 at (372, 0)", "800x556 at (0, 724)"]
+}
+
+test "a stack whose panes begin on either side of a fold takes only the width that they prefer" {
+  screen = Screen { width: 1600, height: 800, hinges: [Hinge.vertical(300)] }
+  app = App {
+    list: Needs { min_width: 600, min_height: 100, preferred_width: 600 },
+    detail: Needs {
+      min_width: 480,
+      min_height: 160,
+      preferred_width: 900,
+      may_straddle: true,
+      when_crowded: :stack,
+    },
+    supporting: Needs { min_width: 400, min_height: 600, preferred_width: 600 },
+    gap: 24,
+  }
+
+  expect rects(screen, app, three_visits, Sizes {})
+    == ["638x358 at (300, 0)", "938x418 at (0, 382)", "638x800 at (962, 0)"]
+}
+
+test "a pane that's only in line with a divider doesn't keep the list short of its preferred width" {
+  // The list has the bottom of the screen, so it faces the supporting pane and not the detail pane.
+  screen = Screen { width: 800, height: 800, hinges: [Hinge.horizontal(200)] }
+  app = App {
+    list: Needs { min_width: 100, min_height: 500, preferred_width: 400 },
+    detail: Needs { min_width: 600 },
+    supporting: Needs { min_width: 300, min_height: 300 },
+    gap: 24,
+  }
+
+  expect rects(screen, app, three_visits, Sizes {})
+    == ["400x600 at (0, 200)", "600x200 at (200, 0)", "376x600 at (424, 200)"]
 }
 
 fn preferring(world: World, pane: Pane, axis: Orientation, size: Length) -> World {
