@@ -7,7 +7,7 @@ import ./core/closed as marks { without_closed }
 import ./core/history { Recents, stripping_keeps_the_rest }
 import ./core/rules {
   borders_its_pane, have_the_same_panes, is_put_away, lands, differ_at, differ_in_plain_sight,
-  look_the_same, shows_uncovered, stays_visible,
+  look_the_same, no_gain_is_free, shows_uncovered, stays_visible,
 }
 import ./core/tiling { dragging_lands }
 import ./panes {
@@ -140,6 +140,22 @@ pub proof fn a_drag_keeps_the_panes(
     recents = Recents.of(history)
     remaining = without_closed(app, closed, recents.current)
     dragging_keeps_the_panes(screen, remaining, recents, sizes, pane, position)
+  }
+}
+
+// With no size remembered, no drag helps a pane toward its preferred size at no cost to another.
+pub proof fn shares_are_fair(
+  screen: Screen,
+  app: App,
+  history: [Visit],
+  pane: Pane,
+  position: Int,
+  closed: Closed,
+) {
+  claim if arrange(screen, app, history, Sizes {}, closed) returns before
+      and drag(screen, app, history, Sizes {}, pane, position, closed) returns dragged
+      and arrange(screen, app, history, dragged, closed) returns after {
+    no_gain_is_free(before, after, screen, app)
   }
 }
 

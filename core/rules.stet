@@ -292,3 +292,35 @@ pub spec fn remember_the_same(one: Sizes, other: Sizes, pane: Pane) -> Bool {
       and one.supporting_height == other.supporting_height
   }
 }
+
+// How far the pane is below its preferred width, if the orientation is vertical, or else its
+// height.
+pub spec fn shortfall(
+  layout: Layout,
+  screen: Screen,
+  app: App,
+  pane: Pane,
+  way: Orientation,
+) -> Int {
+  own = layout.get(pane) else return 0
+  needs = app.needs(pane) else return 0
+  (minimum, preferred, size) = match way {
+    :vertical => (needs.min_width, needs.preferred_width, visible_width(own.rect, screen))
+    :horizontal => (needs.min_height, needs.preferred_height, visible_height(own.rect, screen))
+  }
+
+  wanted = preferred else return 0
+  max(0, max(wanted, max(minimum, 1)) - size)
+}
+
+// Whether a pane that's short of its preferred size only gains if another ends up short, or
+// shorter.
+pub spec fn no_gain_is_free(before: Layout, after: Layout, screen: Screen, app: App) -> Bool {
+  every pane: Pane, way: Orientation {
+    if shortfall(after, screen, app, pane, way) < shortfall(before, screen, app, pane, way) {
+      any other: Pane {
+        shortfall(after, screen, app, other, way) > shortfall(before, screen, app, other, way)
+      }
+    }
+  }
+}

@@ -1,16 +1,19 @@
 // Checks that panes get their fair share beside others that cross a hinge.
-import panes { App, Hinge, Insets, Layout, Length, Needs, Orientation, Pane, Screen, Sizes }
+import panes {
+  App, Hinge, Insets, Layout, Length, Needs, Orientation, Pane, Screen, Sizes, dividers, drag,
+}
 import ./helpers { arrangement_of, book, rects, three_visits, two_visits, upright }
-import ./model { layout_of, usable_worlds }
+import ./model { area_of, layout_of, room, usable_worlds }
 import ./worlds { World, enlarged, uneven_world_of }
 
 const uneven_world_count = 20_000
 
-// They're enlarged, so that a wrong share can't pass for rounding.
-fn large_worlds() -> List<World> {
-  worlds = usable_worlds() + List.filled_by(uneven_world_count, seed => uneven_world_of(seed))
-  worlds.map(world => enlarged(world, 12))
+fn small_worlds() -> List<World> {
+  usable_worlds() + List.filled_by(uneven_world_count, seed => uneven_world_of(seed))
 }
+
+// They're enlarged, so that a wrong share can't pass for rounding.
+fn large_worlds() -> List<World> { small_worlds().map(world => enlarged(world, 12)) }
 
 test "a preferred width that a pane can't have takes no room from the list" {
   screen = Screen { width: 840, height: 700, hinges: [Hinge.vertical(420)] }
@@ -121,4 +124,33 @@ test "a pane that stays as it is however much it prefers takes no room from the 
   }
 
   expect unmoved >= 10_000
+}
+
+// How far each pane that's shown is below its preferred size.
+fn shortfalls(world: World, axis: Orientation) -> List<Int> {
+  layout_of(world).shown().map(((pane, own)) => {
+    needs = world.app.needs(pane) else panic("only the app's panes are shown")
+    preferred = if axis == :vertical { needs.preferred_width } else { needs.preferred_height }
+    max(0, (preferred else 0) - room(world.screen, axis, area_of(own.rect).range(axis), true))
+  })
+}
+
+test "no drag helps a pane toward its preferred size, unless another ends up short or shorter" {
+  set_time_limit(120s)
+  var helped = 0
+  for world in small_worlds() {
+    for divider in dividers(world.screen, world.app, world.history) {
+      before = shortfalls(world, divider.orientation)
+      for position in divider.lowest..=divider.highest {
+        sizes = drag(world.screen, world.app, world.history, Sizes {}, divider.pane, position)
+        after = shortfalls(World { ..world, sizes }, divider.orientation)
+        changes = List.filled_by(before.size, at => after[at] - before[at])
+        if changes.all(change => change >= 0) { continue }
+        expect changes.any(change => change > 0)
+        helped += 1
+      }
+    }
+  }
+
+  expect helped >= 10_000
 }
