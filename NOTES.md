@@ -41,6 +41,8 @@ These hold whatever sizes are remembered, and whichever panes are closed.
 - Hinges may overlap or be outside the screen. Those that touch count as one.
 - Panes that share a region grow toward their preferred sizes together. The rest goes to those with
   no preferred size, or to all equally if each has one.
+- What a pane can see beyond a hinge counts toward its preferred size. If there's too little room for
+  every preferred size, a side of the gap stops growing once all its panes have theirs.
 - Sizes aren't balanced among panes that have no preferred size. With a hinge at 800 of 1000, three
   small panes get 800, 100 and 100, and not 400, 400 and 200.
 - Panes never leave their order to use a blank page. If the detail pane only fits on a book's second

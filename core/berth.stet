@@ -5,13 +5,13 @@ import ./geometry { Axis, Length, Span }
 import ./shape { Shape, Split }
 import ./track { Track }
 
-// What it has of the gap's own piece, and the most that it has of any other.
-pub data Berth { at_gap: Length = 0, elsewhere: Length = 0 }
+// All of it that can be seen, what it has of the gap's own piece, and the most of any other.
+pub data Berth { visible: Length, at_gap: Length = 0, elsewhere: Length = 0 }
 
 // It reaches from its far end to its edge at the gap, in either direction.
 pub fn Berth.new(track: Track, far_end: Length, edge: Length) -> Berth {
   range = Span { start: min(far_end, edge), end: max(far_end, edge) }
-  var berth = Berth {}
+  var berth = Berth { visible: track.visible_length(range) }
   for piece in track.pieces {
     length = range.clip(piece.start, piece.end).length()
     if piece.start < edge < piece.end {
