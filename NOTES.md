@@ -26,6 +26,8 @@ These hold whatever sizes are remembered, and whichever panes are closed.
     for it.
 11. As I widen a window that no hinge crosses, or make it taller, with nothing else changed, the
     panes never return to an arrangement that they've left.
+12. With no size remembered, I can't drag a divider so that a pane that's short of its preferred size
+    gains, unless another pane ends up short, or shorter, of its own.
 
 ## Other rules
 - A pane that was never visited is shown with the empty item if there's room. Among such panes, the
@@ -82,14 +84,16 @@ These hold whatever sizes are remembered, and whichever panes are closed.
 - There's a divider wherever panes face each other across the gap within a region, even if the gap
   is 0. There's none at a hinge or a fold, and none is listed while a sheet shows.
 - A divider that parts the supporting pane from the detail pane is the supporting pane's. So is one
-  across which it faces only the list, if the detail pane is on the list's side of that line before
-  any size applies. Any other is the list's.
+  across which it faces only the list, unless the detail pane reaches the supporting pane's end of
+  that region. Any other is the list's.
 - A divider's rectangle is the gap, from where panes first face each other across it to where they
   last do. Its position is that rectangle's left or top edge, in either reading direction.
 - Every pane with an edge on a divider follows it. With the other divider held still, it stops where
   one of those would fall below its minimum, or lose its last unit in the divider's region.
 - A pane that's only in line with a divider, beyond the end of its rectangle, doesn't follow it or
   limit its range. So if the list is on a laptop's top half, a pane on the bottom half stays put.
+- Nor does such a pane hold back one that's short of its preferred size. Once the layout is chosen,
+  the divider moves on without it as far as rule 12 needs, so their edges may not line up.
 - A drag remembers the width or height that it gave the divider's own pane, not counting what a
   hinge hides. If the other divider wasn't at its remembered size, that size becomes the one shown.
 - A drag fails only when and as asking for the layout would, and isn't a step in the history.

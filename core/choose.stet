@@ -15,7 +15,7 @@ import ./shape { Guest, most_guests }
 import ./sheet { sheet_rect }
 import ./sizes { Sizes }
 import ./snug { is_snug }
-import ./tiling { Tiling, no_sizes_move_nothing }
+import ./tiling { Tiling }
 
 // Returns none if the screen has no usable region.
 pub fn choose(screen: Screen, app: App, recents: Recents, sizes: Sizes) -> Layout? {
@@ -47,9 +47,7 @@ pub fn choose(screen: Screen, app: App, recents: Recents, sizes: Sizes) -> Layou
   proof grid_misses_no_place(grid, screen, needs)
   current = Guest { pane: recents.current, needs }
   var layout = try choose_on_grid(grid, current, companions(app, recents))
-
-  // A caller that remembers nothing doesn't pay for finding the dividers.
-  if sizes != (Sizes {}) { layout = Tiling.new(grid, app, layout).resized(sizes) }
+  layout = Tiling.new(grid, app, layout).resized(sizes)
   if layout.has_sheet() { layout = without_buried(layout, recents.current) }
   layout.map((pane, placement) => {
     Placement { ..placement, rect: grid.on_screen(placement.rect), item: recents.item(pane) }
@@ -91,7 +89,6 @@ pub proof fn dividers_border_their_panes(screen: Screen, app: App, recents: Rece
   if choose(screen, app, recents, sizes) returns some(layout)
       and choose_tiling(screen, app, recents) returns some(tiling)
       and not tiling.layout.has_sheet() {
-    no_sizes_move_nothing(tiling)
     resized = tiling.resized(sizes)
     prove every pane: Pane {
       if resized.get(pane) is some(own) {

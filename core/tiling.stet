@@ -13,7 +13,6 @@ import ./snug { is_snug }
 import ./splitter { Splitter, is_on_grid, opposite, spare_of }
 import ./track { sliding_keeps_a_span_in_place }
 
-// The app is kept for the claims, which compare each pane with its minimum.
 pub type Tiling {
   pub readonly grid: Grid,
   pub readonly app: App,
@@ -67,23 +66,63 @@ spec fn Tiling.has_room(self, owner: Pane, growth: Int) -> Bool {
 fn Tiling.growths(self, sizes: Sizes) -> Growths {
   claim @allows(result)
 
-  var supporting = 0
+  fair = @fair_growths()
+  var supporting = fair.supporting
   if @supporting is some(splitter) and sizes.get(:supporting, splitter.axis) is not none {
     supporting = -splitter.room_to_shrink
   }
 
-  list = @nearest_growth(:list, sizes, supporting)
-  Growths { list, supporting: @nearest_growth(:supporting, sizes, list) }
+  list = @nearest_growth(:list, sizes, supporting) else fair.list
+  Growths { list, supporting: @nearest_growth(:supporting, sizes, list) else fair.supporting }
 }
 
-fn Tiling.nearest_growth(self, owner: Pane, sizes: Sizes, other_growth: Growth) -> Growth {
+// Returns none if the owner has no divider, or no size for it.
+fn Tiling.nearest_growth(self, owner: Pane, sizes: Sizes, other_growth: Growth) -> Growth? {
   proved require if @splitter(owner) is some(own) and sizes.get(owner, own.axis) is not none {
     -own.room_to_shrink <= @most_growth(own, other_growth)
   }
 
-  splitter = @splitter(owner) else return 0
-  size = sizes.get(owner, splitter.axis) else return 0
+  splitter = try @splitter(owner)
+  size = try sizes.get(owner, splitter.axis)
   (size - splitter.size).clamp(-splitter.room_to_shrink, @most_growth(splitter, other_growth))
+}
+
+// Where the dividers are while no size is remembered. That's nearly always where the panes were
+// cut. But a cut has to suit every pane along it, and a divider leaves behind one that's only in
+// line.
+fn Tiling.fair_growths(self) -> Growths {
+  claim @allows(result)
+
+  list = @fair_growth(:list, 0)
+  Growths { list, supporting: @fair_growth(:supporting, list) }
+}
+
+// Moves the divider for as long as a pane on one side is short of its preferred size, and those on
+// the other have more than theirs.
+fn Tiling.fair_growth(self, owner: Pane, other_growth: Growth) -> Growth {
+  proved require if @splitter(owner) is some(own) { 0 <= @most_growth(own, other_growth) }
+
+  splitter = @splitter(owner) else return 0
+  far = opposite(owner)
+  axis = splitter.axis
+  lacks = -@surplus(owner, axis) - @gain(far, other_growth, owner, axis)
+  var others_spare: Int = longest
+  for pane in [Pane.detail, far] {
+    if not splitter.pushes(pane) { continue }
+    others_spare = min(others_spare, @surplus(pane, axis) + @gain(far, other_growth, pane, axis))
+  }
+
+  growth = 0.clamp(min(lacks, others_spare), max(lacks, others_spare))
+  growth.clamp(-splitter.room_to_shrink, @most_growth(splitter, other_growth))
+}
+
+// How much a pane was given beyond its preferred size. One that has none is never short.
+fn Tiling.surplus(self, pane: Pane, axis: Axis) -> Growth {
+  proved require @layout.tile(pane) is not none
+
+  rect = @layout.tile(pane) else never
+  needs = @app.needs(pane) else never
+  @grid.visible_length(rect, axis) - (needs.preferred(axis) else 0)
 }
 
 // The detail pane is the only one that two dividers can squeeze between them.

@@ -20,10 +20,6 @@ proof fn panes_stay_apart(tiling: Tiling, growths: Growths) {
   }
 }
 
-pub proof fn no_sizes_move_nothing(tiling: Tiling) {
-  claim tiling.resized(Sizes {}) == tiling.layout
-}
-
 pub proof fn dragging_lands(tiling: Tiling, sizes: Sizes, pane: Pane, position: Int) {
   spec dragged = tiling.drag(sizes, pane, position)
   claim lands(tiling.dividers(sizes), tiling.dividers(dragged), pane, position)
@@ -55,5 +51,6 @@ proof fn sizes_that_fit_are_met(tiling: Tiling, sizes: Sizes, growths: Growths) 
 
 spec fn Tiling.asks_for(self, sizes: Sizes, owner: Pane, growth: Int) -> Bool {
   own = @splitter(owner) else return true
-  (sizes.get(owner, own.axis) else own.size) == own.size + growth
+  size = sizes.get(owner, own.axis) else return growth == @fair_growths().of(owner)
+  size == own.size + growth
 }

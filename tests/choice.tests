@@ -5,6 +5,7 @@ import ./model {
   Area, Member, Range, all_stack, area_of, expected_members, has_room, is_at_hinge, layout_of,
   needs_column, overlap, reaching, room, runs, usable_worlds, whole,
 }
+import ./sliding { settled }
 import ./worlds { World }
 
 // The worst faults come first.
@@ -169,7 +170,16 @@ test "of all the layouts that the rules allow, the one with the fewest faults is
     ordered = members.sorted_by(member => Int(member.pane))
     all = cuts(world, area, ordered).map(one => judged(one, ordered))
     areas = layout_of(world).shown().map(((_, placement)) => area_of(placement.rect))
-    matches = all.filter(one => one.areas == areas)
+    var matches = all.filter(one => one.areas == areas)
+
+    // Layouts are compared as they're cut, and a divider may then leave a pane behind.
+    if matches.is_empty() {
+      matches = all.filter(one => {
+        cut = Map.of_pairs(List.filled_by(areas.size, at => (ordered[at].pane, one.areas[at])))
+        settled(world, cut).values() == areas
+      })
+    }
+
     expect not matches.is_empty()
     chosen = matches.sorted_by(one => (-one.hinge_count(), one.faults))[0]
 

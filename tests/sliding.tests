@@ -8,7 +8,7 @@ import ./model {
 }
 import ./worlds { World }
 
-type Tiles = Map<Pane, Area>
+pub type Tiles = Map<Pane, Area>
 
 // The axis is the one that the divider moves along. The followers have an edge on its area,
 // and those that are before it end there.
@@ -36,7 +36,7 @@ fn lines_of(world: World, tiles: Tiles) -> List<Line> {
     for run in runs(world.screen, axis, whole(world.screen).range(axis)) {
       for start in run.start + 1..run.end - world.app.gap {
         gap = Range { start, end: start + world.app.gap }
-        if line_at(tiles, axis, gap) is some(line) { lines.push(line) }
+        if line_at(tiles, axis, run, gap) is some(line) { lines.push(line) }
       }
     }
   }
@@ -44,7 +44,7 @@ fn lines_of(world: World, tiles: Tiles) -> List<Line> {
   lines.sorted_by(line => Int(line.pane))
 }
 
-fn line_at(tiles: Tiles, axis: Orientation, gap: Range) -> Line? {
+fn line_at(tiles: Tiles, axis: Orientation, run: Range, gap: Range) -> Line? {
   before = tiles.values().filter(area => area.range(axis).end == gap.start)
   after = tiles.values().filter(area => area.range(axis).start == gap.end)
   facing = before.flat_map(a => after.filter_map(b => {
@@ -63,9 +63,14 @@ fn line_at(tiles: Tiles, axis: Orientation, gap: Range) -> Line? {
     (before + after).has(tiles[pane]) and overlap(tiles[pane].range(across(axis)), length)
   })
 
+  // The detail pane doesn't reach the end of the run on the supporting pane's side.
   parts_supporting = followers.has(:supporting)
     and tiles.get(:detail) is some(detail)
-    and (detail.range(axis).end <= gap.start) != before.has(tiles[:supporting])
+    and if before.has(tiles[:supporting]) {
+      run.start < detail.range(axis).start
+    } else {
+      detail.range(axis).end < run.end
+    }
 
   Line {
     pane: if parts_supporting { :supporting } else { :list },
@@ -146,6 +151,38 @@ fn leaves_a_pane_behind(tiles: Tiles, line: Line) -> Bool {
     not line.followers.has(pane)
       and (range.end == line.gap().start or range.start == line.gap().end)
   })
+}
+
+// Slides each divider that leaves a pane behind, for as long as that helps a pane that's short of
+// its preferred size and leaves no other short or shorter.
+pub fn settled(world: World, cut: Tiles) -> Tiles {
+  var tiles = copy cut
+  for line in lines_of(world, cut).filter(line => leaves_a_pane_behind(cut, line)) {
+    for step in [-1, 1] {
+      var position = line.gap().start + step
+      while is_allowed(world, slid(tiles, line, position), line)
+          and helps_for_free(world, tiles, slid(tiles, line, position), line.axis) {
+        tiles = slid(tiles, line, position)
+        position += step
+      }
+    }
+  }
+
+  tiles
+}
+
+fn helps_for_free(world: World, before: Tiles, after: Tiles, axis: Orientation) -> Bool {
+  changes = before.keys().map(pane => {
+    shortfall(world, after, pane, axis) - shortfall(world, before, pane, axis)
+  })
+
+  changes.any(change => change < 0) and changes.all(change => change <= 0)
+}
+
+fn shortfall(world: World, tiles: Tiles, pane: Pane, axis: Orientation) -> Int {
+  needs = world.app.needs(pane) else panic("only the app's panes are shown")
+  preferred = if axis == :vertical { needs.preferred_width } else { needs.preferred_height }
+  max(0, (preferred else 0) - size_of(world, tiles[pane], axis))
 }
 
 test "the dividers are just where panes face each other, and go as far as their panes allow" {
