@@ -190,6 +190,8 @@ For every screen, app, history, remembered sizes and closed panes:
 - A dragged divider lands where it was put, or at the nearer end of the range that was listed. The
   same dividers are listed afterward, and the other one keeps its position. No pane appears,
   disappears or changes its mode.
+- With no size remembered, no drag brings a pane nearer to a preferred size that it's short of,
+  unless another pane ends up short, or shorter, of its own. What a hinge hides doesn't count.
 - Dragging a divider that isn't listed leaves the sizes as they were.
 - A listed divider is as thick as the gap, is inside its range, and is in line with its own pane's
   edge. No pane has two, and the list's comes first.
@@ -206,8 +208,9 @@ For every screen, app, history, remembered sizes and closed panes:
 The proofs stop at these limits:
 
 - They don't say that any pane but the current one is shown, even one that was just opened again.
-  Nor do they say that panes keep their order or get more than their minimum, that `when_crowded`
-  and `waits_for_visit` are obeyed, or which reason a call fails with. Those are only tested.
+  Nor do they say that panes keep their order, how they share the room beyond their minimums, that
+  no arrangement comes back as a window grows, that `when_crowded` and `waits_for_visit` are obeyed,
+  or which reason a call fails with. Those are only tested.
 - They don't say that any divider is listed, how long it is, that its range is as wide as it could
   be, or that the panes across from its own follow it. Those too are only tested.
 - A drag is proved to land only while the screen, the app, the history and the closed panes stay the

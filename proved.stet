@@ -1,7 +1,7 @@
 // Laws that compare several calls.
 import ./core/choose {
-  absent_panes_change_nothing, choose_tiling, dividers_border_their_panes, dragging_keeps_the_panes,
-  repeated_visit_changes_nothing,
+  absent_panes_change_nothing, choose_tiling, dividers_border_their_panes, dragging_has_a_cost,
+  dragging_keeps_the_panes, repeated_visit_changes_nothing,
 }
 import ./core/closed as marks { without_closed }
 import ./core/history { Recents, stripping_keeps_the_rest }
@@ -156,6 +156,12 @@ pub proof fn shares_are_fair(
       and drag(screen, app, history, Sizes {}, pane, position, closed) returns dragged
       and arrange(screen, app, history, dragged, closed) returns after {
     no_gain_is_free(before, after, screen, app)
+  }
+
+  if arrange(screen, app, history, Sizes {}, closed) returns _ {
+    recents = Recents.of(history)
+    remaining = without_closed(app, closed, recents.current)
+    dragging_has_a_cost(screen, remaining, recents, pane, position)
   }
 }
 

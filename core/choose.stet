@@ -1,21 +1,21 @@
 // Chooses which panes to show.
 import ./app { App, Needs, Pane }
 import ./divide { divide, seats }
-import ./geometry { Rect }
+import ./geometry { Axis, Rect }
 import ./grid { Grid, grid_is_faithful, grid_measures_truly, grid_misses_no_place }
 import ./history { Recents, Visit }
 import ./layout { Layout, Placement }
 import ./rules {
   borders_its_pane, have_the_same_panes, gives_current_its_due, is_usable,
-  keeps_companions_large_enough, keeps_off_hinges, none_is_buried, only_sheets_overlap,
-  shows_uncovered, stays_visible,
+  keeps_companions_large_enough, keeps_off_hinges, no_gain_is_free, shortfall, none_is_buried,
+  only_sheets_overlap, shows_uncovered, stays_visible,
 }
 import ./screen { Screen }
 import ./shape { Guest, most_guests }
 import ./sheet { sheet_rect }
 import ./sizes { Sizes }
 import ./snug { is_snug }
-import ./tiling { Tiling }
+import ./tiling { Tiling, dragging_is_never_free }
 
 // Returns none if the screen has no usable region.
 pub fn choose(screen: Screen, app: App, recents: Recents, sizes: Sizes) -> Layout? {
@@ -112,6 +112,92 @@ pub proof fn dragging_keeps_the_panes(
       and choose(screen, app, recents, sizes) returns some(before)
       and choose(screen, app, recents, tiling.drag(sizes, pane, position)) returns some(after) {
     have_the_same_panes(before, after)
+  }
+}
+
+// What a drag does to the panes on the grid, it does on the screen.
+pub proof fn dragging_has_a_cost(
+  screen: Screen,
+  app: App,
+  recents: Recents,
+  pane: Pane,
+  position: Int,
+) {
+  require app.needs(recents.current) is not none
+  claim if choose_tiling(screen, app, recents) returns some(tiling)
+      and choose(screen, app, recents, Sizes {}) returns some(before)
+      and choose(screen, app, recents, tiling.drag(Sizes {}, pane, position)) returns some(after) {
+    no_gain_is_free(before, after, screen, app)
+  }
+
+  if choose_tiling(screen, app, recents) returns some(tiling)
+      and choose(screen, app, recents, Sizes {}) returns some(before)
+      and choose(screen, app, recents, tiling.drag(Sizes {}, pane, position)) returns some(after)
+      and not tiling.layout.has_sheet() {
+    sizes = tiling.drag(Sizes {}, pane, position)
+    dragging_is_never_free(tiling, pane, position)
+    shortfalls_are_on_screen(screen, app, recents, Sizes {})
+    shortfalls_are_on_screen(screen, app, recents, sizes)
+    prove no_gain_is_free(before, after, screen, app) by {
+      same_shortfalls_are_as_fair(
+        tiling,
+        tiling.resized(Sizes {}),
+        tiling.resized(sizes),
+        before,
+        after,
+        screen,
+        app,
+      )
+    }
+  }
+}
+
+proof fn same_shortfalls_are_as_fair(
+  tiling: Tiling,
+  a: Layout,
+  b: Layout,
+  before: Layout,
+  after: Layout,
+  screen: Screen,
+  app: App,
+) {
+  require has_shortfalls(tiling, a, before, screen, app),
+    has_shortfalls(tiling, b, after, screen, app)
+  require every pane: Pane, axis: Axis {
+    if tiling.shortfall_in(b, pane, axis) < tiling.shortfall_in(a, pane, axis) {
+      any other: Pane {
+        tiling.shortfall_in(b, other, axis) > tiling.shortfall_in(a, other, axis)
+      }
+    }
+  }
+
+  claim no_gain_is_free(before, after, screen, app)
+}
+
+spec fn has_shortfalls(
+  tiling: Tiling,
+  on_grid: Layout,
+  layout: Layout,
+  screen: Screen,
+  app: App,
+) -> Bool {
+  every pane: Pane {
+    shortfall(layout, screen, app, pane, :vertical) == tiling.shortfall_in(on_grid, pane, :x)
+      and shortfall(layout, screen, app, pane, :horizontal)
+        == tiling.shortfall_in(on_grid, pane, :y)
+  }
+}
+
+proof fn shortfalls_are_on_screen(screen: Screen, app: App, recents: Recents, sizes: Sizes) {
+  require app.needs(recents.current) is not none
+  claim if choose_tiling(screen, app, recents) returns some(tiling)
+      and choose(screen, app, recents, sizes) returns some(layout)
+      and not tiling.layout.has_sheet() {
+    has_shortfalls(tiling, tiling.resized(sizes), layout, screen, app)
+  }
+
+  if choose_tiling(screen, app, recents) returns some(tiling) {
+    grid_measures_truly(tiling.grid, screen)
   }
 }
 

@@ -103,26 +103,28 @@ fn Tiling.fair_growth(self, owner: Pane, other_growth: Growth) -> Growth {
   proved require if @splitter(owner) is some(own) { 0 <= @most_growth(own, other_growth) }
 
   splitter = @splitter(owner) else return 0
-  far = opposite(owner)
-  axis = splitter.axis
-  lacks = -@surplus(owner, axis) - @gain(far, other_growth, owner, axis)
-  var others_spare: Int = longest
-  for pane in [Pane.detail, far] {
-    if not splitter.pushes(pane) { continue }
-    others_spare = min(others_spare, @surplus(pane, axis) + @gain(far, other_growth, pane, axis))
-  }
+  lacks = -@surplus(splitter, owner, other_growth)
+  others_spare = min(
+    @surplus(splitter, :detail, other_growth),
+    @surplus(splitter, opposite(owner), other_growth),
+  )
 
   growth = 0.clamp(min(lacks, others_spare), max(lacks, others_spare))
   growth.clamp(-splitter.room_to_shrink, @most_growth(splitter, other_growth))
 }
 
-// How much a pane was given beyond its preferred size. One that has none is never short.
-fn Tiling.surplus(self, pane: Pane, axis: Axis) -> Growth {
-  proved require @layout.tile(pane) is not none
+// How far the divider could go toward the pane before that made it short of its preferred size,
+// which is negative if it's short already.
+fn Tiling.surplus(self, splitter: Splitter, pane: Pane, other_growth: Growth) -> Int {
+  proved require @splitter(splitter.owner) == splitter
+
+  Splitter { owner, axis, .. } = splitter
+  if pane != owner and not splitter.pushes(pane) { return longest }
 
   rect = @layout.tile(pane) else never
   needs = @app.needs(pane) else never
-  @grid.visible_length(rect, axis) - (needs.preferred(axis) else 0)
+  size = @grid.visible_length(rect, axis) + @gain(opposite(owner), other_growth, pane, axis)
+  size - (needs.preferred(axis) else 0)
 }
 
 // The detail pane is the only one that two dividers can squeeze between them.
