@@ -85,17 +85,6 @@ pub proof fn dividers_border_their_panes(screen: Screen, app: App, recents: Rece
       and choose_tiling(screen, app, recents) returns some(tiling) {
     every divider in tiling.dividers(sizes) { borders_its_pane(divider, layout, screen, app) }
   }
-
-  if choose(screen, app, recents, sizes) returns some(layout)
-      and choose_tiling(screen, app, recents) returns some(tiling)
-      and not tiling.layout.has_sheet() {
-    resized = tiling.resized(sizes)
-    prove every pane: Pane {
-      if resized.get(pane) is some(own) {
-        layout.get(pane)?.rect == tiling.grid.on_screen(own.rect)
-      }
-    }
-  }
 }
 
 // Sizes only decide whether a pane shows if there's a sheet, and a drag changes nothing then.

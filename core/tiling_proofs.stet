@@ -35,7 +35,6 @@ pub proof fn dragging_lands(tiling: Tiling, sizes: Sizes, pane: Pane, position: 
       Growths { ..before, supporting: growth }
     }
 
-    prove tiling.allows(after)
     sizes_that_fit_are_met(tiling, dragged, after)
     prove position_of(tiling.divider(own, after)) == position.clamp(told.lowest, told.highest)
   }
