@@ -232,6 +232,8 @@ On thousands of small screens, against models that try every cut:
 - The layout is the best by the order in NOTES.md, and each pane takes the right region.
 - No arrangement comes back as a window without a hinge gets wider or taller.
 - Panes in a row or a stack fill their region, and share it by their preferred sizes.
+- Beside a pane that crosses a hinge, a preference that does a pane no good takes no room from the
+  others, and what's left over goes to a pane that has no preferred size.
 - A sheet is in the right place.
 - A `:stacked` pane is one that may stack, and is right above or below another in its region. The
   detail pane is in the column of every stack.
@@ -246,6 +248,6 @@ On thousands of small screens, against models that try every cut:
   NOTES.md says.
 - With panes put away, the dividers and the drags are those of an app without them.
 
-Only examples test the width of a stack that's beside another pane, the height of a row that's
+Only examples test the exact width of a stack that's beside another pane, and height of a row that's
 stacked with a third pane, which of two equally good layouts is chosen, and the choice among more
 than three hinges on one axis.

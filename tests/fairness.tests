@@ -2,7 +2,7 @@
 import panes {
   App, Hinge, Insets, Layout, Length, Needs, Orientation, Pane, Screen, Sizes, dividers, drag,
 }
-import ./helpers { arrangement_of, book, rects, three_visits, two_visits, upright }
+import ./helpers { arrangement_of, book, rects, three_visits, two_visits, upright, widths }
 import ./model { area_of, layout_of, room, usable_worlds }
 import ./worlds { World, enlarged, uneven_world_of }
 
@@ -39,6 +39,22 @@ test "on a book with a bar at one side, both panes get their preferred widths an
 
   expect rects(screen, app, two_visits, Sizes {})
     == ["324x338 at (0, 0)", "444x338 at (348, 0)", "400x338 at (0, 362)"]
+}
+
+test "with too little room on that book, they grow together, and one stops at its preferred width" {
+  screen = Screen { ..book, insets: Insets { right: 48 } }
+  app = App {
+    list: Needs { min_width: 160, preferred_width: 320 },
+    detail: Needs { min_width: 240, preferred_width: 500, may_straddle: true },
+    supporting: Needs { min_width: 360, when_crowded: :stack },
+    gap: 24,
+  }
+
+  // The hinge hides 40 of the detail pane.
+  expect widths(screen, app, two_visits, Sizes {}) == [241, 527, 400]
+
+  modest = App { ..app, detail: Needs { ..app.detail, preferred_width: 420 } }
+  expect widths(screen, modest, two_visits, Sizes {}) == [308, 460, 400]
 }
 
 test "a row whose panes begin on either side of a fold takes only the height that they prefer" {
@@ -126,12 +142,21 @@ test "a pane that stays as it is however much it prefers takes no room from the 
   expect unmoved >= 10_000
 }
 
+fn preference(world: World, pane: Pane, axis: Orientation) -> Length? {
+  needs = world.app.needs(pane) else panic("only the app's panes are shown")
+  if axis == :vertical { needs.preferred_width } else { needs.preferred_height }
+}
+
+fn size_in(world: World, layout: Layout, pane: Pane, axis: Orientation) -> Int {
+  rect = layout.get(pane)?.rect else panic("a drag hides no pane")
+  room(world.screen, axis, area_of(rect).range(axis), true)
+}
+
 // How far each pane that's shown is below its preferred size.
 fn shortfalls(world: World, axis: Orientation) -> List<Int> {
-  layout_of(world).shown().map(((pane, own)) => {
-    needs = world.app.needs(pane) else panic("only the app's panes are shown")
-    preferred = if axis == :vertical { needs.preferred_width } else { needs.preferred_height }
-    max(0, (preferred else 0) - room(world.screen, axis, area_of(own.rect).range(axis), true))
+  layout = layout_of(world)
+  layout.shown().map(((pane, _)) => {
+    max(0, (preference(world, pane, axis) else 0) - size_in(world, layout, pane, axis))
   })
 }
 
@@ -153,4 +178,45 @@ test "no drag helps a pane toward its preferred size, unless another ends up sho
   }
 
   expect helped >= 10_000
+}
+
+test "panes that all have preferred sizes leave the rest to a neighbor that has none" {
+  set_time_limit(120s)
+  var tried = 0
+  for world in small_worlds() {
+    before = layout_of(world)
+    panes = before.shown().map(((pane, _)) => pane)
+    for divider in dividers(world.screen, world.app, world.history) {
+      axis = divider.orientation
+      gap = area_of(divider.rect).range(axis)
+      for position in [gap.start - 1, gap.start + 1] {
+        sizes = drag(world.screen, world.app, world.history, Sizes {}, divider.pane, position)
+        after = layout_of(World { ..world, sizes })
+        gainers = panes.filter(
+          pane => size_in(world, after, pane, axis) > size_in(world, before, pane, axis)
+        )
+        if gainers.all(pane => preference(world, pane, axis) is not none) { continue }
+
+        // A pane that doesn't follow the divider may have had a share in the cut, unless it crosses
+        // it.
+        losers = panes.filter(
+          pane => size_in(world, after, pane, axis) < size_in(world, before, pane, axis)
+        )
+        has_bystander = before.shown().any(((pane, own)) => {
+          range = area_of(own.rect).range(axis)
+          not (gainers + losers).has(pane) and not (range.start < gap.start and gap.end < range.end)
+        })
+
+        if has_bystander { continue }
+        expect losers.any(pane => {
+          preferred = preference(world, pane, axis) else return true
+          size_in(world, after, pane, axis) < preferred
+        })
+
+        tried += 1
+      }
+    }
+  }
+
+  expect tried >= 1000
 }
