@@ -13,9 +13,14 @@ import ui/panes { App, Hinge, Needs, Screen, Sizes, Visit }
 
 fn main() {
   app = App {
-    list: Needs { min_width: 280, preferred_width: 320 },
-    detail: Needs { min_width: 360 },
-    supporting: Needs { min_width: 280, when_crowded: :float, waits_for_visit: true },
+    list: Needs { min_width: 280, min_height: 200, preferred_width: 320 },
+    detail: Needs { min_width: 360, min_height: 280 },
+    supporting: Needs {
+      min_width: 280,
+      min_height: 160,
+      when_crowded: :float,
+      waits_for_visit: true,
+    },
     gap: 24,
   }
 
@@ -63,6 +68,10 @@ back: detail shows another item
 visits left: 1
 ```
 
+**Give every pane a minimum height, as well as a minimum width.** Without one, any sliver will do. On
+a 700x840 laptop that's folded in the middle, a keyboard that's 400 high leaves a strip of 20 below the
+fold, and the detail pane would be put there. With the heights above, it goes beside the list.
+
 demo/main.stet draws an app on a phone, a tablet, a book and a laptop, and then drags a divider. To
 build it, run `stet build demo/main.stet -o tmp/demo`, and then run `tmp/demo`.
 
@@ -75,7 +84,12 @@ call. To open one again, clear its mark. Leave the app, the history and the size
 import ui/panes { App, Closed, Needs, Screen, Sizes, Visit }
 
 fn main() {
-  app = App { list: Needs { min_width: 280 }, detail: Needs { min_width: 360 }, gap: 24 }
+  app = App {
+    list: Needs { min_width: 280, min_height: 200 },
+    detail: Needs { min_width: 360, min_height: 280 },
+    gap: 24,
+  }
+
   tablet = Screen { width: 1280, height: 800 }
   history = [Visit { pane: :list }, Visit { pane: :detail, item: "message 7" }]
   sizes = Sizes { list_width: 500 }

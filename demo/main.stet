@@ -3,7 +3,7 @@
 import panes { App, Hinge, Layout, Needs, Rect, Screen, Sizes, Visit }
 
 const mail = App {
-  list: Needs { min_width: 280, preferred_width: 320 },
+  list: Needs { min_width: 280, min_height: 200, preferred_width: 320 },
   detail: Needs { min_width: 360, min_height: 280 },
   supporting: Needs {
     min_width: 280,
