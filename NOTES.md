@@ -1,14 +1,10 @@
 # Notes
 
 ## Open questions
-- **What if the pane that I'm in is closed?** The ticket puts every closed pane away, but rule 1 says
-  that the pane I'm in is always visible, and the ticket doesn't lift that. We keep rule 1: the pane
-  shows until another is current. So going back to a closed list's visit shows the list, and an app
-  that closes the current pane has to visit another. The alternative is to treat the latest visit
-  to an open pane as the current one, which needs an answer for a history that has none.
+None.
 
 ## Rules that must always hold
-These hold whatever sizes are remembered, and whichever panes are closed.
+These hold whichever panes are closed, and all but the last whatever sizes are remembered.
 
 1. The pane that I'm in is always visible, and nothing covers it. It has its minimum size if the
    screen has room for that.
@@ -20,14 +16,14 @@ These hold whatever sizes are remembered, and whichever panes are closed.
 7. Asking for a layout or its dividers, or dragging one, never crashes or hangs my app.
 8. A divider that I drag lands exactly where I put it, or at the nearer end of the range that I was
    told. The other divider keeps its position, and no pane appears, disappears or changes mode.
-9. A closed pane is put away unless I'm in it. A pane that's put away takes no room, and the others
-   sit just where they would in an app without it.
+9. A closed pane shows while I'm in it, and is put away otherwise. A pane that's put away takes no
+   room, and the others sit just where they would in an app without it.
 10. When I open a pane again, it has the item of its latest visit and the sizes that were remembered
     for it.
 11. As I widen a window that no hinge crosses, or make it taller, with nothing else changed, the
     panes never return to an arrangement that they've left.
-12. With no size remembered, I can't drag a divider so that a pane that's short of its preferred size
-    gains, unless another pane ends up short, or shorter, of its own.
+12. With no size remembered, I can't drag a divider so that a pane that's short of its preferred
+    size gains, unless another pane ends up short, or shorter, of its own.
 
 ## Other rules
 - A pane that was never visited is shown with the empty item if there's room. Among such panes, the
@@ -43,8 +39,8 @@ These hold whatever sizes are remembered, and whichever panes are closed.
 - Hinges may overlap or be outside the screen. Those that touch count as one.
 - Panes that share a region grow toward their preferred sizes together. The rest goes to those with
   no preferred size, or to all equally if each has one.
-- What a pane can see beyond a hinge counts toward its preferred size. If there's too little room for
-  every preferred size, a side of the gap stops growing once all its panes have theirs.
+- What a pane can see beyond a hinge counts toward its preferred size. If there's too little room
+  for every preferred size, a side of the gap stops growing once all its panes have theirs.
 - Sizes aren't balanced among panes that have no preferred size. With a hinge at 800 of 1000, three
   small panes get 800, 100 and 100, and not 400, 400 and 200.
 - Panes never leave their order to use a blank page. If the detail pane only fits on a book's second
@@ -72,7 +68,8 @@ These hold whatever sizes are remembered, and whichever panes are closed.
   ones. If either has no preferred width, it also takes a share of what's left. The same goes for
   the height of two panes that are side by side, above or below a third.
 - If one of those two crosses a hinge, and the other would stay beyond it even with its share, that
-  one's preferred size doesn't count. So it may be short on its page, while the list has room to spare.
+  one's preferred size doesn't count. So it may be short on its page, while the list has room to
+  spare.
 - A sheet is centered at the bottom of the last region that suits its size best. With no preferred
   size, it's as wide as the region and half as tall. If it may straddle, and its minimum along an
   axis needs that, it takes the whole screen along that axis.
@@ -108,6 +105,6 @@ These hold whatever sizes are remembered, and whichever panes are closed.
 ### Closed panes
 - A closed pane that's current is laid out as if it were open, with its divider, and stays closed.
 - A pane that's put away has no divider, and no drag changes its remembered sizes.
-- A closed pane's visits stay in the history, and going back stops at one if it looks different.
+- Going back stops at a closed pane's visit if it looks different, unless the app has dropped it.
 - Closing isn't a step. Going back compares and returns layouts with the same panes closed.
 - Closing a pane that the app lacks changes nothing, so a visit to that pane still fails.

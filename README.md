@@ -68,9 +68,10 @@ back: detail shows another item
 visits left: 1
 ```
 
-**Give every pane a minimum height, as well as a minimum width.** Without one, any sliver will do. On
-a 700x840 laptop that's folded in the middle, a keyboard that's 400 high leaves a strip of 20 below the
-fold, and the detail pane would be put there. With the heights above, it goes beside the list.
+**Give every pane a minimum height, as well as a minimum width.** Without one, any sliver will do.
+On a 700x840 laptop that's folded in the middle, a keyboard that's 400 high leaves a strip of 20
+below the fold, and the detail pane would be put there. With the heights above, it goes beside the
+list.
 
 demo/main.stet draws an app on a phone, a tablet, a book and a laptop, and then drags a divider. To
 build it, run `stet build demo/main.stet -o tmp/demo`, and then run `tmp/demo`.
@@ -78,7 +79,8 @@ build it, run `stet build demo/main.stet -o tmp/demo`, and then run `tmp/demo`.
 ## Closing a pane
 
 To close the list, the supporting pane or both, mark them in a `Closed`, and pass that last to each
-call. To open one again, clear its mark. Leave the app, the history and the sizes as they are.
+call. To open one again, clear its mark. Leave the app and the sizes as they are, and the history
+too, unless the user is in the pane that they close.
 
 ```stet
 import ui/panes { App, Closed, Needs, Screen, Sizes, Visit }
@@ -116,8 +118,57 @@ A closed pane is put away, so it has no divider, and the others are laid out as 
 have it. When it's opened again, it has the item of its latest visit and its remembered sizes.
 
 **The current pane is always shown, even if it's closed.** So if the user closes the pane that
-they're in, also add a visit to another, such as the detail pane with the item that it's showing.
-Going back to a closed pane's visit shows that pane until the user leaves it, and keeps its mark.
+they're in, also drop its visits from the end of the history, and those of any other closed pane
+that this uncovers. If no visit would be left, put one to the detail pane in their place, since a
+call fails on an empty history. Don't just add a visit to another pane, or the next press of back
+will bring the dismissed one back.
+
+```stet
+import ui/panes { App, Closed, Needs, Screen, Visit }
+
+fn leave_closed_panes(edit history: List<Visit>, closed: Closed) {
+  while history.last() is some(visit)
+      and ((visit.pane == :list and closed.list)
+        or (visit.pane == :supporting and closed.supporting)) {
+    _ = history.pop()
+  }
+
+  if history.is_empty() { history.push(Visit { pane: :detail }) }
+}
+
+fn main() {
+  side = Needs { min_width: 280, min_height: 200, preferred_width: 320 }
+  detail = Needs { min_width: 360, min_height: 280 }
+  app = App { list: side, detail, supporting: side, gap: 24 }
+  tablet = Screen { width: 1280, height: 800 }
+  var history: List<Visit> = [
+    Visit { pane: :list },
+    Visit { pane: :detail, item: "message 7" },
+    Visit { pane: :detail, item: "message 8" },
+    Visit { pane: :supporting, item: "message 8" },
+  ]
+
+  closed = Closed { supporting: true }
+  leave_closed_panes(edit history, closed)
+  for (pane, placement) in panes.arrange(tablet, app, history, closed: closed).shown() {
+    Console.print("{pane.name}: {placement.rect}")
+  }
+
+  if panes.preview_back(tablet, app, history, closed: closed) is some(back) {
+    for change in back.changes { Console.print("back: {change}") }
+  }
+}
+```
+
+```
+list: 320x800 at (0, 0)
+detail: 936x800 at (344, 0)
+back: detail shows another item
+```
+
+The dropped visits are forgotten. So to open that pane with the same item, or at all if it waits for
+a visit, add a visit to it as you clear its mark. Its earlier visits stay in the history, and going
+back to one shows the pane until the user leaves it, and keeps its mark.
 
 ## Calls
 
@@ -169,16 +220,16 @@ Lengths are whole numbers below 2^31, in any one unit, measured from the screen'
 3. Panes keep the order list, detail, supporting. They sit side by side or across a hinge from each
    other, and stack only if nothing else fits. They meet at a hinge where they can, unless
    that makes for a worse layout or leaves a pane out.
-4. Of the arrangements that fit, the best has the fewest stacks, then the least blank space, then the
-   fewest straddling panes. Among equals, **the one with the most pairs of panes side by side wins,
-   and then the one with the list beside the detail pane.** So the list goes beside a stack if it
-   can, whatever sizes the panes prefer.
+4. Of the arrangements that fit, the best has the fewest stacks, then the least blank space, then
+   the fewest straddling panes. Among equals, **the one with the most pairs of panes side by side
+   wins, and then the one with the list beside the detail pane.** So the list goes beside a stack if
+   it can, whatever sizes the panes prefer.
 5. Last, each divider moves as near as it can to its pane's remembered size.
 
-An arrangement is which panes show, in which modes, and which is beside or above which, leaving aside
-what a sheet covers. As a window that no hinge crosses gets wider, or taller, the panes never return
-to an arrangement that they've left. Where a hinge crosses the window, one may still come back, since
-blank space and straddling depend on the window's size.
+An arrangement is which panes show, in which modes, and which is beside or above which, leaving
+aside what a sheet covers. As a window that no hinge crosses gets wider, or taller, the panes never
+return to an arrangement that they've left. Where a hinge crosses the window, one may still come
+back, since blank space and straddling depend on the window's size.
 
 NOTES.md has the finer rules. A layout takes about 6 µs on a screen with one hinge. Listing the
 dividers or dragging one takes one layout, and going back takes one for each step that it looks at.
