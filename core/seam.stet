@@ -53,10 +53,16 @@ pub fn find_seams(grid: Grid, split: Split, area: Rect, column: Span?) -> List<S
   // No hinge is between earliest and latest, so the two are in one region.
   length = gap else return []
   if spare < 0 { return [] }
-  range = area.along(axis)
-  before = Berth.new(grid.track(axis), range.start, edge: earliest)
-  after = Berth.new(grid.track(axis), range.end, edge: latest)
-  start = earliest + share_at_gap(spare, split, before, after)
+  track = grid.track(axis)
+  share = if track.pieces.size == 1 {
+    plain_share(spare, split)
+  } else {
+    before = Berth.new(track, area.along(axis).start, edge: earliest)
+    after = Berth.new(track, area.along(axis).end, edge: latest)
+    share_at_gap(spare, split, before, after)
+  }
+
+  start = earliest + share
   seam = Seam { span: Span { start, end: start + length }, is_hinge: false, column }
   row = row_needing_column(split) else return [seam]
   [Seam { ..seam, column: column_for(grid, row, area.along(:x)) else return [] }]
