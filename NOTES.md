@@ -1,7 +1,9 @@
 # Notes
 
 ## Open questions
-None.
+- **Should a pane leave its page to get its preferred size?** A pane in a stack may be short on a
+  page of its own, though it could be wider on the list's page if the list gave up room that it can
+  spare. We leave it where it is, since no drag could help it and moving it would leave more blank.
 
 ## Rules that must always hold
 These hold whichever panes are closed, and all but the last whatever sizes are remembered.

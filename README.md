@@ -222,8 +222,8 @@ Lengths are whole numbers below 2^31, in any one unit, measured from the screen'
    that makes for a worse layout or leaves a pane out.
 4. Of the arrangements that fit, the best has the fewest stacks, then the least blank space, then
    the fewest straddling panes. Among equals, **the one with the most pairs of panes side by side
-   wins, and then the one with the list beside the detail pane.** So the list goes beside a stack if
-   it can, whatever sizes the panes prefer.
+   wins, and then the one with the list beside the detail pane.** So with no hinge, a stack has the
+   list beside it if that fits, whatever sizes the panes prefer.
 5. Last, each divider moves as near as it can to its pane's remembered size.
 
 An arrangement is which panes show, in which modes, and which is beside or above which, leaving
@@ -294,11 +294,12 @@ core/rules.stet defines the terms that the claims use.
 On thousands of small screens, against models that try every cut:
 
 - A pane is hidden, stacked or floated only when the rules above leave it no better place.
-- The layout is the best by the order in NOTES.md, and each pane takes the right region.
+- The layout is the best by the order above and in NOTES.md, and each pane takes the right region.
 - No arrangement comes back as a window without a hinge gets wider or taller.
 - Panes in a row or a stack fill their region, and share it by their preferred sizes.
-- Beside a pane that crosses a hinge, a preference that does a pane no good takes no room from the
-  others, and what's left over goes to a pane that has no preferred size.
+- Within one arrangement, a preferred size that does its pane no good takes no room from the others.
+- Where every pane along a divider follows it, a side whose panes all have preferred sizes leaves
+  the rest to a pane across it that has none.
 - A sheet is in the right place.
 - A `:stacked` pane is one that may stack, and is right above or below another in its region. The
   detail pane is in the column of every stack.
@@ -313,6 +314,6 @@ On thousands of small screens, against models that try every cut:
   NOTES.md says.
 - With panes put away, the dividers and the drags are those of an app without them.
 
-Only examples test the exact width of a stack that's beside another pane, and height of a row that's
-stacked with a third pane, which of two equally good layouts is chosen, and the choice among more
-than three hinges on one axis.
+Only examples test the exact width of a stack that's beside another pane, the exact height of a row
+that's stacked with a third pane, which of two equally good layouts is chosen, and the choice among
+more than three hinges on one axis.

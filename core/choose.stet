@@ -7,8 +7,8 @@ import ./history { Recents, Visit }
 import ./layout { Layout, Placement }
 import ./rules {
   borders_its_pane, have_the_same_panes, gives_current_its_due, is_usable,
-  keeps_companions_large_enough, keeps_off_hinges, no_gain_is_free, shortfall, none_is_buried,
-  only_sheets_overlap, shows_uncovered, stays_visible,
+  keeps_companions_large_enough, keeps_off_hinges, no_gain_is_free, none_is_buried,
+  only_sheets_overlap, shortfall, shows_uncovered, stays_visible,
 }
 import ./screen { Screen }
 import ./shape { Guest, most_guests }
@@ -163,6 +163,7 @@ proof fn same_shortfalls_are_as_fair(
   claim no_gain_is_free(before, after, screen, app)
 }
 
+// Whether each pane is as short on the screen as it is in the layout on the grid.
 spec fn has_shortfalls(
   tiling: Tiling,
   on_grid: Layout,
