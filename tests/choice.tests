@@ -1,6 +1,7 @@
 // Lists every layout that a small screen allows, unit by unit, and checks that the package chose
 // the best of them. It calls none of the package's own geometry.
-import panes { Orientation, Screen }
+import panes { App, Hinge, Needs, Orientation, Screen }
+import ./helpers { described, listed, three_visits }
 import ./model {
   Area, Member, Range, all_stack, area_of, expected_members, has_room, is_at_hinge, layout_of,
   needs_column, overlap, reaching, room, runs, usable_worlds, whole,
@@ -203,4 +204,19 @@ test "of all the layouts that the rules allow, the one with the fewest faults is
       expect rivals.all(one => one.faults >= chosen.faults)
     }
   }
+}
+
+test "of two layouts that are equally good on four regions, the same one is always chosen" {
+  screen = Screen { width: 800, height: 800, hinges: [Hinge.vertical(400), Hinge.horizontal(400)] }
+  needs = Needs { min_width: 280, min_height: 200 }
+  app = App { list: needs, detail: needs, supporting: needs, gap: 24 }
+
+  // The supporting pane would do as well at (0, 400).
+  expect described(screen, app, [:list, :detail, :supporting]) == [
+    "list tiled 400x400 at (0, 0)",
+    "detail tiled 400x400 at (400, 0)",
+    "supporting tiled 400x400 at (400, 400)",
+  ]
+
+  expect listed(screen, app, three_visits) == []
 }

@@ -1,7 +1,7 @@
-import panes { App, Pane, Screen, Sizes, arrange, changes_between, drag }
+import panes { App, Hinge, Needs, Pane, Screen, Sizes, arrange, changes_between, drag }
 import ./helpers {
-  flat, floating_reader, folded, hinged, reader, rects, straddling_reader, tablet, three_visits,
-  two_visits, upright, widths,
+  flat, floating_reader, folded, hinged, listed, phone, reader, rects, straddling_reader, tablet,
+  three_visits, two_visits, upright, widths,
 }
 
 test "a divider goes where it's dragged" {
@@ -77,4 +77,38 @@ test "a drag fails for the same reasons as arranging" {
   listless = App { ..reader, list: none }
   expect drag(tablet, listless, two_visits, Sizes {}, pane, 0) fails :no_such_pane(:list)
   expect drag(tablet, listless, two_visits[1..], Sizes {}, pane, 0) == Sizes {}
+}
+
+test "from right to left, a drag leaves behind a pane that's only in line with the divider" {
+  screen = Screen { ..flat(800), hinges: [Hinge.horizontal(200)], direction: :right_to_left }
+  app = App {
+    list: Needs { min_width: 100, min_height: 500, preferred_width: 400 },
+    detail: Needs { min_width: 600 },
+    supporting: Needs { min_width: 300, min_height: 300 },
+    gap: 24,
+  }
+
+  expect rects(screen, app, three_visits, Sizes {})
+    == ["400x600 at (400, 200)", "600x200 at (0, 0)", "376x600 at (0, 200)"]
+  expect listed(screen, app, three_visits) == ["list vertical 24x600 at (376, 200), 300 to 676"]
+
+  sizes = drag(screen, app, three_visits, Sizes {}, :list, 626)
+  expect sizes == Sizes { list_width: 150 }
+  expect rects(screen, app, three_visits, sizes)
+    == ["150x600 at (650, 200)", "600x200 at (0, 0)", "626x600 at (0, 200)"]
+}
+
+test "a stacked list's divider stops at the detail pane's minimum height" {
+  app = App {
+    list: Needs { min_width: 280, min_height: 200, preferred_height: 300, when_crowded: :stack },
+    detail: reader.detail,
+    gap: 24,
+  }
+
+  expect listed(phone, app, two_visits) == ["list horizontal 400x24 at (0, 300), 200 to 496"]
+
+  sizes = drag(phone, app, two_visits, Sizes {}, :list, 600)
+  expect sizes == Sizes { list_height: 496 }
+  expect rects(phone, app, two_visits, sizes) == ["400x496 at (0, 0)", "400x280 at (0, 520)"]
+  expect arrange(phone, app, two_visits, sizes).list?.mode == :stacked
 }

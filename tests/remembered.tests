@@ -1,6 +1,6 @@
 import panes { App, Hinge, Needs, Screen, Sizes, Visit, arrange, dividers, preview_back }
 import ./helpers {
-  aside, flat, floating_reader, folded, hinged, reader, rects, straddling_reader, tablet,
+  aside, flat, floating_reader, folded, hinged, listed, reader, rects, straddling_reader, tablet,
   three_visits, two_visits, upright, widths,
 }
 
@@ -104,4 +104,29 @@ test "going back compares the layouts that the sizes give" {
     == [:moves(:list), :moves(:detail), :disappears(:supporting)]
   expect preview_back(tablet, app, history, Sizes { list_width: 300 })?.changes
     == [:moves(:detail), :disappears(:supporting)]
+}
+
+test "in a stack of three, the supporting pane's height gives way first" {
+  screen = Screen { width: 400, height: 1000 }
+  app = App {
+    list: Needs { min_width: 280, min_height: 200, preferred_height: 240, when_crowded: :stack },
+    detail: reader.detail,
+    supporting: Needs {
+      min_width: 280,
+      min_height: 160,
+      preferred_height: 200,
+      when_crowded: :stack,
+    },
+    gap: 24,
+  }
+
+  expect rects(screen, app, three_visits, Sizes {})
+    == ["400x240 at (0, 0)", "400x512 at (0, 264)", "400x200 at (0, 800)"]
+  expect listed(screen, app, three_visits) == [
+    "list horizontal 400x24 at (0, 240), 200 to 472",
+    "supporting horizontal 400x24 at (0, 776), 544 to 816",
+  ]
+
+  expect rects(screen, app, three_visits, Sizes { list_height: 450, supporting_height: 300 })
+    == ["400x450 at (0, 0)", "400x280 at (0, 474)", "400x222 at (0, 778)"]
 }

@@ -1,4 +1,4 @@
-import panes { App, Insets, Needs, Screen }
+import panes { App, Hinge, Insets, Needs, Screen }
 import ./helpers { book, described, flat, laptop, phone, shown }
 
 const app = App {
@@ -131,4 +131,20 @@ test "the most panes are side by side, and then the list is beside the detail pa
   short = Needs { ..detail, min_height: 200 }
   expect described(flat(600), App { list, detail: short, supporting: tall }, [:detail])[2]
     == "supporting tiled 300x800 at (300, 0)"
+}
+
+test "a stacked pane stays on its page, though it could be wider on the list's" {
+  screen = Screen { width: 1200, height: 700, hinges: [Hinge.vertical(700)] }
+  paged = App {
+    list: Needs { min_width: 100, min_height: 700 },
+    detail: Needs { min_width: 760, preferred_width: 760, may_straddle: true },
+    supporting: Needs { min_width: 380, preferred_width: 560, when_crowded: :stack },
+    gap: 24,
+  }
+
+  expect described(screen, paged, [:list, :detail, :supporting]) == [
+    "list tiled 416x700 at (0, 0)",
+    "detail tiled 760x338 at (440, 0)",
+    "supporting stacked 500x338 at (700, 362)",
+  ]
 }
