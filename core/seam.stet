@@ -1,10 +1,9 @@
-// Finds where to cut an area for the two parts of a split. What lies between them is their seam,
+// Finds where to cut an area for the two sides of a split. What lies between them is their seam,
 // which is either a hinge or the app's gap.
-import ./berth { Berth }
-import ./geometry { Axis, Length, Rect, Span }
+import ./gap { Leeway, gap_length, leeway_of, place_gap, plain_share }
+import ./geometry { Length, Rect, Span }
 import ./grid { Grid }
 import ./shape { Shape, Split, stacked_side }
-import ./share { plain_share, share_at_gap }
 
 // The column, if there is one, is a piece of the x axis that every pane on both sides has to reach.
 pub data Seam { span: Span, is_hinge: Bool, column: Span? = none }
@@ -17,8 +16,8 @@ pub spec fn is_column(grid: Grid, column: Span?) -> Bool {
 // of the number of hinges. Devices have one or two.
 const most_seams = 4
 
-// Returns the seams that leave both parts their minimum along the axis, nearest to their preferred
-// sizes first. They're hinges whenever a hinge would do, unless both parts have to reach a column.
+// Returns the seams that leave both sides their minimum along the axis. They're hinges whenever a
+// hinge would do, unless both sides have to reach a column. Otherwise there's just the gap.
 pub fn find_seams(grid: Grid, split: Split, area: Rect, column: Span?) -> List<Seam> {
   proved require is_column(grid, column)
   claim every seam in result { is_column(grid, seam.column) }
@@ -35,54 +34,38 @@ pub fn find_seams(grid: Grid, split: Split, area: Rect, column: Span?) -> List<S
     seam.is_hinge or split.axis == :x or stacked_side(split.first, split.second) is not none
   }
 
-  Split { axis, first, second, .. } = split
-  var leeway = leeway_of(grid, split, area.along(axis)) else return []
-  if column is some(span) { leeway = leeway.within(span, split) }
-  Leeway { earliest, latest } = leeway
+  range = area.along(split.axis)
+  var leeway = leeway_of(grid, split, range) else return []
+  if column is some(span) { leeway = within_column(leeway, span, split) }
 
-  var hinges =
-    grid.track(axis).hinges().filter(hinge => earliest <= hinge.start and hinge.end <= latest)
-  gap = gap_between(grid, axis, first, second)
-  spare = latest - earliest - (gap else 0)
-  if not hinges.is_empty() {
-    ideal = earliest + plain_share(max(spare, 0), split)
-    hinges.sort_by(hinge => (hinge.start - ideal).abs())
-    return hinges.first_items(most_seams).map(hinge => Seam { span: hinge, is_hinge: true })
-  }
+  hinges = nearest_hinges(grid, split, leeway)
+  if not hinges.is_empty() { return hinges.map(span => Seam { span, is_hinge: true }) }
 
-  // No hinge is between earliest and latest, so the two are in one region.
-  length = gap else return []
-  if spare < 0 { return [] }
-  track = grid.track(axis)
-  share = if track.pieces.size == 1 {
-    plain_share(spare, split)
-  } else {
-    before = Berth.new(track, area.along(axis).start, edge: earliest)
-    after = Berth.new(track, area.along(axis).end, edge: latest)
-    share_at_gap(spare, split, before, after)
-  }
-
-  start = earliest + share
-  seam = Seam { span: Span { start, end: start + length }, is_hinge: false, column }
-  row = row_needing_column(split) else return [seam]
-  [Seam { ..seam, column: column_for(grid, row, area.along(:x)) else return [] }]
+  span = place_gap(grid, split, range, leeway) else return []
+  row = row_needing_column(split) else return [Seam { span, is_hinge: false, column }]
+  [Seam { span, is_hinge: false, column: column_for(grid, row, area.along(:x)) else return [] }]
 }
 
-// The first place where a split's first part could end, and the last where its second could begin.
-data Leeway { earliest: Int, latest: Int }
+// Returns the hinges in the leeway that are nearest to where the sides would meet with no hinge,
+// the nearest first.
+fn nearest_hinges(grid: Grid, split: Split, leeway: Leeway) -> List<Span> {
+  Leeway { earliest, latest } = leeway
+  var hinges =
+    grid.track(split.axis).hinges().filter(hinge => earliest <= hinge.start and hinge.end <= latest)
+  if hinges.is_empty() { return hinges }
 
-fn leeway_of(grid: Grid, split: Split, range: Span) -> Leeway? {
-  Leeway {
-    earliest: try earliest_end(grid, split.axis, split.first, range.start),
-    latest: try latest_start(grid, split.axis, split.second, range),
-  }
+  spare = latest - earliest - (gap_length(grid, split) else 0)
+  ideal = earliest + plain_share(max(spare, 0), split)
+  hinges.sort_by(hinge => (hinge.start - ideal).abs())
+  hinges.truncate(most_seams)
+  hinges
 }
 
 // What's left of a row's leeway if both of its panes have to reach the column.
-fn Leeway.within(self, column: Span, row: Split) -> Leeway {
+fn within_column(leeway: Leeway, column: Span, row: Split) -> Leeway {
   Leeway {
-    earliest: max(@earliest, column.start + foothold(row.first)),
-    latest: min(@latest, column.end - foothold(row.second)),
+    earliest: max(leeway.earliest, column.start + foothold(row.first)),
+    latest: min(leeway.latest, column.end - foothold(row.second)),
   }
 }
 
@@ -107,49 +90,7 @@ fn column_for(grid: Grid, row: Split, range: Span) -> Span? {
   leeway = try leeway_of(grid, row, range)
   track = grid.track(:x)
   track.largest(track.pieces.filter(column => {
-    Leeway { earliest, latest } = leeway.within(column, row)
+    Leeway { earliest, latest } = within_column(leeway, column, row)
     earliest + grid.gap <= latest
   }))
-}
-
-// Returns the room to leave between two parts in one region, or none if only a hinge may part them.
-fn gap_between(grid: Grid, axis: Axis, first: Shape, second: Shape) -> Length? {
-  if axis == :x or stacked_side(first, second) is not none { grid.gap } else { none }
-}
-
-// Returns where the shape ends if it's packed as tightly as it can be from start on, or none if it
-// runs off the screen.
-fn earliest_end(grid: Grid, axis: Axis, shape: Shape, start: Length) -> Length? {
-  claim if result is some(end) { start <= end }
-  decreases shape.size()
-
-  track = grid.track(axis)
-  match shape {
-    :single(guest) => track.earliest_end(start, guest.needs.minimum(axis), guest.needs.may_straddle)
-    :split(Split { axis: along, first, second, .. }) => {
-      end = try earliest_end(grid, axis, first, start)
-      if along != axis { return max(end, try earliest_end(grid, axis, second, start)) }
-      gap = gap_between(grid, axis, first, second)
-      earliest_end(grid, axis, second, try track.next_start(end, gap))
-    }
-  }
-}
-
-// Returns the last place in range from which the shape still fits in it. It's a binary search,
-// since a shape that fits from one place also fits from any before it.
-fn latest_start(grid: Grid, axis: Axis, shape: Shape, range: Span) -> Length? {
-  claim if result is some(start) { start <= range.end }
-
-  var low = range.start, high = range.end, found: Length? = none
-  while low < high {
-    middle = low + (high - low) / 2
-    if earliest_end(grid, axis, shape, middle) is some(end) and end <= range.end {
-      found = middle
-      low = middle + 1
-    } else {
-      high = middle
-    }
-  }
-
-  found
 }

@@ -4,6 +4,7 @@ part tiling_proofs
 
 import ./app { App, Needs, Pane }
 import ./divider { Divider }
+import ./gap { fair_move }
 import ./geometry { Axis, Rect, Span, longest, rect_of }
 import ./grid { Grid }
 import ./layout { Layout, Placement }
@@ -87,9 +88,7 @@ fn Tiling.nearest_growth(self, owner: Pane, sizes: Sizes, other_growth: Growth) 
   (size - splitter.size).clamp(-splitter.room_to_shrink, @most_growth(splitter, other_growth))
 }
 
-// Where the dividers are while no size is remembered. That's nearly always where the panes were
-// cut. But a cut has to suit every pane along it, and a divider leaves behind one that's only in
-// line.
+// Where the dividers are while no size is remembered, which is after step 4 of gap.stet.
 fn Tiling.fair_growths(self) -> Growths {
   claim @allows(result)
 
@@ -97,30 +96,30 @@ fn Tiling.fair_growths(self) -> Growths {
   Growths { list, supporting: @fair_growth(:supporting, list) }
 }
 
-// Moves the divider for as long as a pane on one side is short of its preferred size, and those on
-// the other have more than theirs.
 fn Tiling.fair_growth(self, owner: Pane, other_growth: Growth) -> Growth {
   proved require if @splitter(owner) is some(own) { 0 <= @most_growth(own, other_growth) }
 
   splitter = @splitter(owner) else return 0
-  lacks = -@surplus(splitter, owner, other_growth)
-  others_spare = min(
-    @surplus(splitter, :detail, other_growth),
-    @surplus(splitter, opposite(owner), other_growth),
-  )
-
-  growth = 0.clamp(min(lacks, others_spare), max(lacks, others_spare))
+  growth =
+    fair_move(@surplus(splitter, owner, other_growth), @surplus_across(splitter, other_growth))
   growth.clamp(-splitter.room_to_shrink, @most_growth(splitter, other_growth))
 }
 
-// How far the divider could go toward the pane before that made it short of its preferred size,
-// which is negative if it's short already.
-fn Tiling.surplus(self, splitter: Splitter, pane: Pane, other_growth: Growth) -> Int {
+// The least surplus of the one or two panes that the divider pushes.
+fn Tiling.surplus_across(self, splitter: Splitter, other_growth: Growth) -> Int {
   proved require @splitter(splitter.owner) == splitter
 
-  Splitter { owner, axis, .. } = splitter
-  if pane != owner and not splitter.pushes(pane) { return longest }
+  far = opposite(splitter.owner)
+  if not splitter.pushes(far) { return @surplus(splitter, :detail, other_growth) }
+  if not splitter.pushes(:detail) { return @surplus(splitter, far, other_growth) }
+  min(@surplus(splitter, :detail, other_growth), @surplus(splitter, far, other_growth))
+}
 
+// How far a pane that follows the divider is above its preferred size. It's negative if it's short.
+fn Tiling.surplus(self, splitter: Splitter, pane: Pane, other_growth: Growth) -> Int {
+  proved require @layout.tile(pane) is not none
+
+  Splitter { owner, axis, .. } = splitter
   rect = @layout.tile(pane) else never
   needs = @app.needs(pane) else never
   size = @grid.visible_length(rect, axis) + @gain(opposite(owner), other_growth, pane, axis)

@@ -122,8 +122,7 @@ spec fn Tiling.is_settled(self, growths: Growths, owner: Pane) -> Bool {
   growth = growths.of(owner)
   other_growth = growths.of(opposite(owner))
   behind = @surplus(own, owner, other_growth) + growth
-  ahead =
-    min(@surplus(own, :detail, other_growth), @surplus(own, opposite(owner), other_growth)) - growth
+  ahead = @surplus_across(own, other_growth) - growth
   not (behind < 0 < ahead and growth < @most_growth(own, other_growth))
     and not (ahead < 0 < behind and -own.room_to_shrink < growth)
 }
