@@ -9,8 +9,8 @@ must terminate
 
 import ./core/app as apps
 import ./core/change
-import ./core/choose { choose, choose_tiling }
-import ./core/closed as marks { without_closed }
+import ./core/choose { Choice, choose, layout_keeps_the_rules }
+import ./core/closed as marks
 import ./core/divider
 import ./core/geometry
 import ./core/history as histories { Recents, stepping_back_is_exact }
@@ -18,7 +18,6 @@ import ./core/layout as layouts
 import ./core/rules
 import ./core/screen as screens
 import ./core/sizes as remembered
-import ./core/tiling { Tiling }
 
 pub type Length = geometry.Length
 pub type Position = geometry.Position
@@ -91,8 +90,9 @@ pub fn arrange(
     }
   }
 
-  check_history(app, history)
-  lay_out(screen, app, Recents.of(history), sizes, closed)
+  choice = choose_for(screen, app, history, closed)
+  proof layout_keeps_the_rules(screen, choice, sizes)
+  choice.layout(sizes)
 }
 
 // What going back would do. To go back, truncate the history to history_size.
@@ -124,20 +124,20 @@ pub fn preview_back(
     }
   }
 
-  check_history(app, history)
-  var recents = Recents.of(history)
-  now = lay_out(screen, app, recents, sizes, closed)
+  var choice = choose_for(screen, app, history, closed)
+  now = choice.layout(sizes)
   for size in reverse 1..history.size {
-    invariant recents == Recents.of(history[..size])
+    invariant choice.recents == Recents.of(history[..size])
 
     // Each step that has been passed over looks the same as the screen does now.
     invariant every skipped in size..history.size {
       rules.look_the_same(now, arrange(screen, app, history[..skipped], sizes, closed))
     }
 
+    // Calling choose_for would read the whole history again at each step.
     proof stepping_back_is_exact(history[..size + 1])
-    recents = recents.step_back(history[..size])
-    layout = lay_out(screen, app, recents, sizes, closed)
+    choice = choose(screen, app, choice.recents.step_back(history[..size]), closed) else never
+    layout = choice.layout(sizes)
     changes = changes_between(now, layout)
     if not changes.is_empty() { return Back { history_size: size, layout, changes } }
   }
@@ -178,7 +178,7 @@ pub fn dividers(
     }
   }
 
-  tiling_of(screen, app, history, closed).dividers(sizes)
+  choose_for(screen, app, history, closed).tiling.dividers(sizes)
 }
 
 // Drags the pane's divider to position, or to the nearer end of its range, and returns the sizes to
@@ -204,29 +204,18 @@ pub fn drag(
     }
   }
 
-  tiling_of(screen, app, history, closed).drag(sizes, pane, position)
+  choose_for(screen, app, history, closed).tiling.drag(sizes, pane, position)
 }
 
-fn check_history(app: App, history: [Visit]) fails Problem {
+// Every call begins here, so they all fail for the same reason.
+internal fn choose_for(screen: Screen, app: App, history: [Visit], closed: Closed) -> Choice
+    fails Problem {
   if history.is_empty() { fail :empty_history }
   if history.first_where(visit => app.needs(visit.pane) is none) is some(visit) {
     fail :no_such_pane(visit.pane)
   }
-}
 
-fn lay_out(screen: Screen, app: App, recents: Recents, sizes: Sizes, closed: Closed) -> Layout
-    fails Problem {
-  require app.needs(recents.current) is not none
-
-  remaining = without_closed(app, closed, recents.current)
-  choose(screen, remaining, recents, sizes) else fail :no_usable_region
-}
-
-fn tiling_of(screen: Screen, app: App, history: [Visit], closed: Closed) -> Tiling fails Problem {
-  check_history(app, history)
-  recents = Recents.of(history)
-  remaining = without_closed(app, closed, recents.current)
-  choose_tiling(screen, remaining, recents) else fail :no_usable_region
+  choose(screen, app, Recents.of(history), closed) else fail :no_usable_region
 }
 
 spec fn has_answer(screen: Screen, app: App, history: [Visit]) -> Bool {

@@ -1,6 +1,6 @@
 // Laws that compare several calls.
 import ./core/choose {
-  absent_panes_change_nothing, choose_tiling, dividers_border_their_panes, dragging_has_a_cost,
+  absent_panes_change_nothing, dividers_border_their_panes, dragging_has_a_cost,
   dragging_keeps_the_panes, repeated_visit_changes_nothing,
 }
 import ./core/closed as marks { without_closed }
@@ -11,7 +11,8 @@ import ./core/rules {
 }
 import ./core/tiling { dragging_lands }
 import ./panes {
-  App, Closed, Layout, Pane, Screen, Sizes, Visit, arrange, dividers, drag, preview_back,
+  App, Closed, Layout, Pane, Screen, Sizes, Visit, arrange, choose_for, dividers, drag,
+  preview_back,
 }
 
 // Going back never stops at a step whose only change is under a sheet or a hinge. The last two
@@ -68,7 +69,7 @@ proof fn one_step_can_be_seen(
   if arrange(screen, app, history, sizes, closed) returns later
       and arrange(screen, app, history[..history.size - 1], sizes, closed) returns earlier
       and not look_the_same(later, earlier) {
-    repeated_visit_changes_nothing(screen, without_closed(app, closed, last.pane), history, sizes)
+    repeated_visit_changes_nothing(screen, app, history, closed, sizes)
     prove last != before
     prove later.get(last.pane)?.item == last.item and earlier.get(before.pane)?.item == before.item
     difference_shows(screen, later, last.pane, earlier, before.pane)
@@ -111,12 +112,8 @@ pub proof fn a_drag_lands(
     lands(before, after, pane, position)
   }
 
-  if dividers(screen, app, history, sizes, closed) returns _ {
-    recents = Recents.of(history)
-    remaining = without_closed(app, closed, recents.current)
-    if choose_tiling(screen, remaining, recents) returns some(tiling) {
-      dragging_lands(tiling, sizes, pane, position)
-    }
+  if choose_for(screen, app, history, closed) returns choice {
+    dragging_lands(choice.tiling, sizes, pane, position)
   }
 }
 
@@ -136,10 +133,8 @@ pub proof fn a_drag_keeps_the_panes(
     have_the_same_panes(before, after)
   }
 
-  if arrange(screen, app, history, sizes, closed) returns _ {
-    recents = Recents.of(history)
-    remaining = without_closed(app, closed, recents.current)
-    dragging_keeps_the_panes(screen, remaining, recents, sizes, pane, position)
+  if choose_for(screen, app, history, closed) returns choice {
+    dragging_keeps_the_panes(choice, sizes, pane, position)
   }
 }
 
@@ -158,10 +153,8 @@ pub proof fn shares_are_fair(
     no_gain_is_free(before, after, screen, app)
   }
 
-  if arrange(screen, app, history, Sizes {}, closed) returns _ {
-    recents = Recents.of(history)
-    remaining = without_closed(app, closed, recents.current)
-    dragging_has_a_cost(screen, remaining, recents, pane, position)
+  if choose_for(screen, app, history, closed) returns choice {
+    dragging_has_a_cost(screen, app, choice, pane, position)
   }
 }
 
@@ -178,10 +171,8 @@ pub proof fn a_divider_borders_its_pane(
     every divider in listed { borders_its_pane(divider, layout, screen, app) }
   }
 
-  if arrange(screen, app, history, sizes, closed) returns _ {
-    recents = Recents.of(history)
-    remaining = without_closed(app, closed, recents.current)
-    dividers_border_their_panes(screen, remaining, recents, sizes)
+  if choose_for(screen, app, history, closed) returns choice {
+    dividers_border_their_panes(screen, choice, sizes)
   }
 }
 
@@ -213,6 +204,13 @@ pub proof fn closing_is_like_lacking(
   if arrange(screen, app, history, sizes, closed) returns _ {
     prove smaller == without_closed(app, closed, current)
     stripping_keeps_the_rest(smaller, history, stripped)
-    absent_panes_change_nothing(screen, smaller, Recents.of(history), Recents.of(stripped), sizes)
+    absent_panes_change_nothing(
+      screen,
+      app,
+      closed,
+      Recents.of(history),
+      Recents.of(stripped),
+      sizes,
+    )
   }
 }

@@ -1,5 +1,8 @@
 // Chooses which panes to show.
+part choose_proofs
+
 import ./app { App, Needs, Pane }
+import ./closed as marks { Closed, without_closed }
 import ./divide { divide, seats }
 import ./geometry { Axis, Rect }
 import ./grid { Grid, grid_is_faithful, grid_measures_truly, grid_misses_no_place }
@@ -17,40 +20,38 @@ import ./sizes { Sizes }
 import ./snug { is_snug }
 import ./tiling { Tiling, dragging_is_never_free }
 
+// The panes that were chosen for a history, before any remembered size applies. A layout, its
+// dividers and a drag all come from this.
+pub type Choice { pub readonly recents: Recents, pub readonly tiling: Tiling }
+  claim shows_uncovered(@tiling.layout, @recents.current)
+
 // Returns none if the screen has no usable region.
-pub fn choose(screen: Screen, app: App, recents: Recents, sizes: Sizes) -> Layout? {
+pub fn choose(screen: Screen, app: App, take recents: Recents, closed: Closed) -> Choice? {
   require app.needs(recents.current) is not none
-  claim if result is none {
-    every x: Int, y: Int { not is_usable(screen, x, y) }
-  }
+  claim (result is none) == not any x: Int, y: Int { is_usable(screen, x, y) }
+  claim if result is some(choice) { choice.is_on(screen) and choice.meets_needs() }
 
-  claim if result is some(layout) {
-    shows_uncovered(layout, recents.current)
-      and stays_visible(layout, screen)
-      and keeps_off_hinges(layout, screen, app)
-      and keeps_companions_large_enough(layout, screen, app, recents.current)
-      and only_sheets_overlap(layout)
-  }
-
-  claim if result is some(layout) { none_is_buried(layout) }
-  claim if result is some(layout) { gives_current_its_due(layout, screen, app, recents.current) }
-  claim every pane: Pane {
-    if result is some(layout) and layout.get(pane) is some(placement) {
-      placement.item == recents.item(pane)
-    }
-  }
-
-  needs = app.needs(recents.current) else never
+  remaining = without_closed(app, closed, recents.current)
+  current = Guest { pane: recents.current, needs: remaining.needs(recents.current) else never }
   grid = Grid.new(screen, app.gap)
   proof grid_is_faithful(grid, screen)
-  proof grid_measures_truly(grid, screen)
-  proof grid_misses_no_place(grid, screen, needs)
-  current = Guest { pane: recents.current, needs }
-  var layout = try choose_on_grid(grid, current, companions(app, recents))
-  layout = Tiling.new(grid, app, layout).resized(sizes)
-  if layout.has_sheet() { layout = without_buried(layout, recents.current) }
+  layout = try choose_on_grid(grid, current, companions(remaining, recents))
+  Choice { recents, tiling: Tiling.new(grid, remaining, layout) }
+}
+
+// Returns the layout that the user sees: with the sizes applied, on the screen and with its items.
+pub fn Choice.layout(self, sizes: Sizes) -> Layout {
+  claim shows_uncovered(result, @recents.current) and only_sheets_overlap(result)
+  claim none_is_buried(result)
+  claim every pane: Pane {
+    if result.get(pane) is some(placement) { placement.item == @recents.item(pane) }
+  }
+
+  var layout = @tiling.resized(sizes)
+  if layout.has_sheet() { layout = without_buried(layout, @recents.current) }
   layout.map((pane, placement) => {
-    Placement { ..placement, rect: grid.on_screen(placement.rect), item: recents.item(pane) }
+    rect = @tiling.grid.on_screen(placement.rect)
+    Placement { ..placement, rect, item: @recents.item(pane) }
   })
 }
 
@@ -62,184 +63,6 @@ fn without_buried(layout: Layout, current: Pane) -> Layout {
   layout.map((pane, placement) => {
     if pane != current and own.rect.contains(placement.rect) { none } else { placement }
   })
-}
-
-// Chooses the layout that remembered sizes apply to, in which a sheet may still bury a pane.
-// Returns none if the screen has no usable region.
-pub fn choose_tiling(screen: Screen, app: App, recents: Recents) -> Tiling? {
-  require app.needs(recents.current) is not none
-  claim (result is none) == not any x: Int, y: Int { is_usable(screen, x, y) }
-
-  needs = app.needs(recents.current) else never
-  grid = Grid.new(screen, app.gap)
-  proof grid_is_faithful(grid, screen)
-  current = Guest { pane: recents.current, needs }
-  layout = try choose_on_grid(grid, current, companions(app, recents))
-  Tiling.new(grid, app, layout)
-}
-
-// The dividers are found apart from the layout, so this says that the two agree.
-pub proof fn dividers_border_their_panes(screen: Screen, app: App, recents: Recents, sizes: Sizes) {
-  require app.needs(recents.current) is not none
-  claim if choose(screen, app, recents, sizes) returns some(layout)
-      and choose_tiling(screen, app, recents) returns some(tiling) {
-    every divider in tiling.dividers(sizes) { borders_its_pane(divider, layout, screen, app) }
-  }
-}
-
-// Sizes only decide whether a pane shows if there's a sheet, and a drag changes nothing then.
-pub proof fn dragging_keeps_the_panes(
-  screen: Screen,
-  app: App,
-  recents: Recents,
-  sizes: Sizes,
-  pane: Pane,
-  position: Int,
-) {
-  require app.needs(recents.current) is not none
-  claim if choose_tiling(screen, app, recents) returns some(tiling)
-      and choose(screen, app, recents, sizes) returns some(before)
-      and choose(screen, app, recents, tiling.drag(sizes, pane, position)) returns some(after) {
-    have_the_same_panes(before, after)
-  }
-}
-
-// What a drag does to the panes on the grid, it does on the screen.
-pub proof fn dragging_has_a_cost(
-  screen: Screen,
-  app: App,
-  recents: Recents,
-  pane: Pane,
-  position: Int,
-) {
-  require app.needs(recents.current) is not none
-  claim if choose_tiling(screen, app, recents) returns some(tiling)
-      and choose(screen, app, recents, Sizes {}) returns some(before)
-      and choose(screen, app, recents, tiling.drag(Sizes {}, pane, position)) returns some(after) {
-    no_gain_is_free(before, after, screen, app)
-  }
-
-  if choose_tiling(screen, app, recents) returns some(tiling)
-      and choose(screen, app, recents, Sizes {}) returns some(before)
-      and choose(screen, app, recents, tiling.drag(Sizes {}, pane, position)) returns some(after)
-      and not tiling.layout.has_sheet() {
-    sizes = tiling.drag(Sizes {}, pane, position)
-    dragging_is_never_free(tiling, pane, position)
-    shortfalls_are_on_screen(screen, app, recents, Sizes {})
-    shortfalls_are_on_screen(screen, app, recents, sizes)
-    prove no_gain_is_free(before, after, screen, app) by {
-      same_shortfalls_are_as_fair(
-        tiling,
-        tiling.resized(Sizes {}),
-        tiling.resized(sizes),
-        before,
-        after,
-        screen,
-        app,
-      )
-    }
-  }
-}
-
-proof fn same_shortfalls_are_as_fair(
-  tiling: Tiling,
-  a: Layout,
-  b: Layout,
-  before: Layout,
-  after: Layout,
-  screen: Screen,
-  app: App,
-) {
-  require has_shortfalls(tiling, a, before, screen, app),
-    has_shortfalls(tiling, b, after, screen, app)
-  require every pane: Pane, axis: Axis {
-    if tiling.shortfall_in(b, pane, axis) < tiling.shortfall_in(a, pane, axis) {
-      any other: Pane {
-        tiling.shortfall_in(b, other, axis) > tiling.shortfall_in(a, other, axis)
-      }
-    }
-  }
-
-  claim no_gain_is_free(before, after, screen, app)
-}
-
-// Whether each pane is as short on the screen as it is in the layout on the grid.
-spec fn has_shortfalls(
-  tiling: Tiling,
-  on_grid: Layout,
-  layout: Layout,
-  screen: Screen,
-  app: App,
-) -> Bool {
-  every pane: Pane {
-    shortfall(layout, screen, app, pane, :vertical) == tiling.shortfall_in(on_grid, pane, :x)
-      and shortfall(layout, screen, app, pane, :horizontal)
-        == tiling.shortfall_in(on_grid, pane, :y)
-  }
-}
-
-proof fn shortfalls_are_on_screen(screen: Screen, app: App, recents: Recents, sizes: Sizes) {
-  require app.needs(recents.current) is not none
-  claim if choose_tiling(screen, app, recents) returns some(tiling)
-      and choose(screen, app, recents, sizes) returns some(layout)
-      and not tiling.layout.has_sheet() {
-    has_shortfalls(tiling, tiling.resized(sizes), layout, screen, app)
-  }
-
-  if choose_tiling(screen, app, recents) returns some(tiling) {
-    grid_measures_truly(tiling.grid, screen)
-  }
-}
-
-// A visit that repeats the one before it leaves the layout as it was.
-pub proof fn repeated_visit_changes_nothing(
-  screen: Screen,
-  app: App,
-  history: [Visit],
-  sizes: Sizes,
-) {
-  require history.size >= 2, app.needs(history[history.size - 1].pane) is not none
-
-  spec later = Recents.of(history)
-  spec earlier = Recents.of(history[..history.size - 1])
-  claim if history[history.size - 1] == history[history.size - 2]
-      and choose(screen, app, later, sizes) returns a
-      and choose(screen, app, earlier, sizes) returns b {
-    a == b
-  }
-
-  if history[history.size - 1] == history[history.size - 2] {
-    prove later.latest_first() == earlier.latest_first()
-    prove every pane: Pane {
-      later.item(pane) == earlier.item(pane)
-        and later.has_visited(pane) == earlier.has_visited(pane)
-    }
-
-    prove companions(app, later) == companions(app, earlier)
-  }
-}
-
-// A layout doesn't depend on the visits to a pane that the app lacks.
-pub proof fn absent_panes_change_nothing(
-  screen: Screen,
-  app: App,
-  one: Recents,
-  other: Recents,
-  sizes: Sizes,
-) {
-  require app.needs(one.current) is not none, one.agrees_with(other, app)
-  claim if choose(screen, app, one, sizes) returns a
-      and choose(screen, app, other, sizes) returns b {
-    a == b
-  }
-
-  prove every pane: Pane {
-    if app.needs(pane) is not none {
-      one.item(pane) == other.item(pane) and one.has_visited(pane) == other.has_visited(pane)
-    }
-  }
-
-  prove companions(app, one) == companions(app, other)
 }
 
 // Returns the panes that could join the current one, in the order in which they're offered room.
@@ -264,13 +87,7 @@ fn choose_on_grid(grid: Grid, current: Guest, others: [Guest]) -> Layout? {
   claim (result is none) == grid.is_empty()
   claim if result is some(layout) { is_sound(grid, layout, current, others) }
   claim if result is some(layout) and layout.get(current.pane) is some(own) {
-    every rect: Rect {
-      if grid.admits(rect, current.needs.may_straddle) {
-        grid.count_shown(own.rect, :x) >= min(current.needs.min_width, grid.count_shown(rect, :x))
-          and grid.count_shown(own.rect, :y)
-            >= min(current.needs.min_height, grid.count_shown(rect, :y))
-      }
-    }
+    has_its_due(grid, own.rect, current.needs)
   }
 
   most = try grid.best_rect(grid.bounds(), current.needs.may_straddle)
@@ -344,4 +161,15 @@ spec fn is_sound(grid: Grid, layout: Layout, current: Guest, others: [Guest]) ->
         }
       }
     }
+}
+
+// Whether rect has the minimum along each axis, or else as much as any place on the grid would
+// give.
+spec fn has_its_due(grid: Grid, rect: Rect, needs: Needs) -> Bool {
+  every other: Rect {
+    if grid.admits(other, needs.may_straddle) {
+      grid.count_shown(rect, :x) >= min(needs.min_width, grid.count_shown(other, :x))
+        and grid.count_shown(rect, :y) >= min(needs.min_height, grid.count_shown(other, :y))
+    }
+  }
 }

@@ -7,7 +7,7 @@
 // 3. A hinge elsewhere on the axis changes what a side really lacks, so they share it again.
 // 4. Once the layout is chosen, the gap moves on if a pane that it doesn't touch has held it back.
 import ./app { Needs }
-import ./geometry { Axis, Length, Span, longest }
+import ./geometry { Axis, Length, Position, Span, longest }
 import ./grid { Grid }
 import ./shape { Shape, Split, most_guests, stacked_side }
 import ./track { Track }
@@ -46,7 +46,7 @@ pub fn gap_length(grid: Grid, split: Split) -> Length? {
 // Step 1: the minimums.
 
 // The first place where a split's first side could end, and the last where its second could begin.
-pub data Leeway { earliest: Int, latest: Int }
+pub data Leeway { earliest: Size, latest: Position }
 
 // Returns none if either side is too large for range, even without the other.
 pub fn leeway_of(grid: Grid, split: Split, range: Span) -> Leeway? {
