@@ -1,14 +1,12 @@
 // Follows the README's advice, and shows what happens to an app that doesn't.
-import panes {
-  App, Change, Closed, Insets, Needs, Pane, Screen, Sizes, Visit, arrange, preview_back,
-}
+import panes { App, Change, Closed, Insets, Needs, Pane, Screen, Visit, arrange, preview_back }
 import ./helpers { laptop, reader, rects, tablet, two_visits, visits }
 
 test "minimum heights keep a keyboard from squeezing the detail pane on a laptop" {
   typing = Screen { ..laptop, insets: Insets { bottom: 400 } }
   list = Needs { min_width: 280, preferred_width: 320 }
   detail = Needs { min_width: 360 }
-  expect rects(typing, App { list, detail, gap: 24 }, two_visits, Sizes {})
+  expect rects(typing, App { list, detail, gap: 24 }, two_visits)
     == ["700x420 at (0, 0)", "700x20 at (0, 420)"]
 
   app = App {
@@ -23,8 +21,8 @@ test "minimum heights keep a keyboard from squeezing the detail pane on a laptop
     gap: 24,
   }
 
-  expect rects(typing, app, two_visits, Sizes {}) == ["316x420 at (0, 0)", "360x420 at (340, 0)"]
-  expect rects(laptop, app, two_visits, Sizes {}) == ["700x420 at (0, 0)", "700x420 at (0, 420)"]
+  expect rects(typing, app, two_visits) == ["316x420 at (0, 0)", "360x420 at (340, 0)"]
+  expect rects(laptop, app, two_visits) == ["700x420 at (0, 0)", "700x420 at (0, 420)"]
 }
 
 const reading: List<Visit> = [
@@ -65,7 +63,7 @@ test "a dismissed pane comes back if the app only adds a visit to another" {
 test "once a dismissed pane's visits are dropped, one press of back shows the message before" {
   var history = copy reading
   leave_closed_panes(edit history, supporting_closed)
-  expect rects(tablet, reader, history, Sizes {}, supporting_closed)
+  expect rects(tablet, reader, history, closed: supporting_closed)
     == ["320x800 at (0, 0)", "936x800 at (344, 0)"]
   expect arrange(tablet, reader, history, closed: supporting_closed).detail?.item == "message 8"
 

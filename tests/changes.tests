@@ -4,7 +4,7 @@ import ./helpers { book, described, floating_reader, tablet, three_visits }
 
 test "the changes from a book with a sheet to a tablet, and back, print in plain words" {
   small = Screen { ..book, direction: :right_to_left }
-  expect described(small, floating_reader, [:list, :detail, :supporting]) == [
+  expect described(small, floating_reader, three_visits) == [
     "list tiled 400x700 at (440, 0)",
     "detail tiled 400x700 at (0, 0)",
     "supporting sheet 320x240 at (40, 460)",

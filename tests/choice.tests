@@ -4,7 +4,7 @@ import panes { App, Hinge, Needs, Orientation, Screen }
 import ./helpers { described, listed, three_visits }
 import ./model {
   Area, Member, Range, all_stack, area_of, expected_members, has_room, is_at_hinge, layout_of,
-  needs_column, overlap, reaching, room, runs, usable_worlds, whole,
+  needs_column, overlap, reaching, runs, size_of, usable_worlds, whole,
 }
 import ./sliding { settled }
 import ./worlds { World }
@@ -44,10 +44,6 @@ fn best_first(screen: Screen, axis: Orientation, all: [Range]) -> List<Range> {
   })
 }
 
-fn visible(screen: Screen, area: Area, axis: Orientation) -> Int {
-  room(screen, axis, area.range(axis), true)
-}
-
 // The pane may use this part of its side.
 fn alone(screen: Screen, side: Area, part: Area, member: Member) -> Candidate {
   needs = member.needs
@@ -56,10 +52,10 @@ fn alone(screen: Screen, side: Area, part: Area, member: Member) -> Candidate {
     y: taken(screen, :horizontal, part.y, needs.may_straddle),
   }
 
-  width = visible(screen, area, :vertical)
-  height = visible(screen, area, :horizontal)
+  width = size_of(screen, area, :vertical)
+  height = size_of(screen, area, :horizontal)
   faults = Faults {
-    blank: visible(screen, side, :vertical) * visible(screen, side, :horizontal) - width * height,
+    blank: size_of(screen, side, :vertical) * size_of(screen, side, :horizontal) - width * height,
     straddling: Int(Orientation.all.any(axis => runs(screen, axis, area.range(axis)).size > 1)),
     off_preferred: distance(width, needs.min_width, needs.preferred_width)
       + distance(height, needs.min_height, needs.preferred_height),
@@ -212,7 +208,7 @@ test "of two layouts that are equally good on four regions, the same one is alwa
   app = App { list: needs, detail: needs, supporting: needs, gap: 24 }
 
   // The supporting pane would do as well at (0, 400).
-  expect described(screen, app, [:list, :detail, :supporting]) == [
+  expect described(screen, app, three_visits) == [
     "list tiled 400x400 at (0, 0)",
     "detail tiled 400x400 at (400, 0)",
     "supporting tiled 400x400 at (400, 400)",

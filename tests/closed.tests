@@ -4,7 +4,6 @@ import ./helpers {
   three_visits, two_visits, upright, visits, widths,
 }
 
-const no_sizes = Sizes {}
 const list_closed = Closed { list: true }
 const supporting_closed = Closed { supporting: true }
 const both_closed = Closed { list: true, supporting: true }
@@ -16,7 +15,7 @@ const about_7 = Visit { pane: :supporting, item: "message 7" }
 
 test "with the list closed, the detail pane has the whole tablet" {
   history = [inbox, message_7, message_8]
-  expect rects(tablet, reader, history, no_sizes, list_closed) == ["1280x800 at (0, 0)"]
+  expect rects(tablet, reader, history, closed: list_closed) == ["1280x800 at (0, 0)"]
 
   before = arrange(tablet, reader, history)
   after = arrange(tablet, reader, history, closed: list_closed)
@@ -28,13 +27,13 @@ test "with the list closed, the detail pane has the whole tablet" {
 
 test "either pane or both can be closed, and one that's opened again has its item" {
   history = [inbox, message_7, about_7, message_8]
-  expect rects(tablet, reader, history, no_sizes, supporting_closed)
+  expect rects(tablet, reader, history, closed: supporting_closed)
     == ["320x800 at (0, 0)", "936x800 at (344, 0)"]
-  expect rects(tablet, reader, history, no_sizes, list_closed)
+  expect rects(tablet, reader, history, closed: list_closed)
     == ["936x800 at (0, 0)", "320x800 at (960, 0)"]
-  expect rects(tablet, reader, history, no_sizes, both_closed) == ["1280x800 at (0, 0)"]
+  expect rects(tablet, reader, history, closed: both_closed) == ["1280x800 at (0, 0)"]
 
-  expect widths(tablet, reader, history, no_sizes, Closed {}) == [320, 592, 320]
+  expect widths(tablet, reader, history, closed: Closed {}) == [320, 592, 320]
   expect arrange(tablet, reader, history, closed: Closed {}).supporting?.item == "message 7"
 }
 
@@ -43,7 +42,7 @@ test "a pane that would stack or float takes the room that a closed one leaves" 
   expect arrange(upright, floating_reader, three_visits).supporting?.mode == :sheet
 
   app = each(reader, floating_reader)
-  expect rects(upright, app, three_visits, no_sizes, list_closed)
+  expect rects(upright, app, three_visits, closed: list_closed)
     == ["456x1280 at (0, 0)", "320x1280 at (480, 0)"]
   expect arrange(upright, app, three_visits, closed: list_closed).supporting?.mode == :tiled
 
@@ -52,24 +51,23 @@ test "a pane that would stack or float takes the room that a closed one leaves" 
 }
 
 test "a closed pane leaves its side of a hinge to the others" {
-  expect rects(hinged, reader, three_visits, no_sizes, list_closed)
+  expect rects(hinged, reader, three_visits, closed: list_closed)
     == ["540x720 at (0, 0)", "540x720 at (574, 0)"]
-  expect rects(hinged, reader, two_visits, no_sizes, list_closed) == ["540x720 at (0, 0)"]
-  expect rects(hinged, straddling_reader, two_visits, no_sizes, list_closed)
-    == ["1114x720 at (0, 0)"]
+  expect rects(hinged, reader, two_visits, closed: list_closed) == ["540x720 at (0, 0)"]
+  expect rects(hinged, straddling_reader, two_visits, closed: list_closed) == ["1114x720 at (0, 0)"]
 }
 
 test "closing a pane that has no room anyway makes no change" {
   screen = Screen { width: 411, height: 891 }
   layout = arrange(screen, reader, three_visits, closed: list_closed)
   expect layout == arrange(screen, reader, three_visits) and layout.supporting?.mode == :stacked
-  expect rects(screen, reader, three_visits, no_sizes, list_closed)
+  expect rects(screen, reader, three_visits, closed: list_closed)
     == ["411x627 at (0, 0)", "411x240 at (0, 651)"]
 }
 
 test "closing a pane that the app lacks changes nothing" {
   app = App { ..reader, supporting: none }
-  expect rects(tablet, app, two_visits, no_sizes, supporting_closed)
+  expect rects(tablet, app, two_visits, closed: supporting_closed)
     == ["320x800 at (0, 0)", "936x800 at (344, 0)"]
   expect preview_back(tablet, app, two_visits, closed: supporting_closed) is none
   expect arrange(tablet, app, three_visits, closed: supporting_closed) fails :no_such_pane(
@@ -79,7 +77,7 @@ test "closing a pane that the app lacks changes nothing" {
 
 test "a closed pane shows while it's current, and the other one stays away" {
   expect arrange(each(phone, tablet), reader, [inbox], closed: list_closed).list is not none
-  expect rects(tablet, reader, three_visits, no_sizes, both_closed)
+  expect rects(tablet, reader, three_visits, closed: both_closed)
     == ["936x800 at (0, 0)", "320x800 at (960, 0)"]
   expect arrange(upright, floating_reader, three_visits, closed: supporting_closed)
     == arrange(upright, floating_reader, three_visits)
@@ -101,14 +99,14 @@ test "going back from a closed pane puts it away" {
 }
 
 test "a pane that's put away has no divider" {
-  expect listed(tablet, reader, [inbox, message_7, message_8], list_closed) == []
+  expect listed(tablet, reader, [inbox, message_7, message_8], closed: list_closed) == []
 
   history = [inbox, message_7, about_7, message_8]
-  expect listed(tablet, reader, history, supporting_closed)
+  expect listed(tablet, reader, history, closed: supporting_closed)
     == ["list vertical 24x800 at (320, 0), 280 to 896"]
-  expect listed(tablet, reader, history, list_closed)
+  expect listed(tablet, reader, history, closed: list_closed)
     == ["supporting vertical 24x800 at (936, 0), 360 to 976"]
-  expect listed(tablet, reader, history, both_closed) == []
+  expect listed(tablet, reader, history, closed: both_closed) == []
 }
 
 test "a pane that's put away keeps its size through a drag, and has it when it's opened" {
@@ -126,14 +124,15 @@ test "a pane that's put away keeps its size through a drag, and has it when it's
 
 test "a closed pane has its divider while it's current" {
   history = [message_7, inbox]
-  expect listed(tablet, reader, history, list_closed)
+  expect listed(tablet, reader, history, closed: list_closed)
     == ["list vertical 24x800 at (320, 0), 280 to 896"]
-  expect drag(tablet, reader, history, no_sizes, :list, 500, list_closed).list_width == 500
+  expect drag(tablet, reader, history, Sizes {}, :list, 500, list_closed).list_width == 500
 }
 
 test "closing a pane that the app lacks leaves the other's divider" {
   app = App { ..reader, supporting: none }
-  expect listed(tablet, app, two_visits, supporting_closed) == listed(tablet, app, two_visits)
-  expect drag(tablet, app, two_visits, no_sizes, :list, 500, supporting_closed).list_width == 500
-  expect drag(tablet, app, two_visits, no_sizes, :supporting, 500, supporting_closed) == no_sizes
+  expect listed(tablet, app, two_visits, closed: supporting_closed)
+    == listed(tablet, app, two_visits)
+  expect drag(tablet, app, two_visits, Sizes {}, :list, 500, supporting_closed).list_width == 500
+  expect drag(tablet, app, two_visits, Sizes {}, :supporting, 500, supporting_closed) == Sizes {}
 }

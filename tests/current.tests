@@ -1,8 +1,8 @@
 import panes { App, Hinge, Needs, Rect, Screen, Visit, arrange }
-import ./helpers { book, phone, rect, visits }
+import ./helpers { book, one_visit, phone, rect, visits }
 
 fn alone(screen: Screen, needs: Needs) -> Rect? {
-  arrange(screen, App { detail: needs }, visits([:detail])).detail?.rect
+  arrange(screen, App { detail: needs }, one_visit).detail?.rect
 }
 
 test "a lone pane fills a flat screen, and shows the item of its visit" {
@@ -33,5 +33,5 @@ test "a call that has no answer says why" {
   app = App { detail: Needs {} }
   expect arrange(phone, app, []) fails :empty_history
   expect arrange(phone, app, visits([:list, :detail])) fails :no_such_pane(:list)
-  expect arrange(Screen { ..phone, height: 0 }, app, visits([:detail])) fails :no_usable_region
+  expect arrange(Screen { ..phone, height: 0 }, app, one_visit) fails :no_usable_region
 }

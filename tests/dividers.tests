@@ -1,4 +1,4 @@
-import panes { App, Hinge, Needs, Screen, Visit, dividers }
+import panes { App, Hinge, Needs, Screen, dividers }
 import ./helpers {
   flat, floating_reader, folded, hinged, laptop, listed, phone, reader, straddling_reader, tablet,
   three_visits, two_visits, upright, visits,

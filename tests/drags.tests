@@ -88,7 +88,7 @@ test "from right to left, a drag leaves behind a pane that's only in line with t
     gap: 24,
   }
 
-  expect rects(screen, app, three_visits, Sizes {})
+  expect rects(screen, app, three_visits)
     == ["400x600 at (400, 200)", "600x200 at (0, 0)", "376x600 at (0, 200)"]
   expect listed(screen, app, three_visits) == ["list vertical 24x600 at (376, 200), 300 to 676"]
 

@@ -3,6 +3,7 @@ import panes {
   App, Closed, Hinge, Insets, Length, Needs, Pane, Screen, Sizes, Visit, arrange, dividers, drag,
   preview_back,
 }
+import ./helpers { has_sheet, panes_in }
 import ./worlds { enlarged, world_of }
 
 test "any screen, app and history gets an answer or a reason" (
@@ -51,11 +52,10 @@ test "the same panes fit when every length is huge" {
     huge = enlarged(world, scale)
 
     // Rounding decides whether a sheet quite covers a pane, so only its floating is compared.
-    expected = arrange(small, world.app, world.history).shown()
-    found = arrange(huge.screen, huge.app, world.history).shown()
-    has_sheet = expected.any(((_, placement)) => placement.mode == :sheet)
-    expect found.any(((_, placement)) => placement.mode == :sheet) == has_sheet
-    expect has_sheet or found.map(((pane, _)) => pane) == expected.map(((pane, _)) => pane)
+    expected = arrange(small, world.app, world.history)
+    found = arrange(huge.screen, huge.app, world.history)
+    expect has_sheet(found) == has_sheet(expected)
+    expect has_sheet(expected) or panes_in(found) == panes_in(expected)
   }
 }
 

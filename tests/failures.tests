@@ -1,6 +1,6 @@
 // When a call fails, and the reason that it gives.
 import panes { App, Needs, Sizes, Visit, arrange, dividers, drag, preview_back }
-import ./helpers { flat, visits }
+import ./helpers { flat, one_visit, visits }
 
 type Call = arranging | going_back | listing | dragging
 
@@ -27,5 +27,5 @@ test "every call gives the same reason, and blames the history before the screen
   expect reason(call, []) == "the history is empty, so there's no current pane"
   expect reason(call, visits([:supporting, :list, :detail]))
     == "the history visits the supporting pane, which the app doesn't have"
-  expect reason(call, visits([:detail])) == "the screen has no room outside its hinges and insets"
+  expect reason(call, one_visit) == "the screen has no room outside its hinges and insets"
 }

@@ -2,9 +2,13 @@
 import panes {
   App, Hinge, Insets, Layout, Length, Needs, Orientation, Pane, Screen, Sizes, dividers, drag,
 }
-import ./helpers { arrangement_of, book, rects, three_visits, two_visits, upright, widths }
-import ./model { area_of, layout_of, room, usable_worlds }
-import ./worlds { World, enlarged, uneven_world_of }
+import ./helpers {
+  arrangement_of, book, rects, three_visits, two_visits, upright, widths, with_needs,
+}
+import ./model {
+  area_of, layout_of, preference_of, shortfall_changes, size_of, tiles_of, usable_worlds,
+}
+import ./worlds { World, enlarged, needs_of, uneven_world_of }
 
 const uneven_world_count = 20_000
 
@@ -24,7 +28,7 @@ test "a preferred width that a pane can't have takes no room from the list" {
     gap: 24,
   }
 
-  expect rects(screen, app, three_visits, Sizes {})
+  expect rects(screen, app, three_visits)
     == ["336x700 at (0, 0)", "480x338 at (360, 0)", "420x338 at (420, 362)"]
 }
 
@@ -37,7 +41,7 @@ test "on a book with a bar at one side, both panes get their preferred widths an
     gap: 24,
   }
 
-  expect rects(screen, app, two_visits, Sizes {})
+  expect rects(screen, app, two_visits)
     == ["324x338 at (0, 0)", "444x338 at (348, 0)", "400x338 at (0, 362)"]
 }
 
@@ -51,10 +55,10 @@ test "with too little room on that book, they grow together, and one stops at it
   }
 
   // The hinge hides 40 of the detail pane.
-  expect widths(screen, app, two_visits, Sizes {}) == [241, 527, 400]
+  expect widths(screen, app, two_visits) == [241, 527, 400]
 
   modest = App { ..app, detail: Needs { ..app.detail, preferred_width: 420 } }
-  expect widths(screen, modest, two_visits, Sizes {}) == [308, 460, 400]
+  expect widths(screen, modest, two_visits) == [308, 460, 400]
 }
 
 test "a row whose panes begin on either side of a fold takes only the height that they prefer" {
@@ -67,9 +71,9 @@ test "a row whose panes begin on either side of a fold takes only the height tha
     gap: 24,
   }
 
-  expect rects(screen, app, three_visits, Sizes {})
+  expect rects(screen, app, three_visits)
     == ["348x428 at (0, 300)", "428x728 at (372, 0)", "800x528 at (0, 752)"]
-  expect rects(screen, App { ..app, supporting: flexible }, three_visits, Sizes {})
+  expect rects(screen, App { ..app, supporting: flexible }, three_visits)
     == ["348x400 at (0, 300)", "428x700 at (372, 0)", "800x556 at (0, 724)"]
 }
 
@@ -88,7 +92,7 @@ test "a stack whose panes begin on either side of a fold takes only the width th
     gap: 24,
   }
 
-  expect rects(screen, app, three_visits, Sizes {})
+  expect rects(screen, app, three_visits)
     == ["638x358 at (300, 0)", "938x418 at (0, 382)", "638x800 at (962, 0)"]
 }
 
@@ -102,20 +106,14 @@ test "a pane that's only in line with a divider doesn't keep the list short of i
     gap: 24,
   }
 
-  expect rects(screen, app, three_visits, Sizes {})
+  expect rects(screen, app, three_visits)
     == ["400x600 at (0, 200)", "600x200 at (200, 0)", "376x600 at (424, 200)"]
 }
 
 fn preferring(world: World, pane: Pane, axis: Orientation, size: Length) -> World {
-  var needs = world.app.needs(pane) else panic("only the app's panes are shown")
+  var needs = needs_of(world, pane)
   if axis == :vertical { needs.preferred_width = size } else { needs.preferred_height = size }
-  app = match pane {
-    :list => App { ..world.app, list: needs }
-    :detail => App { ..world.app, detail: needs }
-    :supporting => App { ..world.app, supporting: needs }
-  }
-
-  World { ..world, app }
+  World { ..world, app: with_needs(world.app, pane, needs) }
 }
 
 fn lengths(layout: Layout) -> List<(Int, Int)> {
@@ -142,34 +140,16 @@ test "a pane that stays as it is however much it prefers takes no room from the 
   expect unmoved >= 10_000
 }
 
-fn preference(world: World, pane: Pane, axis: Orientation) -> Length? {
-  needs = world.app.needs(pane) else panic("only the app's panes are shown")
-  if axis == :vertical { needs.preferred_width } else { needs.preferred_height }
-}
-
-fn size_in(world: World, layout: Layout, pane: Pane, axis: Orientation) -> Int {
-  rect = layout.get(pane)?.rect else panic("a drag hides no pane")
-  room(world.screen, axis, area_of(rect).range(axis), true)
-}
-
-// How far each pane that's shown is below its preferred size.
-fn shortfalls(world: World, axis: Orientation) -> List<Int> {
-  layout = layout_of(world)
-  layout.shown().map(((pane, _)) => {
-    max(0, (preference(world, pane, axis) else 0) - size_in(world, layout, pane, axis))
-  })
-}
-
 test "no drag helps a pane toward its preferred size, unless another ends up short or shorter" {
   set_time_limit(120s)
   var helped = 0
   for world in small_worlds() {
+    before = tiles_of(layout_of(world))
     for divider in dividers(world.screen, world.app, world.history) {
-      before = shortfalls(world, divider.orientation)
       for position in divider.lowest..=divider.highest {
         sizes = drag(world.screen, world.app, world.history, Sizes {}, divider.pane, position)
-        after = shortfalls(World { ..world, sizes }, divider.orientation)
-        changes = List.filled_by(before.size, at => after[at] - before[at])
+        after = tiles_of(layout_of(World { ..world, sizes }))
+        changes = shortfall_changes(world, before, after, divider.orientation)
         if changes.all(change => change >= 0) { continue }
         expect changes.any(change => change > 0)
         helped += 1
@@ -184,33 +164,35 @@ test "panes that all have preferred sizes leave the rest to a neighbor that has 
   set_time_limit(120s)
   var tried = 0
   for world in small_worlds() {
-    before = layout_of(world)
-    panes = before.shown().map(((pane, _)) => pane)
+    before = tiles_of(layout_of(world))
+    panes = before.keys()
     for divider in dividers(world.screen, world.app, world.history) {
       axis = divider.orientation
       gap = area_of(divider.rect).range(axis)
       for position in [gap.start - 1, gap.start + 1] {
         sizes = drag(world.screen, world.app, world.history, Sizes {}, divider.pane, position)
-        after = layout_of(World { ..world, sizes })
+        after = tiles_of(layout_of(World { ..world, sizes }))
         gainers = panes.filter(
-          pane => size_in(world, after, pane, axis) > size_in(world, before, pane, axis)
+          pane => size_of(world.screen, after[pane], axis)
+            > size_of(world.screen, before[pane], axis)
         )
-        if gainers.all(pane => preference(world, pane, axis) is not none) { continue }
+        if gainers.all(pane => preference_of(needs_of(world, pane), axis) is not none) { continue }
 
         // A pane that doesn't follow the divider may have had a share in the cut, unless it crosses
         // it.
         losers = panes.filter(
-          pane => size_in(world, after, pane, axis) < size_in(world, before, pane, axis)
+          pane => size_of(world.screen, after[pane], axis)
+            < size_of(world.screen, before[pane], axis)
         )
-        has_bystander = before.shown().any(((pane, own)) => {
-          range = area_of(own.rect).range(axis)
+        has_bystander = before.any((pane, area) => {
+          range = area.range(axis)
           not (gainers + losers).has(pane) and not (range.start < gap.start and gap.end < range.end)
         })
 
         if has_bystander { continue }
         expect losers.any(pane => {
-          preferred = preference(world, pane, axis) else return true
-          size_in(world, after, pane, axis) < preferred
+          preferred = preference_of(needs_of(world, pane), axis) else return true
+          size_of(world.screen, after[pane], axis) < preferred
         })
 
         tried += 1

@@ -46,6 +46,7 @@ pub const straddling_reader = App {
   detail: Needs { ..reader.detail, may_straddle: true },
 }
 
+pub const one_visit = visits([:detail])
 pub const two_visits = visits([:list, :detail])
 pub const three_visits = visits([:list, :detail, :supporting])
 
@@ -54,15 +55,22 @@ pub const upright = Screen { width: 800, height: 1280 }
 pub const folded = Screen { width: 841, height: 701, hinges: [Hinge.vertical(420)] }
 pub const hinged = Screen { width: 1114, height: 720, hinges: [Hinge.vertical(540, 34)] }
 
-pub fn shown(screen: Screen, app: App, order: [Pane]) -> List<Pane> {
-  arrange(screen, app, visits(order)).shown().map(((pane, _)) => pane)
+// The helpers from here to `listed` take the same arguments as `arrange`.
+pub fn shown(
+  screen: Screen,
+  app: App,
+  history: [Visit],
+  sizes: Sizes = Sizes {},
+  closed: Closed = Closed {},
+) -> List<Pane> {
+  panes_in(arrange(screen, app, history, sizes, closed))
 }
 
 pub fn rects(
   screen: Screen,
   app: App,
   history: [Visit],
-  sizes: Sizes,
+  sizes: Sizes = Sizes {},
   closed: Closed = Closed {},
 ) -> List<Text> {
   arrange(screen, app, history, sizes, closed).shown().map(((_, placement)) => "{placement.rect}")
@@ -72,7 +80,7 @@ pub fn widths(
   screen: Screen,
   app: App,
   history: [Visit],
-  sizes: Sizes,
+  sizes: Sizes = Sizes {},
   closed: Closed = Closed {},
 ) -> List<Int> {
   arrange(screen, app, history, sizes, closed)
@@ -81,8 +89,14 @@ pub fn widths(
 }
 
 // Returns a line for each pane on the screen, such as "list tiled 300x800 at (0, 0)".
-pub fn described(screen: Screen, app: App, order: [Pane]) -> List<Text> {
-  layout = arrange(screen, app, visits(order))
+pub fn described(
+  screen: Screen,
+  app: App,
+  history: [Visit],
+  sizes: Sizes = Sizes {},
+  closed: Closed = Closed {},
+) -> List<Text> {
+  layout = arrange(screen, app, history, sizes, closed)
   layout.shown().map(((pane, placement)) => "{pane.name} {placement.mode.name} {placement.rect}")
 }
 
@@ -91,11 +105,26 @@ pub fn listed(
   screen: Screen,
   app: App,
   history: [Visit],
+  sizes: Sizes = Sizes {},
   closed: Closed = Closed {},
 ) -> List<Text> {
-  dividers(screen, app, history, closed: closed).map(each => {
+  dividers(screen, app, history, sizes, closed).map(each => {
     "{each.pane.name} {each.orientation.name} {each.rect}, {each.lowest} to {each.highest}"
   })
+}
+
+pub fn panes_in(layout: Layout) -> List<Pane> { layout.shown().map(((pane, _)) => pane) }
+
+pub fn has_sheet(layout: Layout) -> Bool {
+  layout.shown().any(((_, placement)) => placement.mode == :sheet)
+}
+
+pub fn with_needs(app: App, pane: Pane, needs: Needs) -> App {
+  match pane {
+    :list => App { ..app, list: needs }
+    :detail => App { ..app, detail: needs }
+    :supporting => App { ..app, supporting: needs }
+  }
 }
 
 // The panes that show, and for each two of them, whether they're "beside", "above" or neither.

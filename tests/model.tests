@@ -4,8 +4,10 @@ import panes {
   App, Hinge, Insets, Layout, Mode, Needs, Orientation, Pane, Rect, Screen, Visit, arrange,
   preview_back,
 }
+import ./helpers { panes_in, with_needs }
 import ./worlds {
-  World, crowded_world_of, ragged_world_of, tall_world_of, with_closed, with_sizes, world_of,
+  World, crowded_world_of, needs_of, ragged_world_of, tall_world_of, with_closed, with_sizes,
+  world_of,
 }
 
 const world_count = 4000
@@ -25,6 +27,10 @@ pub fn Area.range(self, axis: Orientation) -> Range {
 
 pub fn Area.with_range(self, axis: Orientation, range: Range) -> Area {
   if axis == :vertical { Area { ..self, x: range } } else { Area { ..self, y: range } }
+}
+
+pub fn across(axis: Orientation) -> Orientation {
+  if axis == :vertical { :horizontal } else { :vertical }
 }
 
 pub fn area_of(rect: Rect) -> Area {
@@ -80,6 +86,41 @@ pub fn runs(screen: Screen, axis: Orientation, range: Range) -> List<Range> {
 pub fn has_room(screen: Screen, area: Area, needs: Needs) -> Bool {
   room(screen, :vertical, area.x, needs.may_straddle) >= max(1, needs.min_width)
     and room(screen, :horizontal, area.y, needs.may_straddle) >= max(1, needs.min_height)
+}
+
+// How much of the area's width or height no hinge hides.
+pub fn size_of(screen: Screen, area: Area, axis: Orientation) -> Int {
+  room(screen, axis, area.range(axis), true)
+}
+
+pub fn minimum_of(needs: Needs, axis: Orientation) -> Int {
+  if axis == :vertical { needs.min_width } else { needs.min_height }
+}
+
+pub fn preference_of(needs: Needs, axis: Orientation) -> Int? {
+  if axis == :vertical { needs.preferred_width } else { needs.preferred_height }
+}
+
+pub type Tiles = Map<Pane, Area>
+
+pub fn tiles_of(layout: Layout) -> Tiles {
+  Map.of(layout.shown(), ((pane, placement)) => (pane, area_of(placement.rect)))
+}
+
+// How much further below its preferred size each pane is after than before.
+pub fn shortfall_changes(
+  world: World,
+  before: Tiles,
+  after: Tiles,
+  axis: Orientation,
+) -> List<Int> {
+  before.keys()
+    .map(pane => shortfall(world, after, pane, axis) - shortfall(world, before, pane, axis))
+}
+
+fn shortfall(world: World, tiles: Tiles, pane: Pane, axis: Orientation) -> Int {
+  preferred = preference_of(needs_of(world, pane), axis) else 0
+  max(0, preferred - size_of(world.screen, tiles[pane], axis))
 }
 
 pub data Member { pane: Pane, needs: Needs }
@@ -163,7 +204,7 @@ fn all_fit(world: World, members: [Member], may_stack: Bool = true) -> Bool {
 // The current pane, with its minimum lowered to what the screen could give it.
 pub fn current_member(world: World) -> Member {
   pane = world.history[world.history.size - 1].pane
-  needs = world.app.needs(pane) else panic("a world only visits panes that it has")
+  needs = needs_of(world, pane)
   area = whole(world.screen)
   min_width = min(needs.min_width, room(world.screen, :vertical, area.x, needs.may_straddle))
   min_height = min(needs.min_height, room(world.screen, :horizontal, area.y, needs.may_straddle))
@@ -241,8 +282,7 @@ test "a pane is hidden, stacked or floated only when no cuts could avoid it" {
 
     // What's behind a sheet is laid out as if the sheet's pane weren't there.
     behind = if floats { without_sheet(world, members) } else { layout }
-    expect behind.shown().map(((pane, _)) => pane)
-      == members.map(m => m.pane).sorted_by(p => Int(p))
+    expect panes_in(behind) == members.map(m => m.pane).sorted_by(p => Int(p))
     is_stacked = behind.shown().any(((_, placement)) => placement.mode == :stacked)
     expect is_stacked == not all_fit(world, members, may_stack: false)
     if floats { expect_only_covered_are_dropped(behind, layout, current) }
@@ -255,13 +295,7 @@ test "a pane is hidden, stacked or floated only when no cuts could avoid it" {
 
 // What's behind a sheet, with no sizes remembered.
 pub fn without_sheet(world: World, members: [Member]) -> Layout {
-  current = current_member(world).pane
-  never_fits = Needs { min_width: 1000 }
-  app = match current {
-    :list => App { ..world.app, list: never_fits }
-    :detail => App { ..world.app, detail: never_fits }
-    :supporting => App { ..world.app, supporting: never_fits }
-  }
+  app = with_needs(world.app, current_member(world).pane, Needs { min_width: 1000 })
 
   // The first member is the first that fitted, so making it current changes nothing else.
   item = world.history.last_where(visit => visit.pane == members[0].pane)?.item else ""
@@ -274,12 +308,7 @@ pub fn without_sheet(world: World, members: [Member]) -> Layout {
 
 fn never_floating(app: App, member: Member) -> App {
   if member.needs.when_crowded != :float { return app }
-  needs = Needs { ..member.needs, when_crowded: :hide }
-  match member.pane {
-    :list => App { ..app, list: needs }
-    :detail => App { ..app, detail: needs }
-    :supporting => App { ..app, supporting: needs }
-  }
+  with_needs(app, member.pane, Needs { ..member.needs, when_crowded: :hide })
 }
 
 pub fn expect_only_covered_are_dropped(behind: Layout, layout: Layout, current: Pane) {
@@ -304,11 +333,7 @@ test "every pane has its minimum in visible units, and keeps off the hinges that
   for world in sized_worlds() {
     current = current_member(world)
     for (pane, placement) in layout_of(world).shown() {
-      needs = if pane == current.pane {
-        current.needs
-      } else {
-        world.app.needs(pane) else panic("only the app's panes are shown")
-      }
+      needs = if pane == current.pane { current.needs } else { needs_of(world, pane) }
 
       area = area_of(placement.rect)
       expect has_room(world.screen, area, needs)

@@ -1,5 +1,6 @@
 // Checks where sheets go and which panes are called stacked, on the small worlds.
-import panes { Needs, Orientation, Pane, Screen }
+import panes { Needs, Orientation, Screen }
+import ./helpers { has_sheet }
 import ./model {
   Area, Range, area_of, current_member, layout_of, overlap, runs, usable_worlds, whole,
 }
@@ -83,9 +84,10 @@ fn is_stack(world: World, upper: Area, lower: Area) -> Bool {
 test "a stacked pane is one that may stack, and is above or below another with no hinge between" {
   var stacks = 0
   for world in usable_worlds() {
-    shown = layout_of(world).shown()
-    if shown.any(((_, placement)) => placement.mode == :sheet) { continue }
+    layout = layout_of(world)
+    if has_sheet(layout) { continue }
 
+    shown = layout.shown()
     for (pane, own) in shown.filter(((_, placement)) => placement.mode == :stacked) {
       stacks += 1
       expect world.app.needs(pane)?.when_crowded == :stack
@@ -106,7 +108,7 @@ test "the list is only stacked on the supporting pane if the detail pane is abov
   var stacks = 0
   for world in usable_worlds() {
     layout = layout_of(world)
-    if layout.shown().any(((_, placement)) => placement.mode == :sheet) { continue }
+    if has_sheet(layout) { continue }
 
     list = area_of(layout.list?.rect else continue)
     supporting = area_of(layout.supporting?.rect else continue)

@@ -54,7 +54,7 @@ test "a pane that's only in line with a divider stays, and the divider keeps its
     supporting: Needs { min_width: 300, min_height: 350, preferred_width: 300 },
   }
 
-  expect rects(screen, app, three_visits, Sizes {})
+  expect rects(screen, app, three_visits)
     == ["700x400 at (0, 0)", "700x300 at (0, 400)", "300x400 at (700, 0)"]
   sizes = Sizes { supporting_width: 600 }
   expect rects(screen, app, three_visits, sizes)
@@ -120,7 +120,7 @@ test "in a stack of three, the supporting pane's height gives way first" {
     gap: 24,
   }
 
-  expect rects(screen, app, three_visits, Sizes {})
+  expect rects(screen, app, three_visits)
     == ["400x240 at (0, 0)", "400x512 at (0, 264)", "400x200 at (0, 800)"]
   expect listed(screen, app, three_visits) == [
     "list horizontal 400x24 at (0, 240), 200 to 472",

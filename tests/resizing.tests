@@ -1,7 +1,9 @@
 // Resizes a window a unit at a time, and watches how its panes are arranged.
 import panes { App, Mode, Needs, Orientation, Screen, arrange }
-import ./helpers { Arrangement, arrangement_of, described, flat, three_visits, two_visits }
-import ./model { expected_members, layout_of, without_sheet }
+import ./helpers {
+  Arrangement, arrangement_of, described, flat, has_sheet, three_visits, two_visits,
+}
+import ./model { current_member, expected_members, layout_of, without_sheet }
 import ./worlds { World, window_world_of, with_sizes }
 
 // Returns the arrangements in the order that they're gone through.
@@ -26,7 +28,7 @@ test "a window that's widened between one column and three changes over once at 
   }
 
   expect arrangement_of(arrange(flat(663), app, two_visits)).pairs == ["above", "above", "above"]
-  expect described(flat(968), app, [:list, :detail]) == [
+  expect described(flat(968), app, two_visits) == [
     "list tiled 280x800 at (0, 0)",
     "detail tiled 360x800 at (304, 0)",
     "supporting tiled 280x800 at (688, 0)",
@@ -58,10 +60,10 @@ test "a window that's made taller keeps three panes, and no arrangement comes ba
 // A sheet may bury a pane at one size and not at the next, so this looks behind it.
 fn arrangement_in(world: World) -> Arrangement {
   layout = layout_of(world)
-  (pane, _) = layout.shown().first_where(((_, placement)) => placement.mode == :sheet)
-    else return arrangement_of(layout)
+  if not has_sheet(layout) { return arrangement_of(layout) }
+
   behind = arrangement_of(without_sheet(world, expected_members(world).0))
-  Arrangement { ..behind, modes: behind.modes + [(pane, Mode.sheet)] }
+  Arrangement { ..behind, modes: behind.modes + [(current_member(world).pane, Mode.sheet)] }
 }
 
 test "as a window with no hinge grows wider or taller, no arrangement comes back" {

@@ -1,7 +1,11 @@
 // Checks the sizes of panes that share a region, against shares that are worked out in floats.
 import panes { Orientation }
-import ./model { Range, area_of, current_member, layout_of, overlap, runs, usable_worlds, whole }
-import ./worlds { World, enlarged }
+import ./helpers { has_sheet }
+import ./model {
+  Range, across, area_of, current_member, layout_of, minimum_of, overlap, preference_of, runs,
+  usable_worlds, whole,
+}
+import ./worlds { World, enlarged, needs_of }
 
 // The worlds are enlarged, so that a wrong share can't pass for rounding.
 const scale = 12
@@ -12,22 +16,13 @@ data Sharer { minimum: Int, preferred: Int?, range: Range, across: Range }
 fn sharers(world: World, axis: Orientation) -> List<Sharer> {
   current = current_member(world)
   layout_of(world).shown().map(((pane, placement)) => {
-    needs = if pane == current.pane { current.needs } else { world.app.needs(pane) else never }
+    needs = if pane == current.pane { current.needs } else { needs_of(world, pane) }
     area = area_of(placement.rect)
-    if axis == :vertical {
-      Sharer {
-        minimum: needs.min_width,
-        preferred: needs.preferred_width,
-        range: area.x,
-        across: area.y,
-      }
-    } else {
-      Sharer {
-        minimum: needs.min_height,
-        preferred: needs.preferred_height,
-        range: area.y,
-        across: area.x,
-      }
+    Sharer {
+      minimum: minimum_of(needs, axis),
+      preferred: preference_of(needs, axis),
+      range: area.range(axis),
+      across: area.range(across(axis)),
     }
   })
 }
@@ -75,7 +70,7 @@ test "panes that share a region fill it, grow together, and leave the rest to th
   var rows_seen = Map<(Orientation, Int), Int>()
   for small in usable_worlds() {
     world = enlarged(small, scale)
-    if layout_of(world).shown().any(((_, placement)) => placement.mode == :sheet) { continue }
+    if has_sheet(layout_of(world)) { continue }
 
     for axis in Orientation.all {
       all = sharers(world, axis)

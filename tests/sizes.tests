@@ -1,5 +1,5 @@
 import panes { App, Hinge, Needs, Screen, arrange }
-import ./helpers { flat, visits }
+import ./helpers { flat, one_visit, widths }
 
 const app = App {
   list: Needs { min_width: 200, preferred_width: 300 },
@@ -7,30 +7,28 @@ const app = App {
   supporting: Needs { min_width: 200, preferred_width: 400 },
 }
 
-fn widths(screen: Screen, sized: App) -> List<Int> {
-  arrange(screen, sized, visits([:detail])).shown().map(((_, placement)) => placement.rect.width())
-}
-
 test "panes grow toward their preferred widths together, and a flexible one takes the rest" {
-  expect widths(flat(800), app) == [200, 400, 200]
-  expect widths(flat(950), app) == [250, 400, 300]
-  expect widths(flat(1100), app) == [300, 400, 400]
-  expect widths(flat(2000), app) == [300, 1300, 400]
+  expect widths(flat(800), app, one_visit) == [200, 400, 200]
+  expect widths(flat(950), app, one_visit) == [250, 400, 300]
+  expect widths(flat(1100), app, one_visit) == [300, 400, 400]
+  expect widths(flat(2000), app, one_visit) == [300, 1300, 400]
 }
 
 test "with no flexible pane, all share the rest" {
   fixed = App { ..app, detail: Needs { min_width: 400, preferred_width: 500 } }
-  expect widths(flat(1500), fixed) == [400, 600, 500]
+  expect widths(flat(1500), fixed, one_visit) == [400, 600, 500]
 }
 
 test "a preferred width below the minimum is the minimum" {
   odd = App { ..app, list: Needs { min_width: 200, preferred_width: 50 } }
-  expect widths(flat(2000), odd) == [200, 1400, 400]
+  expect widths(flat(2000), odd, one_visit) == [200, 1400, 400]
 }
 
 test "the detail pane shares whichever side of a hinge suits the preferred widths" {
-  expect widths(Screen { ..flat(2000), hinges: [Hinge.vertical(1200)] }, app) == [300, 900, 800]
-  expect widths(Screen { ..flat(2000), hinges: [Hinge.vertical(800)] }, app) == [800, 800, 400]
+  expect widths(Screen { ..flat(2000), hinges: [Hinge.vertical(1200)] }, app, one_visit)
+    == [300, 900, 800]
+  expect widths(Screen { ..flat(2000), hinges: [Hinge.vertical(800)] }, app, one_visit)
+    == [800, 800, 400]
 }
 
 test "a pane beyond a hinge has no part in how the others share their region" {
@@ -40,43 +38,48 @@ test "a pane beyond a hinge has no part in how the others share their region" {
     supporting: Needs { min_width: 100 },
   }
 
-  expect widths(Screen { ..flat(1000), hinges: [Hinge.vertical(850)] }, flexible) == [425, 425, 150]
+  expect widths(Screen { ..flat(1000), hinges: [Hinge.vertical(850)] }, flexible, one_visit)
+    == [425, 425, 150]
 }
 
 test "of two hinges, panes meet at the one that's nearer their preferred widths" {
   trifold = Screen { ..flat(1200), hinges: [Hinge.vertical(400), Hinge.vertical(800)] }
   wide = App { ..app, detail: Needs { may_straddle: true } }
-  expect widths(trifold, App { ..wide, supporting: none }) == [400, 800]
-  expect widths(trifold, App { ..wide, list: none }) == [800, 400]
-  expect widths(trifold, wide) == [400, 400, 400]
+  expect widths(trifold, App { ..wide, supporting: none }, one_visit) == [400, 800]
+  expect widths(trifold, App { ..wide, list: none }, one_visit) == [800, 400]
+  expect widths(trifold, wide, one_visit) == [400, 400, 400]
 }
 
 test "of several hinges, panes meet at the one that leaves the least blank" {
   trifold = Screen { ..flat(880), hinges: [Hinge.vertical(280), Hinge.vertical(580)] }
-  expect widths(trifold, App { list: Needs {}, detail: Needs { may_straddle: true } }) == [280, 600]
+  expect widths(trifold, App { list: Needs {}, detail: Needs { may_straddle: true } }, one_visit)
+    == [280, 600]
 
   // The hinge that's nearest to their preferred widths would leave the detail pane a sliver.
   sliver = Screen { ..flat(900), hinges: [Hinge.vertical(400), Hinge.vertical(800)] }
-  expect widths(sliver, App { list: Needs {}, detail: Needs { preferred_width: 200 } })
+  expect widths(sliver, App { list: Needs {}, detail: Needs { preferred_width: 200 } }, one_visit)
     == [400, 400]
 }
 
 test "of many hinges, those nearest to the preferred widths are compared" {
   screen = Screen { ..flat(2000), hinges: List.filled_by(19, at => Hinge.vertical(100 + at * 100)) }
   list = Needs { preferred_width: 1320, may_straddle: true }
-  expect widths(screen, App { list, detail: Needs { min_width: 200, may_straddle: true } })
-    == [1300, 700]
+  expect widths(
+    screen,
+    App { list, detail: Needs { min_width: 200, may_straddle: true } },
+    one_visit,
+  ) == [1300, 700]
 }
 
 test "four hinges are all compared, even the one that's farthest from the preferred widths" {
   screen = Screen { ..flat(500), hinges: List.filled_by(4, at => Hinge.vertical(100 + at * 100)) }
   list = Needs { preferred_width: 400 }
-  expect widths(screen, App { list, detail: Needs { may_straddle: true } }) == [100, 400]
+  expect widths(screen, App { list, detail: Needs { may_straddle: true } }, one_visit) == [100, 400]
 }
 
 test "of two hinges that are equally good, panes meet at the first" {
   trifold = Screen { ..flat(1200), hinges: [Hinge.vertical(400), Hinge.vertical(800)] }
-  layout = arrange(trifold, App { list: Needs {}, detail: Needs {} }, visits([:detail]))
+  layout = arrange(trifold, App { list: Needs {}, detail: Needs {} }, one_visit)
   expect layout.list?.rect.left == 0 and layout.detail?.rect.left == 400
 }
 
@@ -88,13 +91,13 @@ test "three panes don't pass up a hinge for a layout that's only as good" {
     supporting: Needs { min_width: 100, preferred_width: 500 },
   }
 
-  expect widths(Screen { ..flat(1300), hinges }, row) == [100, 400, 600]
+  expect widths(Screen { ..flat(1300), hinges }, row, one_visit) == [100, 400, 600]
 }
 
 test "two panes sit side by side if meeting at a horizontal hinge would leave more blank" {
   screen = Screen { ..flat(1200), hinges: [Hinge.horizontal(100), Hinge.horizontal(700)] }
   list = Needs { min_height: 200, preferred_width: 300 }
-  expect widths(screen, App { list, detail: Needs { may_straddle: true } }) == [300, 900]
+  expect widths(screen, App { list, detail: Needs { may_straddle: true } }, one_visit) == [300, 900]
 }
 
 test "a stack grows from the larger of its panes' minimum widths toward the larger preferred one" {
@@ -102,12 +105,13 @@ test "a stack grows from the larger of its panes' minimum widths toward the larg
   list = Needs { min_width: 200, preferred_width: 300, min_height: 800 }
   detail = Needs { min_width: 400, preferred_width: 600 }
   supporting = Needs { min_width: 300, preferred_width: 800, when_crowded: :stack }
-  expect widths(flat(800), App { list, detail, supporting }) == [240, 560, 560]
+  expect widths(flat(800), App { list, detail, supporting }, one_visit) == [240, 560, 560]
 }
 
 test "the largest lengths don't overflow" {
   most = 0x7fff_ffff
   greedy = Needs { preferred_width: most, preferred_height: most }
   screen = Screen { width: most, height: most, hinges: [Hinge.horizontal(most, most)] }
-  expect widths(screen, App { list: greedy, detail: greedy, supporting: greedy }).sum() == most
+  expect widths(screen, App { list: greedy, detail: greedy, supporting: greedy }, one_visit).sum()
+    == most
 }

@@ -1,14 +1,13 @@
 // Compares dividers with a slow model, which looks for them on every line of a small screen and
 // slides them a unit at a time. It calls none of the package's own geometry.
 import panes { Divider, Layout, Orientation, Pane, Placement, Rect, Sizes, dividers, drag }
-import ./helpers { rect }
+import ./helpers { has_sheet, rect }
 import ./model {
-  Area, Range, area_of, layout_of, overlap, room, runs, sized_worlds, whole, expected_members,
-  without_sheet, expect_only_covered_are_dropped, current_member,
+  Area, Range, Tiles, across, current_member, expect_only_covered_are_dropped, expected_members,
+  layout_of, minimum_of, overlap, runs, shortfall_changes, size_of, sized_worlds, tiles_of, whole,
+  without_sheet,
 }
-import ./worlds { World }
-
-pub type Tiles = Map<Pane, Area>
+import ./worlds { World, needs_of }
 
 // The axis is the one that the divider moves along. The followers have an edge on its area,
 // and those that are before it end there.
@@ -16,19 +15,7 @@ data Line { pane: Pane, axis: Orientation, area: Area, followers: List<Pane>, be
 
 fn Line.gap(self) -> Range { @area.range(@axis) }
 
-fn across(axis: Orientation) -> Orientation {
-  if axis == :vertical { :horizontal } else { :vertical }
-}
-
-fn tiles_of(layout: Layout) -> Tiles {
-  Map.of(layout.shown(), ((pane, placement)) => (pane, area_of(placement.rect)))
-}
-
 fn rect_of(area: Area) -> Rect { rect(area.x.start, area.y.start, area.x.end, area.y.end) }
-
-fn has_sheet(layout: Layout) -> Bool {
-  layout.shown().any(((_, placement)) => placement.mode == :sheet)
-}
 
 fn lines_of(world: World, tiles: Tiles) -> List<Line> {
   var lines = List<Line>()
@@ -99,19 +86,14 @@ fn slid(tiles: Tiles, line: Line, position: Int) -> Tiles {
   moved
 }
 
-fn size_of(world: World, area: Area, axis: Orientation) -> Int {
-  room(world.screen, axis, area.range(axis), true)
-}
-
 // Whether each of the divider's followers has its minimum, and a unit in the divider's region.
 fn is_allowed(world: World, tiles: Tiles, line: Line) -> Bool {
   region = runs(world.screen, line.axis, whole(world.screen).range(line.axis))
       .first_where(run => run.start < line.gap().start < run.end)
     else panic("it's in a region")
   line.followers.all(pane => {
-    needs = world.app.needs(pane) else panic("only the app's panes are shown")
-    minimum = if line.axis == :vertical { needs.min_width } else { needs.min_height }
-    size_of(world, tiles[pane], line.axis) >= max(1, minimum)
+    minimum = minimum_of(needs_of(world, pane), line.axis)
+    size_of(world.screen, tiles[pane], line.axis) >= max(1, minimum)
       and overlap(tiles[pane].range(line.axis), region)
   })
 }
@@ -172,17 +154,8 @@ pub fn settled(world: World, cut: Tiles) -> Tiles {
 }
 
 fn helps_for_free(world: World, before: Tiles, after: Tiles, axis: Orientation) -> Bool {
-  changes = before.keys().map(pane => {
-    shortfall(world, after, pane, axis) - shortfall(world, before, pane, axis)
-  })
-
+  changes = shortfall_changes(world, before, after, axis)
   changes.any(change => change < 0) and changes.all(change => change <= 0)
-}
-
-fn shortfall(world: World, tiles: Tiles, pane: Pane, axis: Orientation) -> Int {
-  needs = world.app.needs(pane) else panic("only the app's panes are shown")
-  preferred = if axis == :vertical { needs.preferred_width } else { needs.preferred_height }
-  max(0, (preferred else 0) - size_of(world, tiles[pane], axis))
 }
 
 test "the dividers are just where panes face each other, and go as far as their panes allow" {
@@ -229,7 +202,7 @@ fn expected_resizing(world: World, chosen: Layout) -> Layout {
   allowed = tries.filter(tiles => lines.all(line => is_allowed(world, tiles, line)))
   best = allowed.min_by(tiles => lines.map(line => {
     wanted = remembered(world.sizes, line.pane, line.axis) else panic("the others were left out")
-    (size_of(world, tiles[line.pane], line.axis) - wanted).abs()
+    (size_of(world.screen, tiles[line.pane], line.axis) - wanted).abs()
   })) else panic("the dividers can stay where they are")
 
   with_tiles(chosen, best)
@@ -281,7 +254,7 @@ fn expected_sizes(world: World, listed: [Divider], pane: Pane, tiles: Tiles) -> 
   var sizes = world.sizes
   for each in listed {
     if each.pane == pane or remembered(sizes, each.pane, each.orientation) is not none {
-      sizes = remembering(sizes, each, size_of(world, tiles[each.pane], each.orientation))
+      sizes = remembering(sizes, each, size_of(world.screen, tiles[each.pane], each.orientation))
     }
   }
 

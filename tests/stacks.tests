@@ -1,5 +1,5 @@
 import panes { App, Hinge, Insets, Needs, Screen }
-import ./helpers { book, described, flat, laptop, phone, shown }
+import ./helpers { book, described, flat, laptop, one_visit, phone, shown, three_visits, visits }
 
 const app = App {
   list: Needs { min_width: 300, preferred_width: 300 },
@@ -14,10 +14,10 @@ const app = App {
 }
 
 test "a pane stacks under the detail pane when it can't sit beside it" {
-  expect described(phone, app, [:detail])
+  expect described(phone, app, one_visit)
     == ["detail tiled 400x580 at (0, 0)", "supporting stacked 400x200 at (0, 600)"]
 
-  expect described(flat(800), app, [:detail]) == [
+  expect described(flat(800), app, one_visit) == [
     "list tiled 300x800 at (0, 0)",
     "detail tiled 480x580 at (320, 0)",
     "supporting stacked 480x200 at (320, 600)",
@@ -25,12 +25,12 @@ test "a pane stacks under the detail pane when it can't sit beside it" {
 }
 
 test "a pane doesn't stack if it can sit beside the others, or across a fold from them" {
-  expect described(flat(960), app, [:detail])[2] == "supporting tiled 240x800 at (720, 0)"
-  expect described(laptop, app, [:detail])[2] == "supporting tiled 700x420 at (0, 420)"
+  expect described(flat(960), app, one_visit)[2] == "supporting tiled 240x800 at (720, 0)"
+  expect described(laptop, app, one_visit)[2] == "supporting tiled 700x420 at (0, 420)"
 }
 
 test "a stack keeps to one page of a book" {
-  expect described(book, app, [:detail]) == [
+  expect described(book, app, one_visit) == [
     "list tiled 400x700 at (0, 0)",
     "detail tiled 400x480 at (440, 0)",
     "supporting stacked 400x200 at (440, 500)",
@@ -38,29 +38,31 @@ test "a stack keeps to one page of a book" {
 }
 
 test "a stack needs both minimum heights and the gap" {
-  expect shown(Screen { ..phone, height: 420 }, app, [:detail]) == [:detail, :supporting]
-  expect shown(Screen { ..phone, height: 419 }, app, [:detail]) == [:detail]
-  expect shown(Screen { ..phone, height: 419 }, app, [:detail, :supporting]) == [:supporting]
+  expect shown(Screen { ..phone, height: 420 }, app, one_visit) == [:detail, :supporting]
+  expect shown(Screen { ..phone, height: 419 }, app, one_visit) == [:detail]
+  expect shown(Screen { ..phone, height: 419 }, app, visits([:detail, :supporting]))
+    == [:supporting]
 }
 
 test "the list and the supporting pane don't stack without the detail pane" {
-  expect shown(phone, app, [:supporting, :list]) == [:list]
+  expect shown(phone, app, visits([:supporting, :list])) == [:list]
 }
 
 test "a list stacks above the detail pane" {
   list = Needs { min_width: 300, preferred_height: 150, when_crowded: :stack }
-  expect described(phone, App { ..app, list, supporting: none }, [:list])
+  expect described(phone, App { ..app, list, supporting: none }, visits([:list]))
     == ["list stacked 400x150 at (0, 0)", "detail tiled 400x630 at (0, 170)"]
 }
 
 test "all three stack, whichever was visited last" {
   list = Needs { min_width: 300, when_crowded: :stack }
-  expect shown(phone, App { ..app, list }, [:supporting, :list]) == [:list, :detail, :supporting]
+  expect shown(phone, App { ..app, list }, visits([:supporting, :list]))
+    == [:list, :detail, :supporting]
 }
 
 test "of two panes that may stack, the lower is the stacked one" {
   detail = Needs { min_width: 380, when_crowded: :stack }
-  expect described(phone, App { ..app, list: none, detail }, [:detail])
+  expect described(phone, App { ..app, list: none, detail }, one_visit)
     == ["detail tiled 400x580 at (0, 0)", "supporting stacked 400x200 at (0, 600)"]
 }
 
@@ -73,20 +75,22 @@ const wide_stacker = Needs { min_width: 360, when_crowded: :stack }
 test "a pane that's too wide for the detail pane's page doesn't stack on the other page" {
   detail = Needs { min_width: 320 }
   other = Needs { min_width: 280 }
-  expect described(narrow_right, App { list: other, detail, supporting: wide_stacker }, [:detail])
+  expect described(narrow_right, App { list: other, detail, supporting: wide_stacker }, one_visit)
     == ["list tiled 400x700 at (0, 0)", "detail tiled 352x700 at (440, 0)"]
 
-  expect described(narrow_left, App { list: wide_stacker, detail, supporting: other }, [
+  expect described(narrow_left, App { list: wide_stacker, detail, supporting: other }, visits([
     :supporting,
     :detail,
-  ]) == ["detail tiled 352x700 at (48, 0)", "supporting tiled 400x700 at (440, 0)"]
+  ])) == ["detail tiled 352x700 at (48, 0)", "supporting tiled 400x700 at (440, 0)"]
 }
 
 test "two panes share a page if a third can only stack with them there" {
   small = Needs { min_width: 150 }
-  expect described(narrow_right, App { list: small, detail: small, supporting: wide_stacker }, [
-    :detail,
-  ])
+  expect described(
+    narrow_right,
+    App { list: small, detail: small, supporting: wide_stacker },
+    one_visit,
+  )
     == [
       "list tiled 200x350 at (0, 0)",
       "detail tiled 200x350 at (200, 0)",
@@ -97,7 +101,7 @@ test "two panes share a page if a third can only stack with them there" {
 test "a pane stacks on the detail pane's page, though the list has the first" {
   list = Needs { min_width: 500, may_straddle: true }
   detail = Needs { min_width: 300 }
-  expect described(book, App { list, detail, supporting: wide_stacker }, [:detail]) == [
+  expect described(book, App { list, detail, supporting: wide_stacker }, one_visit) == [
     "list tiled 540x350 at (0, 0)",
     "detail tiled 300x350 at (540, 0)",
     "supporting stacked 400x350 at (440, 350)",
@@ -108,7 +112,7 @@ test "a pane that's beside a stack, and ends at a fold, isn't called stacked" {
   list = Needs { min_width: 300, when_crowded: :stack }
   detail = Needs { min_width: 400, min_height: 600, may_straddle: true, when_crowded: :stack }
   supporting = Needs { min_width: 700, min_height: 240 }
-  expect described(laptop, App { list, detail, supporting }, [:detail]) == [
+  expect described(laptop, App { list, detail, supporting }, one_visit) == [
     "list tiled 300x420 at (0, 0)",
     "detail stacked 400x600 at (300, 0)",
     "supporting tiled 700x240 at (0, 600)",
@@ -120,7 +124,7 @@ test "the most panes are side by side, and then the list is beside the detail pa
   list = Needs { min_width: 200, preferred_width: 600, when_crowded: :stack }
   detail = Needs { min_width: 300, preferred_width: 300 }
   supporting = Needs { min_width: 300, preferred_width: 300, when_crowded: :stack }
-  expect described(flat(600), App { list, detail, supporting }, [:detail]) == [
+  expect described(flat(600), App { list, detail, supporting }, one_visit) == [
     "list tiled 300x800 at (0, 0)",
     "detail tiled 300x400 at (300, 0)",
     "supporting stacked 300x400 at (300, 400)",
@@ -129,7 +133,7 @@ test "the most panes are side by side, and then the list is beside the detail pa
   // The list can't be beside both, so the supporting pane is.
   tall = Needs { ..supporting, min_height: 700 }
   short = Needs { ..detail, min_height: 200 }
-  expect described(flat(600), App { list, detail: short, supporting: tall }, [:detail])[2]
+  expect described(flat(600), App { list, detail: short, supporting: tall }, one_visit)[2]
     == "supporting tiled 300x800 at (300, 0)"
 }
 
@@ -142,7 +146,7 @@ test "a stacked pane stays on its page, though it could be wider on the list's" 
     gap: 24,
   }
 
-  expect described(screen, paged, [:list, :detail, :supporting]) == [
+  expect described(screen, paged, three_visits) == [
     "list tiled 416x700 at (0, 0)",
     "detail tiled 760x338 at (440, 0)",
     "supporting stacked 500x338 at (700, 362)",

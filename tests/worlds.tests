@@ -3,6 +3,7 @@ import panes {
   App, Closed, Direction, Hinge, Insets, Length, Needs, Pane, Screen, Sizes, Visit, WhenCrowded,
 }
 import random { Rng }
+import ./helpers { with_needs }
 
 pub data World {
   screen: Screen,
@@ -10,6 +11,10 @@ pub data World {
   history: List<Visit>,
   sizes: Sizes = Sizes {},
   closed: Closed = Closed {},
+}
+
+pub fn needs_of(world: World, pane: Pane) -> Needs {
+  world.app.needs(pane) else panic("only the app's panes are visited or shown")
 }
 
 // A seed gives a busier world than generated values do, whose sizes are mostly 0 or huge.
@@ -60,16 +65,9 @@ pub fn crowded_world_of(seed: Int) -> World {
 pub fn tall_world_of(seed: Int) -> World {
   world = crowded_world_of(seed)
   screen = Screen { ..world.screen, height: 8, hinges: [Hinge.horizontal(4)] }
-  app = world.app
-  World {
-    ..world,
-    screen,
-    app: match seed % 3 {
-      0 => App { ..app, list: app.list.map(needs => tall(needs)) }
-      1 => App { ..app, detail: tall(app.detail) }
-      else => App { ..app, supporting: app.supporting.map(needs => tall(needs)) }
-    },
-  }
+  pane = Pane.all[seed % 3]
+  tall = Needs { ..needs_of(world, pane), min_height: 5, may_straddle: true }
+  World { ..world, screen, app: with_needs(world.app, pane, tall) }
 }
 
 // Three panes of many sizes, on a screen that's cut both ways. A pane often ends at a hinge that
@@ -144,8 +142,6 @@ fn eager_needs(edit rng: Rng) -> Needs {
 fn ragged_needs(edit rng: Rng) -> Needs {
   Needs { ..crowded_needs(edit rng), min_width: 3 + rng.below(6), min_height: rng.below(8) }
 }
-
-fn tall(needs: Needs) -> Needs { Needs { ..needs, min_height: 5, may_straddle: true } }
 
 fn crowded_needs(edit rng: Rng) -> Needs {
   Needs {
