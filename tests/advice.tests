@@ -1,6 +1,6 @@
 // Follows the README's advice, and shows what happens to an app that doesn't.
 import panes { App, Change, Closed, Insets, Needs, Pane, Screen, Visit, arrange, preview_back }
-import ./helpers { laptop, reader, rects, tablet, two_visits, visits }
+import ./support/helpers { laptop, reader, rects, tablet, two_visits, visits }
 
 test "minimum heights keep a keyboard from squeezing the detail pane on a laptop" {
   typing = Screen { ..laptop, insets: Insets { bottom: 400 } }

@@ -1,5 +1,5 @@
 import panes { App, Change, Needs, Screen, Visit, arrange, changes_between, preview_back }
-import ./helpers { book, flat, mail, phone, visits }
+import ./support/helpers { book, flat, mail, phone, visits }
 
 const inbox = Visit { pane: :list }
 

@@ -1,6 +1,6 @@
 // What changes between two layouts, and how that prints.
 import panes { Screen, arrange, changes_between }
-import ./helpers { book, described, floating_reader, tablet, three_visits }
+import ./support/helpers { book, described, floating_reader, tablet, three_visits }
 
 test "the changes from a book with a sheet to a tablet, and back, print in plain words" {
   small = Screen { ..book, direction: :right_to_left }

@@ -1,5 +1,5 @@
 import panes { App, Closed, Screen, Sizes, Visit, arrange, changes_between, drag, preview_back }
-import ./helpers {
+import ./support/helpers {
   flat, floating_reader, hinged, listed, phone, reader, rects, straddling_reader, tablet,
   three_visits, two_visits, upright, visits, widths,
 }

@@ -1,5 +1,5 @@
 import panes { App, Needs, Screen, Visit, arrange }
-import ./helpers { book, flat, mail, phone, rect, shown, two_visits, visits }
+import ./support/helpers { book, flat, mail, phone, rect, shown, two_visits, visits }
 
 test "a wider screen shows more panes" {
   expect shown(flat(559), mail, visits([:list])) == [:list]

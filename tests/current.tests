@@ -1,5 +1,5 @@
 import panes { App, Hinge, Needs, Rect, Screen, Visit, arrange }
-import ./helpers { book, one_visit, phone, rect, visits }
+import ./support/helpers { book, one_visit, phone, rect, visits }
 
 fn alone(screen: Screen, needs: Needs) -> Rect? {
   arrange(screen, App { detail: needs }, one_visit).detail?.rect

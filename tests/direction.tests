@@ -1,5 +1,5 @@
 import panes { App, Hinge, Insets, Needs, Screen }
-import ./helpers { book, described, flat, mail, one_visit, visits }
+import ./support/helpers { book, described, flat, mail, one_visit, visits }
 
 test "from right to left, the list is on the right" {
   expect described(Screen { ..flat(700), direction: :right_to_left }, mail, visits([:list]))

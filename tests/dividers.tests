@@ -1,5 +1,5 @@
 import panes { App, Hinge, Needs, Screen, dividers }
-import ./helpers {
+import ./support/helpers {
   flat, floating_reader, folded, hinged, laptop, listed, phone, reader, straddling_reader, tablet,
   three_visits, two_visits, upright, visits,
 }

@@ -1,5 +1,5 @@
 import panes { App, Hinge, Needs, Pane, Screen, Sizes, arrange, changes_between, drag }
-import ./helpers {
+import ./support/helpers {
   flat, floating_reader, folded, hinged, listed, phone, reader, rects, straddling_reader, tablet,
   three_visits, two_visits, upright, widths,
 }

@@ -3,8 +3,8 @@ import panes {
   App, Closed, Hinge, Insets, Length, Needs, Pane, Screen, Sizes, Visit, arrange, dividers, drag,
   preview_back,
 }
-import ./helpers { has_sheet, panes_in }
-import ./worlds { enlarged, world_of }
+import ./support/helpers { has_sheet, panes_in }
+import ./support/worlds { enlarged, world_of }
 
 test "any screen, app and history gets an answer or a reason" (
   screen: Screen,

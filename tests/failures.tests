@@ -1,6 +1,6 @@
 // When a call fails, and the reason that it gives.
 import panes { App, Needs, Sizes, Visit, arrange, dividers, drag, preview_back }
-import ./helpers { flat, one_visit, visits }
+import ./support/helpers { flat, one_visit, visits }
 
 type Call = arranging | going_back | listing | dragging
 

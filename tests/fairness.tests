@@ -2,22 +2,12 @@
 import panes {
   App, Hinge, Insets, Layout, Length, Needs, Orientation, Pane, Screen, Sizes, dividers, drag,
 }
-import ./helpers {
+import ./support/divider_model { shortfall_changes }
+import ./support/geometry { area_of, preference_of, size_of, tiles_of }
+import ./support/helpers {
   arrangement_of, book, rects, three_visits, two_visits, upright, widths, with_needs,
 }
-import ./model {
-  area_of, layout_of, preference_of, shortfall_changes, size_of, tiles_of, usable_worlds,
-}
-import ./worlds { World, enlarged, needs_of, uneven_world_of }
-
-const uneven_world_count = 20_000
-
-fn small_worlds() -> List<World> {
-  usable_worlds() + List.filled_by(uneven_world_count, seed => uneven_world_of(seed))
-}
-
-// They're enlarged, so that a wrong share can't pass for rounding.
-fn large_worlds() -> List<World> { small_worlds().map(world => enlarged(world, 12)) }
+import ./support/worlds { World, layout_of, magnified, needs_of, worlds_for_sharing }
 
 test "a preferred width that a pane can't have takes no room from the list" {
   screen = Screen { width: 840, height: 700, hinges: [Hinge.vertical(420)] }
@@ -124,7 +114,7 @@ test "a pane that stays as it is however much it prefers takes no room from the 
   set_time_limit(120s)
   axis = each(Orientation.all)
   var unmoved = 0
-  for world in large_worlds() {
+  for world in magnified(worlds_for_sharing()) {
     for (pane, _) in layout_of(world).shown() {
       modest = layout_of(preferring(world, pane, axis, 0))
       greedy = layout_of(preferring(world, pane, axis, 150))
@@ -143,7 +133,7 @@ test "a pane that stays as it is however much it prefers takes no room from the 
 test "no drag helps a pane toward its preferred size, unless another ends up short or shorter" {
   set_time_limit(120s)
   var helped = 0
-  for world in small_worlds() {
+  for world in worlds_for_sharing() {
     before = tiles_of(layout_of(world))
     for divider in dividers(world.screen, world.app, world.history) {
       for position in divider.lowest..=divider.highest {
@@ -163,7 +153,7 @@ test "no drag helps a pane toward its preferred size, unless another ends up sho
 test "panes that all have preferred sizes leave the rest to a neighbor that has none" {
   set_time_limit(120s)
   var tried = 0
-  for world in small_worlds() {
+  for world in worlds_for_sharing() {
     before = tiles_of(layout_of(world))
     panes = before.keys()
     for divider in dividers(world.screen, world.app, world.history) {

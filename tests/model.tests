@@ -1,264 +1,17 @@
 // Compares the package with a slow model, which tries every cut of a small screen, unit by unit.
 // It calls none of the package's own geometry.
 import panes {
-  App, Hinge, Insets, Layout, Mode, Needs, Orientation, Pane, Rect, Screen, Visit, arrange,
-  preview_back,
+  Hinge, Insets, Layout, Mode, Orientation, Rect, Screen, Visit, arrange, preview_back,
 }
-import ./helpers { panes_in, with_needs }
-import ./worlds {
-  World, crowded_world_of, needs_of, ragged_world_of, tall_world_of, with_closed, with_sizes,
-  world_of,
+import ./support/fit_model {
+  all_fit, current_member, expect_only_covered_are_dropped, expected_members, without_sheet,
 }
-
-const world_count = 4000
-const crowded_world_count = 1500
-const ragged_world_count = 3000
-
-pub data Range { start: Int, end: Int }
-
-pub fn overlap(a: Range, b: Range) -> Bool { a.start < b.end and b.start < a.end }
-
-// An axis is named by the orientation of the hinges that cut it.
-pub data Area { x: Range, y: Range }
-
-pub fn Area.range(self, axis: Orientation) -> Range {
-  if axis == :vertical { @x } else { @y }
+import ./support/geometry {
+  Area, Range, area_of, has_room, is_at_hinge, is_hidden, is_usable, points, room, whole,
 }
-
-pub fn Area.with_range(self, axis: Orientation, range: Range) -> Area {
-  if axis == :vertical { Area { ..self, x: range } } else { Area { ..self, y: range } }
-}
-
-pub fn across(axis: Orientation) -> Orientation {
-  if axis == :vertical { :horizontal } else { :vertical }
-}
-
-pub fn area_of(rect: Rect) -> Area {
-  Area {
-    x: Range { start: rect.left, end: rect.right },
-    y: Range { start: rect.top, end: rect.bottom },
-  }
-}
-
-pub fn whole(screen: Screen) -> Area {
-  Area {
-    x: Range { start: screen.insets.left, end: screen.width - screen.insets.right },
-    y: Range { start: screen.insets.top, end: screen.height - screen.insets.bottom },
-  }
-}
-
-fn is_hidden(screen: Screen, axis: Orientation, at: Int) -> Bool {
-  screen.hinges.any(h => h.orientation == axis and h.start <= at < h.start + h.thickness)
-}
-
-// Whether a hinge touches the line between units at - 1 and at.
-pub fn is_at_hinge(screen: Screen, axis: Orientation, at: Int) -> Bool {
-  screen.hinges.any(h => h.orientation == axis and h.start <= at <= h.start + h.thickness)
-}
-
-// The most visible units of range that one pane could have.
-pub fn room(screen: Screen, axis: Orientation, range: Range, may_straddle: Bool) -> Int {
-  var most = 0, run = 0
-  for at in range.start..range.end {
-    if not may_straddle and is_at_hinge(screen, axis, at) { run = 0 }
-    if not is_hidden(screen, axis, at) { run += 1 }
-    most = max(most, run)
-  }
-
-  most
-}
-
-// Returns the stretches of range that no hinge hides or cuts.
-pub fn runs(screen: Screen, axis: Orientation, range: Range) -> List<Range> {
-  var found = List<Range>()
-  for at in range.start..range.end {
-    if is_hidden(screen, axis, at) { continue }
-    if not is_at_hinge(screen, axis, at) and edit found.last() is some(run) {
-      run.end = at + 1
-    } else {
-      found.push(Range { start: at, end: at + 1 })
-    }
-  }
-
-  found
-}
-
-pub fn has_room(screen: Screen, area: Area, needs: Needs) -> Bool {
-  room(screen, :vertical, area.x, needs.may_straddle) >= max(1, needs.min_width)
-    and room(screen, :horizontal, area.y, needs.may_straddle) >= max(1, needs.min_height)
-}
-
-// How much of the area's width or height no hinge hides.
-pub fn size_of(screen: Screen, area: Area, axis: Orientation) -> Int {
-  room(screen, axis, area.range(axis), true)
-}
-
-pub fn minimum_of(needs: Needs, axis: Orientation) -> Int {
-  if axis == :vertical { needs.min_width } else { needs.min_height }
-}
-
-pub fn preference_of(needs: Needs, axis: Orientation) -> Int? {
-  if axis == :vertical { needs.preferred_width } else { needs.preferred_height }
-}
-
-pub type Tiles = Map<Pane, Area>
-
-pub fn tiles_of(layout: Layout) -> Tiles {
-  Map.of(layout.shown(), ((pane, placement)) => (pane, area_of(placement.rect)))
-}
-
-// How much further below its preferred size each pane is after than before.
-pub fn shortfall_changes(
-  world: World,
-  before: Tiles,
-  after: Tiles,
-  axis: Orientation,
-) -> List<Int> {
-  before.keys()
-    .map(pane => shortfall(world, after, pane, axis) - shortfall(world, before, pane, axis))
-}
-
-fn shortfall(world: World, tiles: Tiles, pane: Pane, axis: Orientation) -> Int {
-  preferred = preference_of(needs_of(world, pane), axis) else 0
-  max(0, preferred - size_of(world.screen, tiles[pane], axis))
-}
-
-pub data Member { pane: Pane, needs: Needs }
-
-// Returns the part of area that a pane may use if it has to reach the column, or none if it can't.
-pub fn reaching(area: Area, column: Range?, needs: Needs) -> Area? {
-  range = column else return area
-  if not overlap(area.x, range) { return none }
-  if needs.may_straddle { return area }
-  Area {
-    ..area,
-    x: Range { start: max(area.x.start, range.start), end: min(area.x.end, range.end) },
-  }
-}
-
-// Whether a stack of these two parts has one pane that can't straddle, and two that have to reach
-// it.
-pub fn needs_column(before: [Member], after: [Member]) -> Bool {
-  lone = if before.size == 1 { before[0] } else { after[0] }
-  before.size + after.size == 3 and not lone.needs.may_straddle
-}
-
-// Whether some cuts of area give every member its minimum. They're in screen order along x.
-fn fits(
-  world: World,
-  area: Area,
-  members: [Member],
-  may_stack: Bool,
-  column: Range? = none,
-) -> Bool {
-  if members is [only] {
-    return reaching(area, column, only.needs) is some(part)
-      and has_room(world.screen, part, only.needs)
-  }
-
-  for split in 1..members.size {
-    before = members[..split]
-    after = members[split..]
-    can_stack = may_stack
-      and members.any(member => member.pane == :detail)
-      and (all_stack(before) or all_stack(after))
-
-    for axis in Orientation.all {
-      range = area.range(axis)
-      is_flipped = axis == :vertical and world.screen.direction == :right_to_left
-      for at in range.start..range.end {
-        at_hinge = is_at_hinge(world.screen, axis, at)
-        if not (at_hinge or axis == :vertical or can_stack) { continue }
-        low = area.with_range(axis, Range { ..range, end: at })
-        high = area.with_range(axis, Range {
-          ..range,
-          start: if at_hinge { at } else { at + world.app.gap },
-        })
-
-        var columns: List<Range?> = [column]
-        if axis == :horizontal and not at_hinge and needs_column(before, after) {
-          columns = runs(world.screen, :vertical, area.x).map(run => some(run))
-        }
-
-        for shared in columns {
-          if fits(world, if is_flipped { high } else { low }, before, may_stack, shared)
-              and fits(world, if is_flipped { low } else { high }, after, may_stack, shared) {
-            return true
-          }
-        }
-      }
-    }
-  }
-
-  false
-}
-
-pub fn all_stack(members: [Member]) -> Bool {
-  members.all(each => each.needs.when_crowded == :stack)
-}
-
-fn all_fit(world: World, members: [Member], may_stack: Bool = true) -> Bool {
-  fits(world, whole(world.screen), members.sorted_by(member => Int(member.pane)), may_stack)
-}
-
-// The current pane, with its minimum lowered to what the screen could give it.
-pub fn current_member(world: World) -> Member {
-  pane = world.history[world.history.size - 1].pane
-  needs = needs_of(world, pane)
-  area = whole(world.screen)
-  min_width = min(needs.min_width, room(world.screen, :vertical, area.x, needs.may_straddle))
-  min_height = min(needs.min_height, room(world.screen, :horizontal, area.y, needs.may_straddle))
-  Member { pane, needs: Needs { ..needs, min_width, min_height } }
-}
-
-// Returns the panes that should share the screen, and whether the current one floats over them.
-pub fn expected_members(world: World) -> (List<Member>, Bool) {
-  current = current_member(world)
-  var order = List<Pane>()
-  for visit in reverse world.history { order.push_unique(visit.pane) }
-  for pane in [Pane.detail, Pane.list, Pane.supporting] {
-    if world.app.needs(pane) is some(needs) and not needs.waits_for_visit {
-      order.push_unique(pane)
-    }
-  }
-
-  others = order[1..].filter_map(pane => Member { pane, needs: try world.app.needs(pane) })
-  if all_fit(world, [current] + others) { return ([current] + others, false) }
-
-  queue = ([current] + others).filter(member => member.needs.when_crowded != :float)
-    + ([current] + others).filter(member => member.needs.when_crowded == :float)
-
-  var members = List<Member>()
-  for member in queue {
-    if all_fit(world, members + [member]) { members.push(member) }
-  }
-
-  (members, not members.has(current))
-}
-
-fn is_usable(screen: Screen) -> Bool { has_room(screen, whole(screen), Needs {}) }
-
-pub fn layout_of(world: World) -> Layout {
-  arrange(world.screen, world.app, world.history, world.sizes, world.closed)
-}
-
-pub fn usable_worlds() -> List<World> {
-  worlds = List.filled_by(world_count, seed => world_of(seed))
-    + List.filled_by(crowded_world_count, seed => crowded_world_of(seed))
-    + List.filled_by(crowded_world_count, seed => tall_world_of(seed))
-  worlds.filter(world => is_usable(world.screen))
-}
-
-// Those worlds and the ragged ones, each with nothing remembered and with some sizes.
-pub fn sized_worlds() -> List<World> {
-  worlds = usable_worlds() + List.filled_by(ragged_world_count, seed => ragged_world_of(seed))
-  worlds + List.filled_by(worlds.size, at => with_sizes(worlds[at], -at))
-}
-
-// The sized worlds, each with some panes closed.
-pub fn closed_worlds() -> List<World> {
-  worlds = sized_worlds()
-  List.filled_by(worlds.size, at => with_closed(worlds[at], worlds.size + at))
+import ./support/helpers { panes_in }
+import ./support/worlds {
+  World, closed_worlds, layout_of, needs_of, sized_worlds, usable_worlds, world_count, world_of,
 }
 
 test "a call fails only on a screen with no visible point" {
@@ -291,42 +44,6 @@ test "a pane is hidden, stacked or floated only when no cuts could avoid it" {
 
   // The worlds reach every mode, with two panes and with three.
   expect modes.size == 8 and modes.all((_, count) => count >= 10)
-}
-
-// What's behind a sheet, with no sizes remembered.
-pub fn without_sheet(world: World, members: [Member]) -> Layout {
-  app = with_needs(world.app, current_member(world).pane, Needs { min_width: 1000 })
-
-  // The first member is the first that fitted, so making it current changes nothing else.
-  item = world.history.last_where(visit => visit.pane == members[0].pane)?.item else ""
-  arrange(
-    world.screen,
-    never_floating(app, members[0]),
-    world.history + [Visit { pane: members[0].pane, item }],
-  )
-}
-
-fn never_floating(app: App, member: Member) -> App {
-  if member.needs.when_crowded != :float { return app }
-  with_needs(app, member.pane, Needs { ..member.needs, when_crowded: :hide })
-}
-
-pub fn expect_only_covered_are_dropped(behind: Layout, layout: Layout, current: Pane) {
-  sheet = layout.get(current)?.rect else panic("the current pane is shown")
-  for pane in Pane.all.filter(each => each != current) {
-    is_seen = behind.get(pane) is some(placement)
-      and points(placement.rect).any(point => not points(sheet).has(point))
-    expect layout.get(pane) == if is_seen { behind.get(pane) } else { none }
-  }
-}
-
-fn points(rect: Rect) -> List<(Int, Int)> {
-  var all = List<(Int, Int)>()
-  for y in rect.top..rect.bottom {
-    for x in rect.left..rect.right { all.push((x, y)) }
-  }
-
-  all
 }
 
 test "every pane has its minimum in visible units, and keeps off the hinges that it forbids" {

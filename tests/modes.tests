@@ -1,10 +1,9 @@
 // Checks where sheets go and which panes are called stacked, on the small worlds.
 import panes { Needs, Orientation, Screen }
-import ./helpers { has_sheet }
-import ./model {
-  Area, Range, area_of, current_member, layout_of, overlap, runs, usable_worlds, whole,
-}
-import ./worlds { World }
+import ./support/fit_model { current_member }
+import ./support/geometry { Area, Range, area_of, overlap, runs, whole }
+import ./support/helpers { has_sheet }
+import ./support/worlds { World, layout_of, usable_worlds }
 
 fn length(range: Range) -> Int { range.end - range.start }
 

@@ -1,8 +1,8 @@
 // Compares closing a pane with what an app had to do before it could: pretend that it has no such
 // pane, and strip its visits from the history.
 import panes { App, Closed, Pane, Sizes, dividers, drag }
-import ./model { closed_worlds, current_member, layout_of }
-import ./worlds { World }
+import ./support/fit_model { current_member }
+import ./support/worlds { World, closed_worlds, layout_of }
 
 fn marked(world: World) -> List<Pane> {
   Pane.all.filter(pane => match pane {

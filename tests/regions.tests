@@ -1,5 +1,5 @@
 import panes { Hinge, Insets, Screen }
-import ./helpers { book, laptop, phone, rect }
+import ./support/helpers { book, laptop, phone, rect }
 
 expect phone.regions() == [rect(0, 0, 400, 800)]
 expect book.regions() == [rect(0, 0, 400, 700), rect(440, 0, 840, 700)]

@@ -1,5 +1,5 @@
 import panes { App, Hinge, Needs, Screen, Sizes, Visit, arrange, dividers, preview_back }
-import ./helpers {
+import ./support/helpers {
   aside, flat, floating_reader, folded, hinged, listed, reader, rects, straddling_reader, tablet,
   three_visits, two_visits, upright, widths,
 }

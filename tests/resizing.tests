@@ -1,10 +1,10 @@
 // Resizes a window a unit at a time, and watches how its panes are arranged.
 import panes { App, Mode, Needs, Orientation, Screen, arrange }
-import ./helpers {
+import ./support/fit_model { current_member, expected_members, without_sheet }
+import ./support/helpers {
   Arrangement, arrangement_of, described, flat, has_sheet, three_visits, two_visits,
 }
-import ./model { current_member, expected_members, layout_of, without_sheet }
-import ./worlds { World, window_world_of, with_sizes }
+import ./support/worlds { World, layout_of, window_world_of, with_sizes }
 
 // Returns the arrangements in the order that they're gone through.
 fn expect_none_comes_back(steps: [Arrangement]) -> List<Arrangement> {

@@ -1,14 +1,11 @@
 // Checks the sizes of panes that share a region, against shares that are worked out in floats.
 import panes { Orientation }
-import ./helpers { has_sheet }
-import ./model {
-  Range, across, area_of, current_member, layout_of, minimum_of, overlap, preference_of, runs,
-  usable_worlds, whole,
+import ./support/fit_model { current_member }
+import ./support/geometry {
+  Range, across, area_of, minimum_of, overlap, preference_of, runs, whole,
 }
-import ./worlds { World, enlarged, needs_of }
-
-// The worlds are enlarged, so that a wrong share can't pass for rounding.
-const scale = 12
+import ./support/helpers { has_sheet }
+import ./support/worlds { World, layout_of, magnified, needs_of, usable_worlds }
 
 // What a pane asked for along one axis, what it got, and where it is on the other axis.
 data Sharer { minimum: Int, preferred: Int?, range: Range, across: Range }
@@ -68,8 +65,7 @@ fn row_in(run: Range, all: [Sharer]) -> List<Sharer> {
 test "panes that share a region fill it, grow together, and leave the rest to the flexible ones" {
   set_time_limit(120s)
   var rows_seen = Map<(Orientation, Int), Int>()
-  for small in usable_worlds() {
-    world = enlarged(small, scale)
+  for world in magnified(usable_worlds()) {
     if has_sheet(layout_of(world)) { continue }
 
     for axis in Orientation.all {

@@ -1,5 +1,7 @@
 import panes { App, Needs, Screen }
-import ./helpers { book, described, flat, mail, one_visit, phone, shown, three_visits, visits }
+import ./support/helpers {
+  book, described, flat, mail, one_visit, phone, shown, three_visits, visits,
+}
 
 const sheet = Needs { min_width: 240, preferred_width: 300, when_crowded: :float }
 const app = App { ..mail, supporting: sheet }

@@ -1,5 +1,5 @@
 import panes { App, Hinge, Needs, Screen, arrange }
-import ./helpers { flat, one_visit, widths }
+import ./support/helpers { flat, one_visit, widths }
 
 const app = App {
   list: Needs { min_width: 200, preferred_width: 300 },

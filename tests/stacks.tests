@@ -1,5 +1,7 @@
 import panes { App, Hinge, Insets, Needs, Screen }
-import ./helpers { book, described, flat, laptop, one_visit, phone, shown, three_visits, visits }
+import ./support/helpers {
+  book, described, flat, laptop, one_visit, phone, shown, three_visits, visits,
+}
 
 const app = App {
   list: Needs { min_width: 300, preferred_width: 300 },

@@ -1,8 +1,10 @@
 // Small screens and apps, on which a test can look at every point.
 import panes {
-  App, Closed, Direction, Hinge, Insets, Length, Needs, Pane, Screen, Sizes, Visit, WhenCrowded,
+  App, Closed, Direction, Hinge, Insets, Layout, Length, Needs, Pane, Screen, Sizes, Visit,
+  WhenCrowded, arrange,
 }
 import random { Rng }
+import ./geometry { is_usable }
 import ./helpers { with_needs }
 
 pub data World {
@@ -16,6 +18,43 @@ pub data World {
 pub fn needs_of(world: World, pane: Pane) -> Needs {
   world.app.needs(pane) else panic("only the app's panes are visited or shown")
 }
+
+pub fn layout_of(world: World) -> Layout {
+  arrange(world.screen, world.app, world.history, world.sizes, world.closed)
+}
+
+pub const world_count = 4000
+const crowded_world_count = 1500
+const ragged_world_count = 3000
+const uneven_world_count = 20_000
+
+// The plain, crowded and tall worlds whose screens have some room.
+pub fn usable_worlds() -> List<World> {
+  worlds = List.filled_by(world_count, seed => world_of(seed))
+    + List.filled_by(crowded_world_count, seed => crowded_world_of(seed))
+    + List.filled_by(crowded_world_count, seed => tall_world_of(seed))
+  worlds.filter(world => is_usable(world.screen))
+}
+
+// Those worlds and the ragged ones, each with nothing remembered and with some sizes.
+pub fn sized_worlds() -> List<World> {
+  worlds = usable_worlds() + List.filled_by(ragged_world_count, seed => ragged_world_of(seed))
+  worlds + List.filled_by(worlds.size, at => with_sizes(worlds[at], -at))
+}
+
+// The sized worlds, each with some panes closed.
+pub fn closed_worlds() -> List<World> {
+  worlds = sized_worlds()
+  List.filled_by(worlds.size, at => with_closed(worlds[at], worlds.size + at))
+}
+
+// The usable worlds, and many whose screens are cut unevenly.
+pub fn worlds_for_sharing() -> List<World> {
+  usable_worlds() + List.filled_by(uneven_world_count, seed => uneven_world_of(seed))
+}
+
+// The same worlds, enlarged so that a wrong share can't pass for rounding.
+pub fn magnified(worlds: [World]) -> List<World> { worlds.map(world => enlarged(world, 12)) }
 
 // A seed gives a busier world than generated values do, whose sizes are mostly 0 or huge.
 pub fn world_of(seed: Int) -> World {

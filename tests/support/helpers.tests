@@ -1,3 +1,4 @@
+// The screens, apps and histories that the examples share, and short ways to read an answer.
 import panes {
   App, Closed, Hinge, Layout, Length, Mode, Needs, Pane, Rect, Screen, Sizes, Visit, arrange,
   dividers,
