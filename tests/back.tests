@@ -1,5 +1,8 @@
-import panes { App, Change, Needs, Screen, Visit, arrange, changes_between, preview_back }
+// Where going back stops, and what it says will change.
+import panes { App, Change, Layout, Needs, Screen, Visit, arrange, preview_back }
+import ./support/geometry { points }
 import ./support/helpers { book, flat, mail, phone, visits }
+import ./support/worlds { closed_worlds, layout_of, sized_worlds }
 
 const inbox = Visit { pane: :list }
 
@@ -40,28 +43,35 @@ test "going back closes a sheet, and can open it again" {
   expect back(phone, visits([:supporting, :detail]), app) == (1, [:appears(:supporting)])
 }
 
-test "a sheet docks when the screen grows, and floats when it shrinks" {
-  app = App {
-    detail: Needs { min_width: 380 },
-    supporting: Needs { min_width: 99, when_crowded: :float },
-  }
-
-  small = arrange(phone, app, visits([:supporting]))
-  large = arrange(book, app, visits([:supporting]))
-  expect changes_between(small, large)
-    == [:moves(:detail), :moves(:supporting), :docks(:supporting)]
-  expect changes_between(large, small).last() == :floats(:supporting)
-}
-
-test "going back fails for the same reasons as arranging" {
-  expect preview_back(phone, mail, []) fails :empty_history
-  expect preview_back(flat(0), mail, [inbox]) fails :no_usable_region
-  expect preview_back(phone, App { ..mail, list: none }, [inbox, message("a")]) fails :no_such_pane(
-    :list
-  )
-}
-
 test "going back skips a long run of steps" {
   history = [message("a")] + List.filled(20_000, message("b"))
   expect back(phone, history) == (1, [:changes_item(:detail)])
+}
+
+// What's on top at each point: the pane, its item and whether it's a sheet. It leaves out the
+// pane's rectangle, which could change under a sheet without being seen.
+fn picture(layout: Layout) -> Map<(Int, Int), Text> {
+  var painted = Map<(Int, Int), Text>()
+  for (pane, placement) in layout.shown() {
+    look = "{pane.name} {placement.item} {placement.mode == :sheet}"
+    for point in points(placement.rect) { painted[point] = look }
+  }
+
+  painted
+}
+
+test "going back stops at the latest step that paints another picture" {
+  set_time_limit(120s)
+  for world in sized_worlds() + closed_worlds() {
+    layouts = List
+      .filled_by(world.history.size, at => at + 1)
+      .map(
+        size => arrange(world.screen, world.app, world.history[..size], world.sizes, world.closed)
+      )
+    now = picture(layout_of(world))
+    at = layouts.find_last_where(layout => picture(layout) != now)
+    back = preview_back(world.screen, world.app, world.history, world.sizes, world.closed)
+    expect back?.history_size == at.map(index => index + 1)
+    if at is some(index) { expect back?.layout == layouts[index] }
+  }
 }

@@ -1,5 +1,10 @@
-import panes { App, Needs, Screen, Visit, arrange }
-import ./support/helpers { book, flat, mail, phone, rect, shown, two_visits, visits }
+// Which panes are shown beside the current one, and with which items.
+import panes { App, Mode, Needs, Screen, Visit, arrange }
+import ./support/fit_model {
+  all_fit, current_member, expect_only_covered_are_dropped, expected_members, without_sheet,
+}
+import ./support/helpers { book, flat, mail, panes_in, phone, rect, shown, two_visits, visits }
+import ./support/worlds { World, layout_of, sized_worlds, usable_worlds }
 
 test "a wider screen shows more panes" {
   expect shown(flat(559), mail, visits([:list])) == [:list]
@@ -50,4 +55,42 @@ test "nothing moves when the user steps between panes that are showing" {
   screen = each(book, flat(800), flat(2000))
   expect arrange(screen, mail, visits([:list, :detail]))
     == arrange(screen, mail, visits([:list, :detail, :list]))
+}
+
+test "a pane is hidden, stacked or floated only when no cuts could avoid it" {
+  var modes = Map<(Int, Mode), Int>()
+  for world in usable_worlds() {
+    layout = layout_of(world)
+    (members, floats) = expected_members(world)
+    current = current_member(world).pane
+    expect (layout.get(current)?.mode == :sheet) == floats
+
+    // What's behind a sheet is laid out as if the sheet's pane weren't there.
+    behind = if floats { without_sheet(world, members) } else { layout }
+    expect panes_in(behind) == members.map(m => m.pane).sorted_by(p => Int(p))
+    is_stacked = behind.shown().any(((_, placement)) => placement.mode == :stacked)
+    expect is_stacked == not all_fit(world, members, may_stack: false)
+    if floats { expect_only_covered_are_dropped(behind, layout, current) }
+    for (_, placement) in layout.shown() { modes.increment((layout.shown().size, placement.mode)) }
+  }
+
+  // The worlds reach every mode, with two panes and with three.
+  expect modes.size == 8 and modes.all((_, count) => count >= 10)
+}
+
+test "nothing moves when the user steps to a pane that's showing" {
+  for world in sized_worlds() {
+    layout = layout_of(world)
+    current = current_member(world)
+
+    // A sheet, or a pane that's below its minimum, only stays while it's current.
+    if layout.get(current.pane)?.mode == :sheet or world.app.needs(current.pane) != current.needs {
+      continue
+    }
+
+    for (pane, placement) in layout.shown() {
+      history = world.history + [Visit { pane, item: placement.item }]
+      expect layout_of(World { ..world, history }) == layout
+    }
+  }
 }

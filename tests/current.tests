@@ -1,5 +1,6 @@
+// Where the current pane goes when it has the screen to itself.
 import panes { App, Hinge, Needs, Rect, Screen, Visit, arrange }
-import ./support/helpers { book, one_visit, phone, rect, visits }
+import ./support/helpers { book, one_visit, phone, rect }
 
 fn alone(screen: Screen, needs: Needs) -> Rect? {
   arrange(screen, App { detail: needs }, one_visit).detail?.rect
@@ -27,11 +28,4 @@ test "the current pane is shown below its minimum before it's hidden or crosses 
 
 test "a pane that may straddle doesn't end under a hinge" {
   expect alone(Screen { ..book, width: 420 }, Needs { may_straddle: true }) == rect(0, 0, 400, 700)
-}
-
-test "a call that has no answer says why" {
-  app = App { detail: Needs {} }
-  expect arrange(phone, app, []) fails :empty_history
-  expect arrange(phone, app, visits([:list, :detail])) fails :no_such_pane(:list)
-  expect arrange(Screen { ..phone, height: 0 }, app, one_visit) fails :no_usable_region
 }

@@ -1,5 +1,7 @@
-import panes { App, Hinge, Insets, Needs, Screen }
+// Screens that are read from right to left.
+import panes { App, Hinge, Insets, Needs, Rect, Screen }
 import ./support/helpers { book, described, flat, mail, one_visit, visits }
+import ./support/worlds { World, layout_of, sized_worlds }
 
 test "from right to left, the list is on the right" {
   expect described(Screen { ..flat(700), direction: :right_to_left }, mail, visits([:list]))
@@ -24,4 +26,25 @@ test "a lone pane takes the page that's read first" {
     App { detail: Needs {} },
     one_visit,
   ) == ["detail tiled 400x700 at (440, 0)"]
+}
+
+test "turning the screen around and reading it the other way mirrors the layout" {
+  for world in sized_worlds() {
+    screen = world.screen
+    turned = Screen {
+      ..screen,
+      hinges: screen.hinges.map(hinge => if hinge.orientation == :horizontal {
+        hinge
+      } else {
+        Hinge { ..hinge, start: screen.width - hinge.start - hinge.thickness }
+      }),
+      insets: Insets { ..screen.insets, left: screen.insets.right, right: screen.insets.left },
+      direction: if screen.direction == :left_to_right { :right_to_left } else { :left_to_right },
+    }
+
+    expect layout_of(World { ..world, screen: turned }).shown().map(((_, p)) => p.rect)
+      == layout_of(world).shown().map(((_, p)) => {
+        Rect { ..p.rect, left: screen.width - p.rect.right, right: screen.width - p.rect.left }
+      })
+  }
 }

@@ -1,8 +1,12 @@
-import panes { App, Hinge, Needs, Screen, dividers }
+// Which dividers are listed, where they are and how far they go.
+import panes { App, Hinge, Needs, Orientation, Pane, Screen, dividers }
+import ./support/divider_model { expected_dividers, leaves_a_pane_behind, lines_of }
+import ./support/geometry { tiles_of }
 import ./support/helpers {
-  flat, floating_reader, folded, hinged, laptop, listed, phone, reader, straddling_reader, tablet,
-  three_visits, two_visits, upright, visits,
+  flat, floating_reader, folded, has_sheet, hinged, laptop, listed, phone, reader,
+  straddling_reader, tablet, three_visits, two_visits, upright, visits,
 }
+import ./support/worlds { layout_of, sized_worlds }
 
 test "two panes side by side have the list's divider" {
   expect listed(tablet, reader, two_visits) == ["list vertical 24x800 at (320, 0), 280 to 896"]
@@ -80,8 +84,22 @@ test "a divider below the list is the supporting pane's, though the detail pane 
   ]
 }
 
-test "listing dividers fails for the same reasons as arranging" {
-  expect dividers(tablet, reader, []) fails :empty_history
-  expect dividers(flat(0), reader, two_visits) fails :no_usable_region
-  expect dividers(tablet, App { ..reader, list: none }, two_visits) fails :no_such_pane(:list)
+test "the dividers are just where panes face each other, and go as far as their panes allow" {
+  var kinds = Map<(Pane, Orientation, Int), Int>(), ragged = 0
+  for world in sized_worlds() {
+    layout = layout_of(world)
+    expect dividers(world.screen, world.app, world.history, world.sizes)
+      == expected_dividers(world, layout)
+    if has_sheet(layout) { continue }
+
+    tiles = tiles_of(layout)
+    for line in lines_of(world, tiles) {
+      kinds.increment((line.pane, line.axis, line.followers.size))
+      if leaves_a_pane_behind(tiles, line) { ragged += 1 }
+    }
+  }
+
+  // The worlds reach each pane's divider on each axis, with two followers and with three.
+  expect kinds.size == 8 and kinds.all((_, count) => count >= 10)
+  expect ragged >= 10
 }

@@ -1,8 +1,14 @@
-import panes { App, Hinge, Needs, Pane, Screen, Sizes, arrange, changes_between, drag }
+// Where a dragged divider lands, and which sizes that remembers.
+import panes {
+  App, Divider, Hinge, Needs, Pane, Screen, Sizes, arrange, changes_between, dividers, drag,
+}
+import ./support/divider_model { expected_sizes, lines_of, slid, with_tiles }
+import ./support/geometry { rect_of, tiles_of }
 import ./support/helpers {
   flat, floating_reader, folded, hinged, listed, phone, reader, rects, straddling_reader, tablet,
   three_visits, two_visits, upright, widths,
 }
+import ./support/worlds { World, layout_of, sized_worlds }
 
 test "a divider goes where it's dragged" {
   sizes = drag(tablet, reader, two_visits, Sizes {}, :list, 500)
@@ -69,16 +75,6 @@ test "a pane that straddles keeps its minimum in plain sight" {
   expect rects(hinged, straddling_reader, three_visits, sizes)[1] == "394x720 at (376, 0)"
 }
 
-test "a drag fails for the same reasons as arranging" {
-  pane = each(Pane.all)
-  expect drag(tablet, reader, [], Sizes {}, pane, 0) fails :empty_history
-  expect drag(flat(0), reader, two_visits, Sizes {}, pane, 0) fails :no_usable_region
-
-  listless = App { ..reader, list: none }
-  expect drag(tablet, listless, two_visits, Sizes {}, pane, 0) fails :no_such_pane(:list)
-  expect drag(tablet, listless, two_visits[1..], Sizes {}, pane, 0) == Sizes {}
-}
-
 test "from right to left, a drag leaves behind a pane that's only in line with the divider" {
   screen = Screen { ..flat(800), hinges: [Hinge.horizontal(200)], direction: :right_to_left }
   app = App {
@@ -111,4 +107,32 @@ test "a stacked list's divider stops at the detail pane's minimum height" {
   expect sizes == Sizes { list_height: 496 }
   expect rects(phone, app, two_visits, sizes) == ["400x496 at (0, 0)", "400x280 at (0, 520)"]
   expect arrange(phone, app, two_visits, sizes).list?.mode == :stacked
+}
+
+fn expect_drag_lands(world: World, listed: [Divider], pane: Pane, position: Int) {
+  sizes = drag(world.screen, world.app, world.history, world.sizes, pane, position)
+  own = listed.first_where(each => each.pane == pane) else {
+    expect sizes == world.sizes
+    return
+  }
+
+  landing = position.clamp(own.lowest, own.highest)
+  expect dividers(world.screen, world.app, world.history, sizes)
+      .map(each => (each.pane, Int(each.position())))
+    == listed.map(each => (each.pane, if each == own { landing } else { each.position() }))
+
+  before = layout_of(world)
+  line = lines_of(world, tiles_of(before))
+      .first_where(each => each.axis == own.orientation and rect_of(each.area) == own.rect)
+    else panic("the model has each divider")
+  tiles = slid(tiles_of(before), line, landing)
+  expect layout_of(World { ..world, sizes }) == with_tiles(before, tiles)
+  expect sizes == expected_sizes(world, listed, pane, tiles)
+}
+
+test "a drag slides just its divider, and remembers just the sizes that it should" {
+  for at, world in sized_worlds() {
+    listed = dividers(world.screen, world.app, world.history, world.sizes)
+    for pane in Pane.all { expect_drag_lands(world, listed, pane, at % 17 - 1) }
+  }
 }

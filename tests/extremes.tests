@@ -3,7 +3,7 @@ import panes {
   App, Closed, Hinge, Insets, Length, Needs, Pane, Screen, Sizes, Visit, arrange, dividers, drag,
   preview_back,
 }
-import ./support/helpers { has_sheet, panes_in }
+import ./support/helpers { has_sheet, one_visit, panes_in, widths }
 import ./support/worlds { enlarged, world_of }
 
 test "any screen, app and history gets an answer or a reason" (
@@ -76,4 +76,12 @@ test "a screen may have thousands of hinges" {
   app = App { list: wide, detail: wide, supporting: Needs { min_width: 9 } }
   layout = arrange(Screen { width: 50_000, height: 9, hinges }, app, [Visit { pane: :list }])
   expect layout.shown().size == 3
+}
+
+test "the largest lengths don't overflow" {
+  most = 0x7fff_ffff
+  greedy = Needs { preferred_width: most, preferred_height: most }
+  screen = Screen { width: most, height: most, hinges: [Hinge.horizontal(most, most)] }
+  expect widths(screen, App { list: greedy, detail: greedy, supporting: greedy }, one_visit).sum()
+    == most
 }

@@ -1,3 +1,4 @@
+// The regions that hinges and insets leave.
 import panes { Hinge, Insets, Screen }
 import ./support/helpers { book, laptop, phone, rect }
 

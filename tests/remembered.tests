@@ -1,8 +1,14 @@
+// How remembered sizes change a layout.
 import panes { App, Hinge, Needs, Screen, Sizes, Visit, arrange, dividers, preview_back }
-import ./support/helpers {
-  aside, flat, floating_reader, folded, hinged, listed, reader, rects, straddling_reader, tablet,
-  three_visits, two_visits, upright, widths,
+import ./support/divider_model { expected_resizing }
+import ./support/fit_model {
+  current_member, expect_only_covered_are_dropped, expected_members, without_sheet,
 }
+import ./support/helpers {
+  aside, flat, floating_reader, folded, has_sheet, hinged, listed, reader, rects, straddling_reader,
+  tablet, three_visits, two_visits, upright, widths,
+}
+import ./support/worlds { World, layout_of, sized_worlds }
 
 test "a remembered width follows the app from screen to screen" {
   sizes = Sizes { list_width: 500 }
@@ -129,4 +135,25 @@ test "in a stack of three, the supporting pane's height gives way first" {
 
   expect rects(screen, app, three_visits, Sizes { list_height: 450, supporting_height: 300 })
     == ["400x450 at (0, 0)", "400x280 at (0, 474)", "400x222 at (0, 778)"]
+}
+
+test "the sizes move the dividers as near as they can go, and change nothing else" {
+  var resized = 0, buried_or_bared = 0
+  for world in sized_worlds() {
+    layout = layout_of(world)
+    chosen = layout_of(World { ..world, sizes: Sizes {} })
+    if layout != chosen { resized += 1 }
+    if not has_sheet(chosen) {
+      expect layout == expected_resizing(world, chosen)
+      continue
+    }
+
+    current = current_member(world).pane
+    expect layout.get(current) == chosen.get(current)
+    behind = without_sheet(world, expected_members(world).0)
+    expect_only_covered_are_dropped(expected_resizing(world, behind), layout, current)
+    if layout.shown().size != chosen.shown().size { buried_or_bared += 1 }
+  }
+
+  expect resized >= 1000 and buried_or_bared >= 1
 }

@@ -1,7 +1,11 @@
-import panes { App, Needs, Screen }
+// When a pane floats, and where its sheet goes.
+import panes { App, Needs, Orientation, Screen }
+import ./support/fit_model { current_member }
+import ./support/geometry { Area, Range, area_of, runs, whole }
 import ./support/helpers {
   book, described, flat, mail, one_visit, phone, shown, three_visits, visits,
 }
+import ./support/worlds { World, layout_of, usable_worlds }
 
 const sheet = Needs { min_width: 240, preferred_width: 300, when_crowded: :float }
 const app = App { ..mail, supporting: sheet }
@@ -56,4 +60,71 @@ test "of two panes that float, the one that's showing keeps its place when it's 
   both = App { ..app, list: sheet }
   expect described(flat(700), both, visits([:supporting, :list, :detail, :list]))
     == described(flat(700), both, visits([:supporting, :list, :detail]))
+}
+
+fn length(range: Range) -> Int { range.end - range.start }
+
+// The runs that a sheet could sit in along one axis, or all of them as one if none is long enough.
+fn homes(screen: Screen, axis: Orientation, minimum: Int) -> (List<Range>, Bool) {
+  all = runs(screen, axis, whole(screen).range(axis))
+  long = all.filter(run => length(run) >= minimum)
+  if long.is_empty() {
+    return ([Range { ..all[0], end: all[all.size - 1].end }], true)
+  }
+
+  (long, false)
+}
+
+// Tries each region in reading order, and keeps the last that's as near to the sheet's size as any.
+fn expected_sheet(screen: Screen, needs: Needs) -> Area? {
+  (columns, takes_width) = homes(screen, :vertical, needs.min_width)
+  (rows, takes_height) = homes(screen, :horizontal, needs.min_height)
+  var best: Area? = none, most_room = 0
+  for row in rows {
+    for column in columns {
+      width = if takes_width {
+        length(column)
+      } else {
+        room_used(column, needs.min_width, needs.preferred_width)
+      }
+
+      tallest = if takes_height {
+        length(row)
+      } else {
+        room_used(row, needs.min_height, needs.preferred_height)
+      }
+
+      if width * tallest < most_room { continue }
+
+      is_halved = needs.preferred_height is none and not takes_height
+      height = if is_halved { max(tallest / 2, max(needs.min_height, 1)) } else { tallest }
+      left = (column.start + column.end - width) / 2
+      most_room = width * tallest
+      best = Area {
+        x: Range { start: left, end: left + width },
+        y: Range { ..row, start: row.end - height },
+      }
+    }
+  }
+
+  best
+}
+
+fn room_used(run: Range, minimum: Int, preferred: Int?) -> Int {
+  (preferred else length(run)).clamp(max(minimum, 1), length(run))
+}
+
+// The other direction is tested as a mirror image, and so is left out here.
+test "a sheet is centered at the bottom of the last region that suits it best" {
+  var sheets = 0
+  for seeded in usable_worlds() {
+    world = World { ..seeded, screen: Screen { ..seeded.screen, direction: :left_to_right } }
+    current = current_member(world)
+    if layout_of(world).get(current.pane) is some(own) and own.mode == :sheet {
+      expect area_of(own.rect) == expected_sheet(world.screen, current.needs)
+      sheets += 1
+    }
+  }
+
+  expect sheets >= 100
 }

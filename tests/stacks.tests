@@ -1,7 +1,10 @@
+// When panes stack, where they go, and which of them is called stacked.
 import panes { App, Hinge, Insets, Needs, Screen }
+import ./support/geometry { Area, area_of, overlap, runs, whole }
 import ./support/helpers {
-  book, described, flat, laptop, one_visit, phone, shown, three_visits, visits,
+  book, described, flat, has_sheet, laptop, one_visit, phone, shown, three_visits, visits,
 }
+import ./support/worlds { World, layout_of, usable_worlds }
 
 const app = App {
   list: Needs { min_width: 300, preferred_width: 300 },
@@ -153,4 +156,53 @@ test "a stacked pane stays on its page, though it could be wider on the list's" 
     "detail tiled 760x338 at (440, 0)",
     "supporting stacked 500x338 at (700, 362)",
   ]
+}
+
+// Whether one area is above the other with just the gap between them, inside one run.
+fn is_stack(world: World, upper: Area, lower: Area) -> Bool {
+  rows = runs(world.screen, :horizontal, whole(world.screen).y)
+  overlap(upper.x, lower.x)
+    and upper.y.end + world.app.gap == lower.y.start
+    and rows.any(row => row.start < upper.y.end and lower.y.start < row.end)
+}
+
+test "a stacked pane is one that may stack, and is above or below another with no hinge between" {
+  var stacks = 0
+  for world in usable_worlds() {
+    layout = layout_of(world)
+    if has_sheet(layout) { continue }
+
+    shown = layout.shown()
+    for (pane, own) in shown.filter(((_, placement)) => placement.mode == :stacked) {
+      stacks += 1
+      expect world.app.needs(pane)?.when_crowded == :stack
+      expect shown.any(((other_pane, other)) => {
+        if Int(pane) < Int(other_pane) {
+          is_stack(world, area_of(own.rect), area_of(other.rect))
+        } else {
+          is_stack(world, area_of(other.rect), area_of(own.rect))
+        }
+      })
+    }
+  }
+
+  expect stacks >= 100
+}
+
+test "the list is only stacked on the supporting pane if the detail pane is above or below one" {
+  var stacks = 0
+  for world in usable_worlds() {
+    layout = layout_of(world)
+    if has_sheet(layout) { continue }
+
+    list = area_of(layout.list?.rect else continue)
+    supporting = area_of(layout.supporting?.rect else continue)
+    if not is_stack(world, list, supporting) { continue }
+
+    stacks += 1
+    detail = area_of(layout.detail?.rect else panic("a stack includes the detail pane"))
+    expect overlap(detail.x, list.x) or overlap(detail.x, supporting.x)
+  }
+
+  expect stacks >= 50
 }

@@ -23,7 +23,13 @@ pub const mail = App {
   gap: 20,
 }
 
-// The app, the histories and the screens on which dividers are tested.
+// Its list and its supporting pane have preferred widths, and its detail pane takes the rest.
+pub const three_columns = App {
+  list: Needs { min_width: 200, preferred_width: 300 },
+  detail: Needs { min_width: 400 },
+  supporting: Needs { min_width: 200, preferred_width: 400 },
+}
+
 pub const aside = Needs {
   min_width: 280,
   min_height: 160,

@@ -1,50 +1,17 @@
+// Which hinge panes meet at.
 import panes { App, Hinge, Needs, Screen, arrange }
-import ./support/helpers { flat, one_visit, widths }
-
-const app = App {
-  list: Needs { min_width: 200, preferred_width: 300 },
-  detail: Needs { min_width: 400 },
-  supporting: Needs { min_width: 200, preferred_width: 400 },
-}
-
-test "panes grow toward their preferred widths together, and a flexible one takes the rest" {
-  expect widths(flat(800), app, one_visit) == [200, 400, 200]
-  expect widths(flat(950), app, one_visit) == [250, 400, 300]
-  expect widths(flat(1100), app, one_visit) == [300, 400, 400]
-  expect widths(flat(2000), app, one_visit) == [300, 1300, 400]
-}
-
-test "with no flexible pane, all share the rest" {
-  fixed = App { ..app, detail: Needs { min_width: 400, preferred_width: 500 } }
-  expect widths(flat(1500), fixed, one_visit) == [400, 600, 500]
-}
-
-test "a preferred width below the minimum is the minimum" {
-  odd = App { ..app, list: Needs { min_width: 200, preferred_width: 50 } }
-  expect widths(flat(2000), odd, one_visit) == [200, 1400, 400]
-}
+import ./support/helpers { flat, one_visit, three_columns, widths }
 
 test "the detail pane shares whichever side of a hinge suits the preferred widths" {
-  expect widths(Screen { ..flat(2000), hinges: [Hinge.vertical(1200)] }, app, one_visit)
+  expect widths(Screen { ..flat(2000), hinges: [Hinge.vertical(1200)] }, three_columns, one_visit)
     == [300, 900, 800]
-  expect widths(Screen { ..flat(2000), hinges: [Hinge.vertical(800)] }, app, one_visit)
+  expect widths(Screen { ..flat(2000), hinges: [Hinge.vertical(800)] }, three_columns, one_visit)
     == [800, 800, 400]
-}
-
-test "a pane beyond a hinge has no part in how the others share their region" {
-  flexible = App {
-    list: Needs { min_width: 100 },
-    detail: Needs { min_width: 100 },
-    supporting: Needs { min_width: 100 },
-  }
-
-  expect widths(Screen { ..flat(1000), hinges: [Hinge.vertical(850)] }, flexible, one_visit)
-    == [425, 425, 150]
 }
 
 test "of two hinges, panes meet at the one that's nearer their preferred widths" {
   trifold = Screen { ..flat(1200), hinges: [Hinge.vertical(400), Hinge.vertical(800)] }
-  wide = App { ..app, detail: Needs { may_straddle: true } }
+  wide = App { ..three_columns, detail: Needs { may_straddle: true } }
   expect widths(trifold, App { ..wide, supporting: none }, one_visit) == [400, 800]
   expect widths(trifold, App { ..wide, list: none }, one_visit) == [800, 400]
   expect widths(trifold, wide, one_visit) == [400, 400, 400]
@@ -98,20 +65,4 @@ test "two panes sit side by side if meeting at a horizontal hinge would leave mo
   screen = Screen { ..flat(1200), hinges: [Hinge.horizontal(100), Hinge.horizontal(700)] }
   list = Needs { min_height: 200, preferred_width: 300 }
   expect widths(screen, App { list, detail: Needs { may_straddle: true } }, one_visit) == [300, 900]
-}
-
-test "a stack grows from the larger of its panes' minimum widths toward the larger preferred one" {
-  // The list needs the whole height, so nothing can stack under it.
-  list = Needs { min_width: 200, preferred_width: 300, min_height: 800 }
-  detail = Needs { min_width: 400, preferred_width: 600 }
-  supporting = Needs { min_width: 300, preferred_width: 800, when_crowded: :stack }
-  expect widths(flat(800), App { list, detail, supporting }, one_visit) == [240, 560, 560]
-}
-
-test "the largest lengths don't overflow" {
-  most = 0x7fff_ffff
-  greedy = Needs { preferred_width: most, preferred_height: most }
-  screen = Screen { width: most, height: most, hinges: [Hinge.horizontal(most, most)] }
-  expect widths(screen, App { list: greedy, detail: greedy, supporting: greedy }, one_visit).sum()
-    == most
 }
