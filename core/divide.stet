@@ -4,22 +4,56 @@ import ./geometry { Axis, Rect, Span, longest }
 import ./grid { Grid }
 import ./layout { Layout, Placement }
 import ./rules { only_sheets_overlap }
-import ./seam { find_seams, is_column }
+import ./seam { Seam, find_seams, is_column }
 import ./shape { Guest, Shape, Split, are_in_order, in_order, most_guests, shapes_of, stacked_side }
 import ./snug { fills, is_inside, is_snug, joining_is_snug }
 
-// What counts against a layout. It's compared field by field, so the worst faults come first.
+// What counts against some panes' places, which adds up over the two sides of a seam. It's compared
+// field by field, so the worst faults come first.
 data Cost {
   stacks: Int = 0,
-  blank_area: Int,
-  straddling_panes: Int,
-  // This is only known once every pane has its place.
-  rank: Rank = Rank {},
-  distance_from_preferred: Int,
+  blank_area: Int = 0,
+  straddling_panes: Int = 0,
+  distance_from_preferred: Int = 0,
+  // Panes meet at a hinge where they can. So of two shapes that are otherwise as good, the one with
+  // a hinge where the other has a gap wins.
   gaps: Int = 0,
 }
 
 Cost is Ordered
+
+inline fn Cost.plus(self, other: Cost) -> Cost {
+  Cost {
+    stacks: @stacks + other.stacks,
+    blank_area: @blank_area + other.blank_area,
+    straddling_panes: @straddling_panes + other.straddling_panes,
+    distance_from_preferred: @distance_from_preferred + other.distance_from_preferred,
+    gaps: @gaps + other.gaps,
+  }
+}
+
+// The most that this many panes could cost in an area, which keeps the sums from overflowing.
+spec fn Cost.is_bounded(self, panes: Int, area: Rect) -> Bool {
+  0 <= @stacks < panes
+    and 0 <= @gaps < panes
+    and 0 <= @straddling_panes <= panes
+    and 0 <= @blank_area <= area.width() * area.height()
+    and 0 <= @distance_from_preferred <= panes * 2 * longest
+}
+
+// Places for some panes, and what they cost.
+data Plan { layout: Layout, cost: Cost }
+
+// How a plan for the whole screen compares with the others, the best first. Its rank is only known
+// once every pane has its place, and counts for more than the rest of its cost.
+data Score { stacks: Int, blank_area: Int, straddling_panes: Int, rank: Rank, rest: Cost }
+
+Score is Ordered
+
+fn score_of(plan: Plan) -> Score {
+  Cost { stacks, blank_area, straddling_panes, .. } = plan.cost
+  Score { stacks, blank_area, straddling_panes, rank: rank_of(plan.layout), rest: plan.cost }
+}
 
 // A fixed order of arrangements. In a window with no hinge, one that fits still fits when the
 // window grows, so the best can only improve. Anything that depended on sizes here could make it
@@ -43,62 +77,29 @@ fn is_not_beside(layout: Layout, one: Pane, other: Pane) -> Bool {
     and not a.along(:y).overlaps(b.along(:y))
 }
 
-inline fn Cost.plus(self, other: Cost) -> Cost {
-  Cost {
-    stacks: @stacks + other.stacks,
-    blank_area: @blank_area + other.blank_area,
-    straddling_panes: @straddling_panes + other.straddling_panes,
-    distance_from_preferred: @distance_from_preferred + other.distance_from_preferred,
-    gaps: @gaps + other.gaps,
-  }
-}
-
-// The most that this many panes could cost in an area, which keeps the sums from overflowing.
-spec fn Cost.is_bounded(self, panes: Int, area: Rect) -> Bool {
-  0 <= @stacks < panes
-    and 0 <= @gaps < panes
-    and 0 <= @straddling_panes <= panes
-    and 0 <= @blank_area <= area.width() * area.height()
-    and 0 <= @distance_from_preferred <= panes * 2 * longest
-}
-
-// The hinge axis is the one along which the plan's two parts meet at a hinge, if they do.
-data Plan { layout: Layout, cost: Cost, hinge_axis: Axis? = none }
-
-// A pane that a hinge parts from the seam is only beside the stack, so it keeps its mode.
-inline fn Plan.stacked(self, grid: Grid, seam: Span) -> Plan {
-  Plan {
-    ..self,
-    layout: @layout.map((_, placement) => {
-      is_in_stack = grid.track(:y).share_a_piece(placement.rect.along(:y), seam)
-      Placement { ..placement, mode: if is_in_stack { :stacked } else { placement.mode } }
-    }),
-    cost: Cost { ..@cost, stacks: @cost.stacks + 1 },
-  }
-}
-
 // Returns the best layout that gives every guest its minimum, if any does. The guests' order
 // doesn't matter, so nothing moves when the user steps between panes that are already showing.
 pub fn divide(grid: Grid, guests: [Guest]) -> Layout? {
   require guests.size <= most_guests
   claim if result is some(layout) { seats(grid, layout, guests) }
 
-  var best: Plan? = none
+  var best: (Score, Layout)? = none
   for shape in shapes_of(in_order(guests)) {
-    invariant if best is some(plan) { seats(grid, plan.layout, guests) }
+    invariant if best is some((_, layout)) { seats(grid, layout, guests) }
 
-    var plan = fill(grid, shape, grid.bounds(), none) else continue
-    plan.cost.rank = rank_of(plan.layout)
-    if best is some(other) and other.cost <= plan.cost { continue }
-    best = plan
+    plan = fill(grid, shape, grid.bounds(), none) else continue
+    score = score_of(plan)
+    if best is some((least, _)) and least <= score { continue }
+    best = (score, plan.layout)
   }
 
-  best?.layout
+  (try best).1
 }
 
-// If there's a column, every pane has to reach it.
-fn fill(grid: Grid, shape: Shape, area: Rect, column: Span?) -> Plan? {
-  proved require are_in_order(shape.guests()), is_column(grid, column)
+// Returns the cheapest plan for the shape in area, which is one side of the outer seam if there is
+// one. Of equal plans, the first is kept.
+fn fill(grid: Grid, shape: Shape, area: Rect, outer: Seam?) -> Plan? {
+  proved require are_in_order(shape.guests()), is_column(grid, outer?.column)
   claim if result is some(plan) { seats(grid, plan.layout, shape.guests()) }
   claim if result is some(plan) { fills(grid, plan.layout, area) }
   claim if result is some(plan) { is_inside(plan.layout, area) }
@@ -106,12 +107,10 @@ fn fill(grid: Grid, shape: Shape, area: Rect, column: Span?) -> Plan? {
   decreases shape.size()
 
   match shape {
-    :single(guest) => seat(grid, guest, area, column)
+    :single(guest) => seat(grid, guest, area, outer?.column)
     :split(split) => {
-      Split { axis, first, second, .. } = split
-      range = area.along(axis)
       var best: Plan? = none
-      for seam in find_seams(grid, split, area, column) {
+      for seam in find_seams(grid, split, area, outer) {
         invariant if best is some(plan) {
           seats(grid, plan.layout, shape.guests()) and is_inside(plan.layout, area)
         }
@@ -119,33 +118,15 @@ fn fill(grid: Grid, shape: Shape, area: Rect, column: Span?) -> Plan? {
         // The join at a seam further out relies on this to stay snug.
         invariant if best is some(plan) { fills(grid, plan.layout, area) }
 
-        first_area = area.with_span(axis, Span { ..range, end: seam.span.start })
-        second_area = area.with_span(axis, Span { ..range, start: seam.span.end })
-        proof areas_add(area, axis, seam.span)
-        var before = fill(grid, first, first_area, seam.column) else continue
-        var after = fill(grid, second, second_area, seam.column) else continue
-        spec parts = (before.layout, after.layout)
-
-        // The shares at this gap counted a pane that's beyond a hinge. Another shape has the same
-        // row, and cuts at that hinge first.
-        if not seam.is_hinge and (before.hinge_axis == axis or after.hinge_axis == axis) {
-          continue
-        }
-
-        if axis == :y and not seam.is_hinge {
-          match stacked_side(first, second) else never {
-            :first => before = before.stacked(grid, seam.span)
-            :second => after = after.stacked(grid, seam.span)
-          }
-        }
-
-        var cost = before.cost.plus(after.cost)
-        if not seam.is_hinge { cost.gaps += 1 }
+        first = fill(grid, split.first, seam.before(area), seam) else continue
+        second = fill(grid, split.second, seam.after(area), seam) else continue
+        proof areas_add(area, seam)
+        cost = first.cost.plus(second.cost).plus(seam_cost(seam))
         if best is some(other) and other.cost <= cost { continue }
-        hinge_axis = if seam.is_hinge { axis } else { none }
-        layout = before.layout.merged(after.layout)
-        proof joining_is_snug(grid, area, axis, seam.span, parts.0, parts.1, layout)
-        best = Plan { layout, cost, hinge_axis }
+
+        layout = join(grid, split, seam, first.layout, second.layout)
+        proof joining_is_snug(grid, area, seam.axis, seam.span, first.layout, second.layout, layout)
+        best = Plan { layout, cost }
       }
 
       best
@@ -153,12 +134,35 @@ fn fill(grid: Grid, shape: Shape, area: Rect, column: Span?) -> Plan? {
   }
 }
 
-// The two sides of a seam are no larger than the area that it cuts.
-proof fn areas_add(area: Rect, axis: Axis, seam: Span) {
-  require area.along(axis).contains(seam)
+fn seam_cost(seam: Seam) -> Cost {
+  Cost { stacks: if seam.makes_stack() { 1 } else { 0 }, gaps: if seam.is_hinge { 0 } else { 1 } }
+}
 
-  spec first = area.with_span(axis, Span { ..area.along(axis), end: seam.start })
-  spec second = area.with_span(axis, Span { ..area.along(axis), start: seam.end })
+// Puts the two sides of a seam in one layout.
+inline fn join(grid: Grid, split: Split, seam: Seam, first: Layout, second: Layout) -> Layout {
+  proved require if seam.makes_stack() { stacked_side(split.first, split.second) is not none }
+
+  if not seam.makes_stack() { return first.merged(second) }
+  match stacked_side(split.first, split.second) else never {
+    :first => marked_stacked(grid, first, seam).merged(second)
+    :second => first.merged(marked_stacked(grid, second, seam))
+  }
+}
+
+// A pane that a hinge parts from the seam is only beside the stack, so it keeps its mode.
+fn marked_stacked(grid: Grid, side: Layout, seam: Seam) -> Layout {
+  side.map((_, placement) => {
+    is_in_stack = grid.track(:y).share_a_piece(placement.rect.along(:y), seam.span)
+    Placement { ..placement, mode: if is_in_stack { :stacked } else { placement.mode } }
+  })
+}
+
+// The two sides of a seam are no larger than the area that it cuts.
+proof fn areas_add(area: Rect, seam: Seam) {
+  require area.along(seam.axis).contains(seam.span)
+
+  spec first = seam.before(area)
+  spec second = seam.after(area)
   claim first.width() * first.height() + second.width() * second.height()
     <= area.width() * area.height()
 }

@@ -14,7 +14,7 @@ import ./track { Track }
 
 // Returns the gap's place in range, by steps 2 and 3, or none if there can't be one. The leeway has
 // no hinge in it.
-pub fn place_gap(grid: Grid, split: Split, range: Span, leeway: Leeway) -> Span? {
+pub inline fn place_gap(grid: Grid, split: Split, range: Span, leeway: Leeway) -> Span? {
   proved require range.start <= leeway.earliest, leeway.latest <= range.end
   claim if result is some(gap) { gap.length() == grid.gap and range.contains(gap) }
 

@@ -7,8 +7,8 @@ import ./app { App, Pane }
 // empty one stands for what a pane shows before its first visit.
 pub data Visit { pane: Pane, item: Text = "" }
 
-// A visit and its position in the history.
-data Stop { at: Size, item: Text }
+// A visit and its position in the history. The item is borrowed, since it may be long.
+data Stop { at: Size, item: Str }
 
 // The latest visit to each pane, which is all of a history that a layout depends on.
 pub type Recents { pub readonly current: Pane, list: Stop?, detail: Stop?, supporting: Stop? }

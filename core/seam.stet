@@ -1,12 +1,27 @@
 // Finds where to cut an area for the two sides of a split. What lies between them is their seam,
 // which is either a hinge or the app's gap.
 import ./gap { Leeway, gap_length, leeway_of, place_gap, plain_share }
-import ./geometry { Length, Rect, Span }
+import ./geometry { Axis, Length, Rect, Span }
 import ./grid { Grid }
 import ./shape { Shape, Split, stacked_side }
 
 // The column, if there is one, is a piece of the x axis that every pane on both sides has to reach.
-pub data Seam { span: Span, is_hinge: Bool, column: Span? = none }
+pub data Seam { axis: Axis, span: Span, is_hinge: Bool, column: Span? = none }
+
+// Whether its sides are one above the other in a region.
+pub fn Seam.makes_stack(self) -> Bool { @axis == :y and not @is_hinge }
+
+pub fn Seam.before(self, area: Rect) -> Rect {
+  proved require area.along(@axis).contains(@span)
+
+  area.with_span(@axis, Span { ..area.along(@axis), end: @span.start })
+}
+
+pub fn Seam.after(self, area: Rect) -> Rect {
+  proved require area.along(@axis).contains(@span)
+
+  area.with_span(@axis, Span { ..area.along(@axis), start: @span.end })
+}
 
 pub spec fn is_column(grid: Grid, column: Span?) -> Bool {
   if column is some(span) { grid.track(:x).is_pinned(span) }
@@ -17,10 +32,11 @@ pub spec fn is_column(grid: Grid, column: Span?) -> Bool {
 const most_seams = 4
 
 // Returns the seams that leave both sides their minimum along the axis. They're hinges whenever a
-// hinge would do, unless both sides have to reach a column. Otherwise there's just the gap.
-pub fn find_seams(grid: Grid, split: Split, area: Rect, column: Span?) -> List<Seam> {
-  proved require is_column(grid, column)
-  claim every seam in result { is_column(grid, seam.column) }
+// hinge would do, unless both sides have to reach a column. Otherwise there's just the gap. The
+// outer seam, if there is one, has this area as one of its sides.
+pub fn find_seams(grid: Grid, split: Split, area: Rect, outer: Seam?) -> List<Seam> {
+  proved require is_column(grid, outer?.column)
+  claim every seam in result { seam.axis == split.axis and is_column(grid, seam.column) }
   claim every seam in result {
     if seam.is_hinge {
       grid.track(split.axis).is_pinned(seam.span)
@@ -31,24 +47,33 @@ pub fn find_seams(grid: Grid, split: Split, area: Rect, column: Span?) -> List<S
 
   claim every seam in result { area.along(split.axis).contains(seam.span) }
   claim every seam in result {
-    seam.is_hinge or split.axis == :x or stacked_side(split.first, split.second) is not none
+    if seam.makes_stack() { stacked_side(split.first, split.second) is not none }
   }
 
-  range = area.along(split.axis)
-  var leeway = leeway_of(grid, split, range) else return []
+  axis = split.axis
+  var column = outer?.column
+  var leeway = leeway_of(grid, split, area.along(axis)) else return []
   if column is some(span) { leeway = within_column(leeway, span, split) }
 
   hinges = nearest_hinges(grid, split, leeway)
-  if not hinges.is_empty() { return hinges.map(span => Seam { span, is_hinge: true }) }
+  if not hinges.is_empty() {
+    // A line of panes is cut at its hinges before its gaps, or a gap's shares would count a pane
+    // that's beyond a hinge. Another shape has the same line, and cuts it in that order.
+    if outer is some(seam) and seam.axis == axis and not seam.is_hinge { return [] }
+    return hinges.map(span => Seam { axis, span, is_hinge: true })
+  }
 
-  span = place_gap(grid, split, range, leeway) else return []
-  row = row_needing_column(split) else return [Seam { span, is_hinge: false, column }]
-  [Seam { span, is_hinge: false, column: column_for(grid, row, area.along(:x)) else return [] }]
+  span = place_gap(grid, split, area.along(axis), leeway) else return []
+  if row_needing_column(split) is some(row) {
+    column = some(column_for(grid, row, area.along(:x)) else return [])
+  }
+
+  [Seam { axis, span, is_hinge: false, column }]
 }
 
 // Returns the hinges in the leeway that are nearest to where the sides would meet with no hinge,
 // the nearest first.
-fn nearest_hinges(grid: Grid, split: Split, leeway: Leeway) -> List<Span> {
+inline fn nearest_hinges(grid: Grid, split: Split, leeway: Leeway) -> List<Span> {
   Leeway { earliest, latest } = leeway
   var hinges =
     grid.track(split.axis).hinges().filter(hinge => earliest <= hinge.start and hinge.end <= latest)
@@ -76,13 +101,14 @@ fn foothold(shape: Shape) -> Length {
 
 // Returns the two panes that are side by side, if the split stacks them with a third that can't
 // straddle. Left to take the largest region, that one could end up above or below just one of them.
-fn row_needing_column(split: Split) -> Split? {
-  (row, lone) = match (split.first, split.second) {
-    (:split(row), :single(lone)) | (:single(lone), :split(row)) => (row, lone)
-    else => return none
+fn row_needing_column(split: Split) -> read Split? {
+  if split.axis != :y { return none }
+  match (split.first, split.second) {
+    (:split(row), :single(lone)) | (:single(lone), :split(row)) => {
+      if row.axis == :x and not lone.needs.may_straddle { row } else { none }
+    }
+    else => none
   }
-
-  if split.axis == :y and row.axis == :x and not lone.needs.may_straddle { row } else { none }
 }
 
 // Returns the largest column in which the row's two panes could meet.
