@@ -178,7 +178,7 @@ pub fn dividers(
     }
   }
 
-  choose_for(screen, app, history, closed).tiling.dividers(sizes)
+  choose_for(screen, app, history, closed).resizer.dividers(sizes)
 }
 
 // Drags the pane's divider to position, or to the nearer end of its range, and returns the sizes to
@@ -204,7 +204,7 @@ pub fn drag(
     }
   }
 
-  choose_for(screen, app, history, closed).tiling.drag(sizes, pane, position)
+  choose_for(screen, app, history, closed).resizer.drag(sizes, pane, position)
 }
 
 // Every call begins here, so they all fail for the same reason.

@@ -9,7 +9,7 @@ import ./core/rules {
   borders_its_pane, have_the_same_panes, is_put_away, lands, differ_at, differ_in_plain_sight,
   look_the_same, no_gain_is_free, shows_uncovered, stays_visible,
 }
-import ./core/tiling { dragging_lands }
+import ./core/resizer { dragging_lands }
 import ./panes {
   App, Closed, Layout, Pane, Screen, Sizes, Visit, arrange, choose_for, dividers, drag,
   preview_back,
@@ -113,7 +113,7 @@ pub proof fn a_drag_lands(
   }
 
   if choose_for(screen, app, history, closed) returns choice {
-    dragging_lands(choice.tiling, sizes, pane, position)
+    dragging_lands(choice.resizer, sizes, pane, position)
   }
 }
 

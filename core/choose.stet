@@ -3,7 +3,7 @@ part choose_proofs
 
 import ./app { App, Needs, Pane }
 import ./closed as marks { Closed, without_closed }
-import ./divide { divide, seats }
+import ./fit { fit_guests, seats }
 import ./geometry { Axis, Rect }
 import ./grid { Grid, grid_is_faithful, grid_measures_truly, grid_misses_no_place }
 import ./history { Recents, Visit }
@@ -18,12 +18,12 @@ import ./shape { Guest, most_guests }
 import ./sheet { sheet_rect }
 import ./sizes { Sizes }
 import ./snug { is_snug }
-import ./tiling { Tiling, dragging_is_never_free }
+import ./resizer { Resizer, dragging_is_never_free }
 
 // The panes that were chosen for a history, before any remembered size applies. A layout, its
 // dividers and a drag all come from this.
-pub type Choice { pub readonly recents: Recents, pub readonly tiling: Tiling }
-  claim shows_uncovered(@tiling.layout, @recents.current)
+pub type Choice { pub readonly recents: Recents, pub readonly resizer: Resizer }
+  claim shows_uncovered(@resizer.layout, @recents.current)
 
 // Returns none if the screen has no usable region.
 pub fn choose(screen: Screen, app: App, take recents: Recents, closed: Closed) -> Choice? {
@@ -36,7 +36,7 @@ pub fn choose(screen: Screen, app: App, take recents: Recents, closed: Closed) -
   grid = Grid.new(screen, app.gap)
   proof grid_is_faithful(grid, screen)
   layout = try choose_on_grid(grid, current, companions(remaining, recents))
-  Choice { recents, tiling: Tiling.new(grid, remaining, layout) }
+  Choice { recents, resizer: Resizer.new(grid, remaining, layout) }
 }
 
 // Returns the layout that the user sees: with the sizes applied, on the screen and with its items.
@@ -47,10 +47,10 @@ pub fn Choice.layout(self, sizes: Sizes) -> Layout {
     if result.get(pane) is some(placement) { placement.item == @recents.item(pane) }
   }
 
-  var layout = @tiling.resized(sizes)
+  var layout = @resizer.resized(sizes)
   if layout.has_sheet() { layout = without_buried(layout, @recents.current) }
   layout.map((pane, placement) => {
-    rect = @tiling.grid.on_screen(placement.rect)
+    rect = @resizer.grid.on_screen(placement.rect)
     Placement { ..placement, rect, item: @recents.item(pane) }
   })
 }
@@ -103,7 +103,7 @@ fn choose_on_grid(grid: Grid, current: Guest, others: [Guest]) -> Layout? {
 
   // Adding panes one at a time could miss this, since two may only stack with the third between
   // them.
-  if divide(grid, [host] + others) is some(layout) { return layout }
+  if fit_guests(grid, [host] + others) is some(layout) { return layout }
 
   if host.floats() { return join_or_float(grid, host, most, others) }
   alone = Layout {}.and_pane(host.pane, Placement { rect: most })
@@ -124,7 +124,7 @@ fn Party.admit(self, grid: Grid, candidates: [Guest]) -> Party {
   var party = self
   for candidate in candidates {
     guests = party.guests + [candidate]
-    if divide(grid, guests) is some(layout) { party = Party { guests, layout } }
+    if fit_guests(grid, guests) is some(layout) { party = Party { guests, layout } }
   }
 
   party

@@ -4,17 +4,17 @@ part of choose
 
 // Whether the choice's grid was made from this screen.
 pub spec fn Choice.is_on(self, screen: Screen) -> Bool {
-  @tiling.grid.is_of(screen)
-    and @tiling.grid.gap == @tiling.app.gap
-    and @tiling.grid.mirrors(:x) == (screen.direction == :right_to_left)
+  @resizer.grid.is_of(screen)
+    and @resizer.grid.gap == @resizer.app.gap
+    and @resizer.grid.mirrors(:x) == (screen.direction == :right_to_left)
 }
 
 // Whether each pane has a place on the grid that suits it, or the current one the best there is.
 pub spec fn Choice.meets_needs(self) -> Bool {
-  grid = @tiling.grid
+  grid = @resizer.grid
   every pane: Pane {
-    if @tiling.layout.get(pane) is some(own) {
-      @tiling.app.needs(pane) is some(needs)
+    if @resizer.layout.get(pane) is some(own) {
+      @resizer.app.needs(pane) is some(needs)
         and if pane == @recents.current {
           grid.admits(own.rect, needs.may_straddle) and has_its_due(grid, own.rect, needs)
         } else {
@@ -29,35 +29,35 @@ pub proof fn layout_keeps_the_rules(screen: Screen, choice: Choice, sizes: Sizes
   require choice.is_on(screen), choice.meets_needs()
 
   spec layout = choice.layout(sizes)
-  spec app = choice.tiling.app
+  spec app = choice.resizer.app
   spec current = choice.recents.current
   claim stays_visible(layout, screen) and keeps_off_hinges(layout, screen, app)
   claim keeps_companions_large_enough(layout, screen, app, current)
   claim gives_current_its_due(layout, screen, app, current)
 
-  grid_is_faithful(choice.tiling.grid, screen)
-  grid_measures_truly(choice.tiling.grid, screen)
-  grid_misses_no_place(choice.tiling.grid, screen, app.needs(current) else never)
+  grid_is_faithful(choice.resizer.grid, screen)
+  grid_measures_truly(choice.resizer.grid, screen)
+  grid_misses_no_place(choice.resizer.grid, screen, app.needs(current) else never)
 }
 
 // The dividers are found apart from the layout, so this says that the two agree.
 pub proof fn dividers_border_their_panes(screen: Screen, choice: Choice, sizes: Sizes) {
   require choice.is_on(screen)
-  claim every divider in choice.tiling.dividers(sizes) {
-    borders_its_pane(divider, choice.layout(sizes), screen, choice.tiling.app)
+  claim every divider in choice.resizer.dividers(sizes) {
+    borders_its_pane(divider, choice.layout(sizes), screen, choice.resizer.app)
   }
 }
 
 // Sizes only decide whether a pane shows if there's a sheet, and a drag changes nothing then.
 pub proof fn dragging_keeps_the_panes(choice: Choice, sizes: Sizes, pane: Pane, position: Int) {
-  spec dragged = choice.tiling.drag(sizes, pane, position)
+  spec dragged = choice.resizer.drag(sizes, pane, position)
   claim have_the_same_panes(choice.layout(sizes), choice.layout(dragged))
 }
 
 // Whether each pane that isn't put away has the needs that the caller's app gives it.
 pub spec fn Choice.has_needs_of(self, app: App) -> Bool {
   every pane: Pane {
-    if @tiling.app.needs(pane) is some(needs) { app.needs(pane) == needs }
+    if @resizer.app.needs(pane) is some(needs) { app.needs(pane) == needs }
   }
 }
 
@@ -71,20 +71,20 @@ pub proof fn dragging_has_a_cost(
 ) {
   require choice.is_on(screen), choice.has_needs_of(app)
 
-  spec tiling = choice.tiling
-  spec dragged = tiling.drag(Sizes {}, pane, position)
+  spec resizer = choice.resizer
+  spec dragged = resizer.drag(Sizes {}, pane, position)
   spec before = choice.layout(Sizes {})
   spec after = choice.layout(dragged)
   claim no_gain_is_free(before, after, screen, app)
 
-  if not tiling.layout.has_sheet() {
-    dragging_is_never_free(tiling, pane, position)
+  if not resizer.layout.has_sheet() {
+    dragging_is_never_free(resizer, pane, position)
     shortfalls_are_on_screen(screen, app, choice, Sizes {})
     shortfalls_are_on_screen(screen, app, choice, dragged)
     same_shortfalls_are_as_fair(
-      tiling,
-      tiling.resized(Sizes {}),
-      tiling.resized(dragged),
+      resizer,
+      resizer.resized(Sizes {}),
+      resizer.resized(dragged),
       before,
       after,
       screen,
@@ -94,7 +94,7 @@ pub proof fn dragging_has_a_cost(
 }
 
 proof fn same_shortfalls_are_as_fair(
-  tiling: Tiling,
+  resizer: Resizer,
   a: Layout,
   b: Layout,
   before: Layout,
@@ -102,12 +102,12 @@ proof fn same_shortfalls_are_as_fair(
   screen: Screen,
   app: App,
 ) {
-  require has_shortfalls(tiling, a, before, screen, app),
-    has_shortfalls(tiling, b, after, screen, app)
+  require has_shortfalls(resizer, a, before, screen, app),
+    has_shortfalls(resizer, b, after, screen, app)
   require every pane: Pane, axis: Axis {
-    if tiling.shortfall_in(b, pane, axis) < tiling.shortfall_in(a, pane, axis) {
+    if resizer.shortfall_in(b, pane, axis) < resizer.shortfall_in(a, pane, axis) {
       any other: Pane {
-        tiling.shortfall_in(b, other, axis) > tiling.shortfall_in(a, other, axis)
+        resizer.shortfall_in(b, other, axis) > resizer.shortfall_in(a, other, axis)
       }
     }
   }
@@ -117,26 +117,26 @@ proof fn same_shortfalls_are_as_fair(
 
 // Whether each pane is as short on the screen as it is in the layout on the grid.
 spec fn has_shortfalls(
-  tiling: Tiling,
+  resizer: Resizer,
   on_grid: Layout,
   layout: Layout,
   screen: Screen,
   app: App,
 ) -> Bool {
   every pane: Pane {
-    shortfall(layout, screen, app, pane, :vertical) == tiling.shortfall_in(on_grid, pane, :x)
+    shortfall(layout, screen, app, pane, :vertical) == resizer.shortfall_in(on_grid, pane, :x)
       and shortfall(layout, screen, app, pane, :horizontal)
-        == tiling.shortfall_in(on_grid, pane, :y)
+        == resizer.shortfall_in(on_grid, pane, :y)
   }
 }
 
 proof fn shortfalls_are_on_screen(screen: Screen, app: App, choice: Choice, sizes: Sizes) {
-  require choice.is_on(screen), choice.has_needs_of(app), not choice.tiling.layout.has_sheet()
+  require choice.is_on(screen), choice.has_needs_of(app), not choice.resizer.layout.has_sheet()
 
-  spec tiling = choice.tiling
-  claim has_shortfalls(tiling, tiling.resized(sizes), choice.layout(sizes), screen, app)
+  spec resizer = choice.resizer
+  claim has_shortfalls(resizer, resizer.resized(sizes), choice.layout(sizes), screen, app)
 
-  grid_measures_truly(tiling.grid, screen)
+  grid_measures_truly(resizer.grid, screen)
 }
 
 // A visit that repeats the one before it leaves the layout as it was.

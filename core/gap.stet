@@ -5,7 +5,10 @@
 //    of that is spare. If a hinge is in the leeway, the sides meet there and need no gap.
 // 2. The sides share the spare room, by how far each is from its preferred size.
 // 3. A hinge elsewhere on the axis changes what a side really lacks, so they share it again.
-// 4. Once the layout is chosen, the gap moves on if a pane that it doesn't touch has held it back.
+// 4. Once the layout is chosen, the gap moves on if a pane that's only in line with it held it
+//    back.
+//
+// cut.stet takes the first three for each split that's tried, and resizer.stet takes the last.
 import ./app { Needs }
 import ./geometry { Axis, Length, Position, Span, longest }
 import ./grid { Grid }
@@ -254,12 +257,12 @@ fn Room.stays_beyond_hinge(self, needs: Needs, axis: Axis, share: Length) -> Boo
 // gap. Its divider leaves such a pane behind, so it may have further to go.
 //
 // A surplus is how far the panes that follow the divider on one side are above their preferred
-// sizes, and is negative if one is short. Returns how much the first side grows, which is nearly
-// always 0. A side that's short takes what it lacks, but no more than the other's surplus.
-pub fn fair_move(first_surplus: Int, second_surplus: Int) -> Int {
-  proved require first_surplus > Int.min_value(), second_surplus > Int.min_value()
+// sizes, and is negative if one is short. Returns how much the divider's own side grows, which is
+// nearly always 0. A side that's short takes what it lacks, but no more than the other's surplus.
+pub fn fair_move(own_surplus: Int, other_surplus: Int) -> Int {
+  proved require own_surplus > Int.min_value(), other_surplus > Int.min_value()
 
-  if first_surplus < 0 < second_surplus { return min(-first_surplus, second_surplus) }
-  if second_surplus < 0 < first_surplus { return -min(-second_surplus, first_surplus) }
+  if own_surplus < 0 < other_surplus { return min(-own_surplus, other_surplus) }
+  if other_surplus < 0 < own_surplus { return -min(-other_surplus, own_surplus) }
   0
 }

@@ -78,27 +78,24 @@ pub spec fn is_inside(layout: Layout, area: Rect) -> Bool {
   }
 }
 
-// Two parts that fill the two sides of a seam make a snug whole. One of them is a single pane, so
+// Two layouts that fill the two sides of a cut make a snug whole. One of them is a single pane, so
 // if that's only in line with a pane of the other, a hinge must have cut it short.
 pub proof fn joining_is_snug(
   grid: Grid,
   area: Rect,
   axis: Axis,
-  seam: Span,
+  cut: Span,
   first: Layout,
   second: Layout,
   whole: Layout,
 ) {
-  require area.along(axis).contains(seam)
-  require grid.track(axis).is_pinned(seam) or seam.length() == grid.gap
-  require is_snug_in(grid, first, area.with_span(axis, Span {
-    ..area.along(axis),
-    end: seam.start,
-  }))
+  require area.along(axis).contains(cut)
+  require grid.track(axis).is_pinned(cut) or cut.length() == grid.gap
+  require is_snug_in(grid, first, area.with_span(axis, Span { ..area.along(axis), end: cut.start }))
 
   require is_snug_in(grid, second, area.with_span(axis, Span {
     ..area.along(axis),
-    start: seam.end,
+    start: cut.end,
   }))
 
   require every a: Pane, b: Pane {

@@ -1,23 +1,24 @@
-// Finds where to cut an area for the two sides of a split. What lies between them is their seam,
-// which is either a hinge or the app's gap.
+// Finds where to cut an area for the two sides of a split, which is at a hinge or at the app's gap.
+// gap.stet tells where a gap goes.
 import ./gap { Leeway, gap_length, leeway_of, place_gap, plain_share }
 import ./geometry { Axis, Length, Rect, Span }
 import ./grid { Grid }
 import ./shape { Shape, Split, stacked_side }
 
-// The column, if there is one, is a piece of the x axis that every pane on both sides has to reach.
-pub data Seam { axis: Axis, span: Span, is_hinge: Bool, column: Span? = none }
+// Its span is what lies between the sides. The column, if there is one, is a piece of the x axis
+// that every pane on both sides has to reach.
+pub data Cut { axis: Axis, span: Span, is_hinge: Bool, column: Span? = none }
 
 // Whether its sides are one above the other in a region.
-pub fn Seam.makes_stack(self) -> Bool { @axis == :y and not @is_hinge }
+pub fn Cut.makes_stack(self) -> Bool { @axis == :y and not @is_hinge }
 
-pub fn Seam.before(self, area: Rect) -> Rect {
+pub fn Cut.before(self, area: Rect) -> Rect {
   proved require area.along(@axis).contains(@span)
 
   area.with_span(@axis, Span { ..area.along(@axis), end: @span.start })
 }
 
-pub fn Seam.after(self, area: Rect) -> Rect {
+pub fn Cut.after(self, area: Rect) -> Rect {
   proved require area.along(@axis).contains(@span)
 
   area.with_span(@axis, Span { ..area.along(@axis), start: @span.end })
@@ -27,27 +28,27 @@ pub spec fn is_column(grid: Grid, column: Span?) -> Bool {
   if column is some(span) { grid.track(:x).is_pinned(span) }
 }
 
-// Each seam that's offered gets laid out in full, so with no limit the work would grow as the cube
+// Each cut that's offered gets laid out in full, so with no limit the work would grow as the cube
 // of the number of hinges. Devices have one or two.
-const most_seams = 4
+const most_cuts = 4
 
-// Returns the seams that leave both sides their minimum along the axis. They're hinges whenever a
+// Returns the cuts that leave both sides their minimum along the axis. They're hinges whenever a
 // hinge would do, unless both sides have to reach a column. Otherwise there's just the gap. The
-// outer seam, if there is one, has this area as one of its sides.
-pub fn find_seams(grid: Grid, split: Split, area: Rect, outer: Seam?) -> List<Seam> {
+// outer cut, if there is one, has this area as one of its sides.
+pub fn find_cuts(grid: Grid, split: Split, area: Rect, outer: Cut?) -> List<Cut> {
   proved require is_column(grid, outer?.column)
-  claim every seam in result { seam.axis == split.axis and is_column(grid, seam.column) }
-  claim every seam in result {
-    if seam.is_hinge {
-      grid.track(split.axis).is_pinned(seam.span)
+  claim every cut in result { cut.axis == split.axis and is_column(grid, cut.column) }
+  claim every cut in result {
+    if cut.is_hinge {
+      grid.track(split.axis).is_pinned(cut.span)
     } else {
-      seam.span.length() == grid.gap
+      cut.span.length() == grid.gap
     }
   }
 
-  claim every seam in result { area.along(split.axis).contains(seam.span) }
-  claim every seam in result {
-    if seam.makes_stack() { stacked_side(split.first, split.second) is not none }
+  claim every cut in result { area.along(split.axis).contains(cut.span) }
+  claim every cut in result {
+    if cut.makes_stack() { stacked_side(split.first, split.second) is not none }
   }
 
   axis = split.axis
@@ -59,8 +60,8 @@ pub fn find_seams(grid: Grid, split: Split, area: Rect, outer: Seam?) -> List<Se
   if not hinges.is_empty() {
     // A line of panes is cut at its hinges before its gaps, or a gap's shares would count a pane
     // that's beyond a hinge. Another shape has the same line, and cuts it in that order.
-    if outer is some(seam) and seam.axis == axis and not seam.is_hinge { return [] }
-    return hinges.map(span => Seam { axis, span, is_hinge: true })
+    if outer is some(cut) and cut.axis == axis and not cut.is_hinge { return [] }
+    return hinges.map(span => Cut { axis, span, is_hinge: true })
   }
 
   span = place_gap(grid, split, area.along(axis), leeway) else return []
@@ -68,7 +69,7 @@ pub fn find_seams(grid: Grid, split: Split, area: Rect, outer: Seam?) -> List<Se
     column = some(column_for(grid, row, area.along(:x)) else return [])
   }
 
-  [Seam { axis, span, is_hinge: false, column }]
+  [Cut { axis, span, is_hinge: false, column }]
 }
 
 // Returns the hinges in the leeway that are nearest to where the sides would meet with no hinge,
@@ -82,7 +83,7 @@ inline fn nearest_hinges(grid: Grid, split: Split, leeway: Leeway) -> List<Span>
   spare = latest - earliest - (gap_length(grid, split) else 0)
   ideal = earliest + plain_share(max(spare, 0), split)
   hinges.sort_by(hinge => (hinge.start - ideal).abs())
-  hinges.truncate(most_seams)
+  hinges.truncate(most_cuts)
   hinges
 }
 

@@ -6,10 +6,10 @@ const list = Guest { pane: :list, needs: Needs { min_width: 200 } }
 const detail = Guest { pane: :detail, needs: Needs { min_width: 300 } }
 const supporting = Guest { pane: :supporting, needs: Needs { min_width: 100 } }
 
-// Divides a screen that's 600 high, with a gap of 20.
+// Fits the guests on a screen that's 600 high, with a gap of 20.
 fn rects(width: Length, hinges: [Hinge], guests: [Guest]) -> List<Text>? {
   grid = Grid.new(Screen { width, height: 600, hinges: copy hinges }, 20)
-  (try divide(grid, guests)).shown().map(((_, placement)) => "{placement.rect}")
+  (try fit_guests(grid, guests)).shown().map(((_, placement)) => "{placement.rect}")
 }
 
 test "panes sit side by side, in their own order, if their minimums and the gap fit" {

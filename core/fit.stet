@@ -1,14 +1,14 @@
-// Divides the screen among panes that have already been chosen.
+// Fits some panes on the screen. It tries each shape at each of its cuts, and keeps the best.
 import ./app { Pane }
 import ./geometry { Axis, Rect, Span, longest }
 import ./grid { Grid }
 import ./layout { Layout, Placement }
 import ./rules { only_sheets_overlap }
-import ./seam { Seam, find_seams, is_column }
+import ./cut { Cut, find_cuts, is_column }
 import ./shape { Guest, Shape, Split, are_in_order, in_order, most_guests, shapes_of, stacked_side }
 import ./snug { fills, is_inside, is_snug, joining_is_snug }
 
-// What counts against some panes' places, which adds up over the two sides of a seam. It's compared
+// What counts against some panes' places, which adds up over the two sides of a cut. It's compared
 // field by field, so the worst faults come first.
 data Cost {
   stacks: Int = 0,
@@ -42,17 +42,17 @@ spec fn Cost.is_bounded(self, panes: Int, area: Rect) -> Bool {
 }
 
 // Places for some panes, and what they cost.
-data Plan { layout: Layout, cost: Cost }
+data Fit { layout: Layout, cost: Cost }
 
-// How a plan for the whole screen compares with the others, the best first. Its rank is only known
+// How a fit for the whole screen compares with the others, the best first. Its rank is only known
 // once every pane has its place, and counts for more than the rest of its cost.
 data Score { stacks: Int, blank_area: Int, straddling_panes: Int, rank: Rank, rest: Cost }
 
 Score is Ordered
 
-fn score_of(plan: Plan) -> Score {
-  Cost { stacks, blank_area, straddling_panes, .. } = plan.cost
-  Score { stacks, blank_area, straddling_panes, rank: rank_of(plan.layout), rest: plan.cost }
+fn score_of(fit: Fit) -> Score {
+  Cost { stacks, blank_area, straddling_panes, .. } = fit.cost
+  Score { stacks, blank_area, straddling_panes, rank: rank_of(fit.layout), rest: fit.cost }
 }
 
 // A fixed order of arrangements. In a window with no hinge, one that fits still fits when the
@@ -79,7 +79,7 @@ fn is_not_beside(layout: Layout, one: Pane, other: Pane) -> Bool {
 
 // Returns the best layout that gives every guest its minimum, if any does. The guests' order
 // doesn't matter, so nothing moves when the user steps between panes that are already showing.
-pub fn divide(grid: Grid, guests: [Guest]) -> Layout? {
+pub fn fit_guests(grid: Grid, guests: [Guest]) -> Layout? {
   require guests.size <= most_guests
   claim if result is some(layout) { seats(grid, layout, guests) }
 
@@ -87,46 +87,46 @@ pub fn divide(grid: Grid, guests: [Guest]) -> Layout? {
   for shape in shapes_of(in_order(guests)) {
     invariant if best is some((_, layout)) { seats(grid, layout, guests) }
 
-    plan = fill(grid, shape, grid.bounds(), none) else continue
-    score = score_of(plan)
+    fit = fill(grid, shape, grid.bounds(), none) else continue
+    score = score_of(fit)
     if best is some((least, _)) and least <= score { continue }
-    best = (score, plan.layout)
+    best = (score, fit.layout)
   }
 
   (try best).1
 }
 
-// Returns the cheapest plan for the shape in area, which is one side of the outer seam if there is
-// one. Of equal plans, the first is kept.
-fn fill(grid: Grid, shape: Shape, area: Rect, outer: Seam?) -> Plan? {
+// Returns the cheapest fit for the shape in area, which is one side of the outer cut if there is
+// one. Of equal fits, the first is kept.
+fn fill(grid: Grid, shape: Shape, area: Rect, outer: Cut?) -> Fit? {
   proved require are_in_order(shape.guests()), is_column(grid, outer?.column)
-  claim if result is some(plan) { seats(grid, plan.layout, shape.guests()) }
-  claim if result is some(plan) { fills(grid, plan.layout, area) }
-  claim if result is some(plan) { is_inside(plan.layout, area) }
-  claim if result is some(plan) { plan.cost.is_bounded(shape.size(), area) }
+  claim if result is some(fit) { seats(grid, fit.layout, shape.guests()) }
+  claim if result is some(fit) { fills(grid, fit.layout, area) }
+  claim if result is some(fit) { is_inside(fit.layout, area) }
+  claim if result is some(fit) { fit.cost.is_bounded(shape.size(), area) }
   decreases shape.size()
 
   match shape {
     :single(guest) => seat(grid, guest, area, outer?.column)
     :split(split) => {
-      var best: Plan? = none
-      for seam in find_seams(grid, split, area, outer) {
-        invariant if best is some(plan) {
-          seats(grid, plan.layout, shape.guests()) and is_inside(plan.layout, area)
+      var best: Fit? = none
+      for cut in find_cuts(grid, split, area, outer) {
+        invariant if best is some(fit) {
+          seats(grid, fit.layout, shape.guests()) and is_inside(fit.layout, area)
         }
 
-        // The join at a seam further out relies on this to stay snug.
-        invariant if best is some(plan) { fills(grid, plan.layout, area) }
+        // The join at a cut further out relies on this to stay snug.
+        invariant if best is some(fit) { fills(grid, fit.layout, area) }
 
-        first = fill(grid, split.first, seam.before(area), seam) else continue
-        second = fill(grid, split.second, seam.after(area), seam) else continue
-        proof areas_add(area, seam)
-        cost = first.cost.plus(second.cost).plus(seam_cost(seam))
+        first = fill(grid, split.first, cut.before(area), cut) else continue
+        second = fill(grid, split.second, cut.after(area), cut) else continue
+        proof areas_add(area, cut)
+        cost = first.cost.plus(second.cost).plus(cut_cost(cut))
         if best is some(other) and other.cost <= cost { continue }
 
-        layout = join(grid, split, seam, first.layout, second.layout)
-        proof joining_is_snug(grid, area, seam.axis, seam.span, first.layout, second.layout, layout)
-        best = Plan { layout, cost }
+        layout = join(grid, split, cut, first.layout, second.layout)
+        proof joining_is_snug(grid, area, cut.axis, cut.span, first.layout, second.layout, layout)
+        best = Fit { layout, cost }
       }
 
       best
@@ -134,48 +134,48 @@ fn fill(grid: Grid, shape: Shape, area: Rect, outer: Seam?) -> Plan? {
   }
 }
 
-fn seam_cost(seam: Seam) -> Cost {
-  Cost { stacks: if seam.makes_stack() { 1 } else { 0 }, gaps: if seam.is_hinge { 0 } else { 1 } }
+fn cut_cost(cut: Cut) -> Cost {
+  Cost { stacks: if cut.makes_stack() { 1 } else { 0 }, gaps: if cut.is_hinge { 0 } else { 1 } }
 }
 
-// Puts the two sides of a seam in one layout.
-inline fn join(grid: Grid, split: Split, seam: Seam, first: Layout, second: Layout) -> Layout {
-  proved require if seam.makes_stack() { stacked_side(split.first, split.second) is not none }
+// Puts the two sides of a cut in one layout.
+inline fn join(grid: Grid, split: Split, cut: Cut, first: Layout, second: Layout) -> Layout {
+  proved require if cut.makes_stack() { stacked_side(split.first, split.second) is not none }
 
-  if not seam.makes_stack() { return first.merged(second) }
+  if not cut.makes_stack() { return first.merged(second) }
   match stacked_side(split.first, split.second) else never {
-    :first => marked_stacked(grid, first, seam).merged(second)
-    :second => first.merged(marked_stacked(grid, second, seam))
+    :first => marked_stacked(grid, first, cut).merged(second)
+    :second => first.merged(marked_stacked(grid, second, cut))
   }
 }
 
-// A pane that a hinge parts from the seam is only beside the stack, so it keeps its mode.
-fn marked_stacked(grid: Grid, side: Layout, seam: Seam) -> Layout {
+// A pane that a hinge parts from the cut is only beside the stack, so it keeps its mode.
+fn marked_stacked(grid: Grid, side: Layout, cut: Cut) -> Layout {
   side.map((_, placement) => {
-    is_in_stack = grid.track(:y).share_a_piece(placement.rect.along(:y), seam.span)
+    is_in_stack = grid.track(:y).share_a_piece(placement.rect.along(:y), cut.span)
     Placement { ..placement, mode: if is_in_stack { :stacked } else { placement.mode } }
   })
 }
 
-// The two sides of a seam are no larger than the area that it cuts.
-proof fn areas_add(area: Rect, seam: Seam) {
-  require area.along(seam.axis).contains(seam.span)
+// The two sides of a cut are no larger than the whole area.
+proof fn areas_add(area: Rect, cut: Cut) {
+  require area.along(cut.axis).contains(cut.span)
 
-  spec first = seam.before(area)
-  spec second = seam.after(area)
+  spec first = cut.before(area)
+  spec second = cut.after(area)
   claim first.width() * first.height() + second.width() * second.height()
     <= area.width() * area.height()
 }
 
 // Gives the guest as much of area as it can have, if that meets its minimum.
-fn seat(grid: Grid, guest: Guest, area: Rect, column: Span?) -> Plan? {
+fn seat(grid: Grid, guest: Guest, area: Rect, column: Span?) -> Fit? {
   proved require is_column(grid, column)
-  claim if result is some(plan) { fills(grid, plan.layout, area) }
-  claim if result is some(plan) {
-    seats(grid, plan.layout, [guest]) and is_inside(plan.layout, area)
+  claim if result is some(fit) { fills(grid, fit.layout, area) }
+  claim if result is some(fit) {
+    seats(grid, fit.layout, [guest]) and is_inside(fit.layout, area)
   }
 
-  claim if result is some(plan) { plan.cost.is_bounded(1, area) }
+  claim if result is some(fit) { fit.cost.is_bounded(1, area) }
 
   var within = area
   if column is some(span) and not guest.needs.may_straddle {
@@ -194,7 +194,7 @@ fn seat(grid: Grid, guest: Guest, area: Rect, column: Span?) -> Plan? {
     }),
   }
 
-  Plan { layout: Layout {}.and_pane(guest.pane, Placement { rect }), cost }
+  Fit { layout: Layout {}.and_pane(guest.pane, Placement { rect }), cost }
 }
 
 // Whether the layout shows these guests and no others, each in a place of its own that suits it.
