@@ -34,7 +34,6 @@ These hold whichever panes are closed, and all but the last whatever sizes are r
 - A new item in the same rectangle looks different, even the empty one, so going back to it is a
   step. Which pane is current doesn't show, so a step that changes only that is skipped.
 - A closed pane that's current is laid out as if it were open, with its divider.
-- Arranging, going back, listing the dividers and dragging all fail for the same reason.
 
 ### Hinges and regions
 - A hinge takes the place of the gap, so panes touch at a fold. For a margin, give the fold a
@@ -46,9 +45,9 @@ These hold whichever panes are closed, and all but the last whatever sizes are r
   That also chooses the hinge at which two panes meet, even if it decides which is beside a third.
   Of more than four hinges, only the four nearest to their preferred sizes are compared. So on six
   equal panels, a list beside a detail pane that may straddle leaves the first blank.
-- A pane that's alone on its side of a hinge fills what it takes, whatever size it prefers. One that
-  may straddle takes all the regions that the others leave there. One that can't takes the largest,
-  and of equal ones the most central, and then the first in reading order.
+- A pane that has a region to itself fills it, whatever size it prefers. One that may straddle fills
+  all the regions that the others leave on its side. One that can't takes the largest there, and of
+  equal ones the most central, and then the first in reading order.
 - Panes never leave their order to use a blank page. If the detail pane only fits on a book's second
   page, the supporting pane hides, stacks or floats there, and the first stays blank.
 

@@ -1,55 +1,108 @@
 # panes
 
-Chooses which of an app's list, detail and supporting panes to show, and where, on a screen that
-hinges or folds may divide. You describe the screen, what each pane needs and the order in which
-panes were visited. You get rectangles, the dividers that a user can drag, and what going back would
-visibly change. It draws nothing and keeps no state, so call it again whenever the screen, the
-history, the remembered sizes or the closed panes change.
+This package lays out an app that has a list, a detail pane and a supporting pane, on phones,
+tablets and screens that fold. It chooses which of those panes to show and where, and keeps them off
+any hinge that they mustn't cross. It also says where their dividers can be dragged, and what going
+back would visibly change.
 
-Add it to a Stet program with `stet add PATH/TO/THIS/FOLDER ui/panes`, and then:
+It draws nothing and keeps no state. You describe the screen, what each pane needs and the order in
+which panes were visited, and you get rectangles. Call it again whenever any of that changes.
+
+## Laying out panes
+
+Add the package to a Stet program with `stet add PATH/TO/THIS/FOLDER ui/panes`. This program lays
+out two panes on a device that opens like a book. Save it as main.stet, and run it with
+`stet run main.stet`.
 
 ```stet
-import ui/panes { App, Hinge, Needs, Screen, Sizes, Visit }
+import ui/panes { App, Hinge, Needs, Screen, Visit }
+
+fn main() {
+  app = App {
+    list: Needs { min_width: 280, min_height: 200 },
+    detail: Needs { min_width: 360, min_height: 280 },
+  }
+
+  book = Screen { width: 840, height: 700, hinges: [Hinge.vertical(400, 40)] }
+  history = [Visit { pane: :list }, Visit { pane: :detail, item: "message 7" }]
+  for (pane, placement) in panes.arrange(book, app, history).shown() {
+    Console.print("{pane.name}: {placement.rect}")
+  }
+}
+```
+
+```
+list: 400x700 at (0, 0)
+detail: 400x700 at (440, 0)
+```
+
+**Give every pane a minimum height, as well as a minimum width.** Without one, any sliver will do.
+On a 700x840 laptop that's folded in the middle, a keyboard that's 400 high leaves a strip of 20
+below the fold, and the detail pane would be put there. With the heights above, it goes beside the
+list.
+
+To see more devices, run `stet run demo/main.stet` in this folder. It draws an app on a phone, a
+tablet, a book and a laptop, and then drags a divider.
+
+## Dragging a divider
+
+Two panes with no hinge between them have a divider. When the user drags it, `drag` returns the
+`Sizes` to remember. Keep those, and pass them to every later call.
+
+```stet
+import ui/panes { App, Needs, Screen, Sizes, Visit }
 
 fn main() {
   app = App {
     list: Needs { min_width: 280, min_height: 200, preferred_width: 320 },
     detail: Needs { min_width: 360, min_height: 280 },
-    supporting: Needs {
-      min_width: 280,
-      min_height: 160,
-      when_crowded: :float,
-      waits_for_visit: true,
-    },
     gap: 24,
   }
 
-  book = Screen { width: 840, height: 700, hinges: [Hinge.vertical(400, 40)] }
-  var history: List<Visit> = [
-    Visit { pane: :list },
-    Visit { pane: :detail, item: "message 7" },
-    Visit { pane: :list },
-  ]
-
-  // Pass the sizes to every call. Nothing is remembered until the user drags a divider.
-  var sizes = Sizes {}
-  for (pane, placement) in panes.arrange(book, app, history, sizes).shown() {
-    Console.print("book, {pane.name}: {placement.rect}")
-  }
-
-  // With no hinge between them, the panes have a divider. The user drags it to 500.
   tablet = Screen { width: 1280, height: 800 }
+  history = [Visit { pane: :list }, Visit { pane: :detail, item: "message 7" }]
+
+  var sizes = Sizes {}
   if panes.dividers(tablet, app, history, sizes).first() is some(divider) {
     Console.print("divider: {divider.rect}, from {divider.lowest} to {divider.highest}")
     sizes = panes.drag(tablet, app, history, sizes, divider.pane, 500)
   }
 
   for (pane, placement) in panes.arrange(tablet, app, history, sizes).shown() {
-    Console.print("tablet, {pane.name}: {placement.rect}")
+    Console.print("{pane.name}: {placement.rect}")
+  }
+}
+```
+
+```
+divider: 24x800 at (320, 0), from 280 to 896
+list: 500x800 at (0, 0)
+detail: 756x800 at (524, 0)
+```
+
+## Going back
+
+`preview_back` finds the latest point in the history at which the screen would look different. To go
+back, cut the history to the size that it gives. Here both panes are showing, so the last visit
+changed nothing, and going back skips it.
+
+```stet
+import ui/panes { App, Needs, Screen, Visit }
+
+fn main() {
+  app = App {
+    list: Needs { min_width: 280, min_height: 200 },
+    detail: Needs { min_width: 360, min_height: 280 },
   }
 
-  // The last visit changed nothing on this screen, so going back skips it.
-  if panes.preview_back(tablet, app, history, sizes) is some(back) {
+  tablet = Screen { width: 1280, height: 800 }
+  var history: List<Visit> = [
+    Visit { pane: :list },
+    Visit { pane: :detail, item: "message 7" },
+    Visit { pane: :list },
+  ]
+
+  if panes.preview_back(tablet, app, history) is some(back) {
     for change in back.changes { Console.print("back: {change}") }
     history.truncate(back.history_size)
   }
@@ -59,22 +112,9 @@ fn main() {
 ```
 
 ```
-book, list: 400x700 at (0, 0)
-book, detail: 400x700 at (440, 0)
-divider: 24x800 at (320, 0), from 280 to 896
-tablet, list: 500x800 at (0, 0)
-tablet, detail: 756x800 at (524, 0)
 back: detail shows another item
 visits left: 1
 ```
-
-**Give every pane a minimum height, as well as a minimum width.** Without one, any sliver will do.
-On a 700x840 laptop that's folded in the middle, a keyboard that's 400 high leaves a strip of 20
-below the fold, and the detail pane would be put there. With the heights above, it goes beside the
-list.
-
-demo/main.stet draws an app on a phone, a tablet, a book and a laptop, and then drags a divider. To
-build it, run `stet build demo/main.stet -o tmp/demo`, and then run `tmp/demo`.
 
 ## Closing a pane
 
@@ -181,9 +221,10 @@ back to one shows the pane until the user leaves it, and keeps its mark.
 | `changes_between(from, to)` | What changes between two layouts, as when a device unfolds. A pane `:appears`, `:disappears`, `:moves`, `:changes_item`, `:floats` or `:docks`. |
 | `screen.regions()` | The rectangles that the hinges and insets leave. |
 
-The first four fail with `:empty_history`, `:no_such_pane(pane)` or `:no_usable_region`. A minimized
-window can cause the last, so catch that one. The first three let you leave out `sizes`, if nothing
-is remembered, and all four let you leave out `closed`. To pass only that, write `closed: closed`.
+The first four fail with the first of these that applies: `:empty_history`, `:no_such_pane(pane)` or
+`:no_usable_region`. A minimized window can cause the last, so catch that one. The first three calls
+let you leave out `sizes`, if nothing is remembered, and all four let you leave out `closed`. To
+pass only that, write `closed: closed`.
 
 ## What you describe
 
@@ -236,7 +277,7 @@ dividers or dragging one takes one layout, and going back takes one for each ste
 
 ## What's proved
 
-For every screen, app, history, remembered sizes and closed panes:
+The compiler proves the following for every screen, app, history, remembered sizes and closed panes.
 
 - The current pane is shown. It's the only pane that can be a sheet, and no two panes overlap unless
   one is a sheet.
@@ -272,30 +313,26 @@ For every screen, app, history, remembered sizes and closed panes:
 
 The proofs stop at these limits:
 
-- They don't say that any pane but the current one is shown, even one that was just opened again.
-  Nor do they say that panes keep their order, how they share the room beyond their minimums, that
-  no arrangement comes back as a window grows, that `when_crowded` and `waits_for_visit` are obeyed,
-  or which reason a call fails with. Those are only tested.
-- They don't say that any divider is listed, how long it is, that its range is as wide as it could
-  be, or that the panes across from its own follow it. Those too are only tested.
 - A drag is proved to land only while the screen, the app, the history and the closed panes stay the
-  same. Which sizes it remembers is only tested. So is that a pane gets its remembered size at any
-  other time, as when the device turns, the pane is opened again or you set the size yourself.
+  same.
 - They don't cover running out of memory, or how long a call takes.
 - A length that's out of range, or a `Rect` that's inside out, is checked where your code makes it,
   and panics there. Convert a number from outside with `Length.of`, which returns none.
 - Some checks are still in the built code, though they're proved never to fail. A caller's own
   `must not panic` doesn't take that proof into account, so use `must only panic explicitly`.
 
-core/rules.stet defines the terms that the claims use.
-
 ## What's only tested
 
-On thousands of small screens, against models that try every cut:
+None of the following is proved. It's tested on thousands of small screens, mostly against slow
+models that try every cut.
 
-- A pane is hidden, stacked or floated only when the rules above leave it no better place.
+- Panes other than the current one are shown. One is hidden, stacked or floated only when the rules
+  above leave it no better place, and `when_crowded` and `waits_for_visit` are obeyed.
+- Panes keep their order and their gap, and right to left is an exact mirror image.
 - The layout is the best by the order above and in NOTES.md, and each pane takes the right region.
 - No arrangement comes back as a window without a hinge gets wider or taller.
+- Nothing moves when the user steps to a pane that's already showing, unless the pane that they
+  leave was a sheet, closed or below its minimum.
 - Panes in a row or a stack fill their region, and share it by their preferred sizes.
 - Within one arrangement, a preferred size that does its pane no good takes no room from the others.
 - Where every pane along a divider follows it, a side whose panes all have preferred sizes leaves
@@ -303,17 +340,26 @@ On thousands of small screens, against models that try every cut:
 - A sheet is in the right place.
 - A `:stacked` pane is one that may stack, and is right above or below another in its region. The
   detail pane is in the column of every stack.
-- Panes keep their gap, and right to left is an exact mirror image.
-- Nothing moves when the user steps to a pane that's already showing, unless the pane that they
-  leave was a sheet, closed or below its minimum.
-- The dividers are just where panes face each other in a region, with the right pane, rectangle and
-  range, and none is listed while a sheet shows.
-- Remembered sizes move the dividers as near as they can go, with the supporting pane giving way
-  first. They change nothing else, except which panes a sheet covers completely.
+- A divider is listed just where panes face each other in a region, with the right pane and length,
+  and as wide a range as it could have. None is listed while a sheet shows.
 - A drag moves just the panes that have an edge on the divider, and remembers the sizes that
   NOTES.md says.
+- A remembered size applies at other times too, as when the device turns or you set it yourself. It
+  moves its divider as near as that can go, with the supporting pane giving way first. It changes
+  nothing else, except which panes a sheet covers completely.
 - With panes put away, the dividers and the drags are those of an app without them.
 
-Only examples test the exact width of a stack that's beside another pane, the exact height of a row
-that's stacked with a third pane, which of two equally good layouts is chosen, and the choice among
-more than three hinges on one axis.
+Only examples test these:
+
+- A pane that's opened again is shown, and has its remembered size.
+- A call that fails gives the right reason.
+- A stack that's beside another pane has the right width, and a row that's stacked with a third pane
+  has the right height.
+- A tie between two equally good layouts always goes the same way.
+- Of more than three hinges on one axis, the right one is chosen.
+
+## Working on the package
+
+Run `stet prove --thorough` to check the proofs, and `stet test --thorough --scripts` to run the
+tests and the programs on this page. core/README.md is a map of the code, and core/rules.stet
+defines the terms that the claims use.

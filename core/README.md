@@ -16,7 +16,7 @@ panes.stet has the calls, and this folder does their work. A call goes through i
 | change.stet | Compares two layouts, as for going back. |
 
 The caller's other types are in app.stet, screen.stet, sizes.stet, layout.stet and geometry.stet.
-rules.stet has the terms of the package's claims. snug.stet and each `_proofs` file have only proofs.
+rules.stet has the terms of the claims, and snug.stet and the `_proofs` files have only proofs.
 
 ## Words that are alike
 
