@@ -126,6 +126,9 @@ pub fn preview_back(
 
   var choice = choose_for(screen, app, history, closed)
   now = choice.layout(sizes)
+
+  // The claims speak of arrange, so each layout is shown to be the one that it gives.
+  prove now == arrange(screen, app, history, sizes, closed)
   for size in reverse 1..history.size {
     invariant choice.recents == Recents.of(history[..size])
 
@@ -136,8 +139,13 @@ pub fn preview_back(
 
     // Calling choose_for would read the whole history again at each step.
     proof stepping_back_is_exact(history[..size + 1])
-    choice = choose(screen, app, choice.recents.step_back(history[..size]), closed) else never
+    recents = choice.recents.step_back(history[..size])
+    prove recents == Recents.of(history[..size])
+    choice = choose(screen, app, recents, closed) else never
     layout = choice.layout(sizes)
+
+    // So is this one.
+    prove layout == arrange(screen, app, history[..size], sizes, closed)
     changes = changes_between(now, layout)
     if not changes.is_empty() { return Back { history_size: size, layout, changes } }
   }

@@ -29,6 +29,7 @@ pub type Choice { pub readonly recents: Recents, pub readonly resizer: Resizer }
 pub fn choose(screen: Screen, app: App, take recents: Recents, closed: Closed) -> Choice? {
   require app.needs(recents.current) is not none
   claim (result is none) == not any x: Int, y: Int { is_usable(screen, x, y) }
+  claim if result is some(choice) { choice.recents == recents }
   claim if result is some(choice) { choice.is_on(screen) and choice.meets_needs() }
 
   remaining = without_closed(app, closed, recents.current)

@@ -8,7 +8,7 @@ import ./gap { fair_move }
 import ./geometry { Axis, Rect, Span, longest, rect_of }
 import ./grid { Grid }
 import ./layout { Layout, Placement }
-import ./rules { are_apart, lands, position_of, only_sheets_overlap }
+import ./rules { are_apart, lands, position_of, only_sheets_overlap, remember_the_same }
 import ./sizes { Sizes }
 import ./snug { is_snug }
 import ./track { sliding_keeps_a_span_in_place }
@@ -204,6 +204,10 @@ pub fn Resizer.dividers(self, sizes: Sizes) -> List<Divider> {
     @resized(sizes).get(each.pane) is some(own) and @is_at_edge(each, own.rect)
   }
 
+  claim every each in result { each.lowest <= position_of(each) <= each.highest }
+  claim result.map(each => each.pane) is [] | [:list] | [:supporting] | [:list, :supporting]
+  claim every each in result { @app.needs(each.pane) is not none }
+
   if @layout.has_sheet() { return [] }
 
   growths = @growths(sizes)
@@ -215,6 +219,11 @@ pub fn Resizer.dividers(self, sizes: Sizes) -> List<Divider> {
 
 // Returns the sizes that put the pane's divider as near to position as it can go.
 pub fn Resizer.drag(self, sizes: Sizes, pane: Pane, position: Int) -> Sizes {
+  claim if @dividers(sizes).all(each => each.pane != pane) { result == sizes }
+  claim every away: Pane {
+    if @app.needs(away) is none { remember_the_same(result, sizes, away) }
+  }
+
   if @layout.has_sheet() { return sizes }
 
   divider = @divider_of(pane) else return sizes
@@ -233,6 +242,7 @@ fn Resizer.on_screen(self, divider: GridDivider, growths: Growths) -> Divider {
   proved require @allows(growths), @divider_of(divider.owner) == divider
   claim result.pane == divider.owner
   claim position_of(result) == divider.position_at(growths.of(divider.owner))
+  claim result.lowest <= position_of(result) <= result.highest
   claim @is_at_edge(result, @tile(divider.owner, growths))
 
   GridDivider { owner, axis, .. } = divider
