@@ -38,11 +38,11 @@ test "of all the layouts that the rules allow, the one with the fewest faults is
       or (members.size == 3
         and rivals.all(one => one.shape != chosen.shape or chosen.faults < one.faults))
 
-    // Sharing has a rule of its own, so other seams only win if they're better with any shares.
+    // Sharing has a rule of its own, so other cuts only win if they're better with any shares.
     for better in rivals.filter(one => one.faults < chosen.faults) {
       expect rivals.any(
         one => one.shape == better.shape
-          and one.seams == better.seams
+          and one.hinges == better.hinges
           and one.faults >= chosen.faults
       )
     }

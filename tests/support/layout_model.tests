@@ -17,11 +17,11 @@ pub data Faults {
 
 pub Faults is Ordered
 
-// The shape says which pane is beside or above which. Each seam is the place of the hinge at which
+// The shape says which pane is beside or above which. For each cut, hinges has the place at which
 // two panes meet, or none if they share a region.
-pub data Candidate { shape: Text, seams: List<Int?> = [], areas: List<Area>, faults: Faults }
+pub data Candidate { shape: Text, hinges: List<Int?> = [], areas: List<Area>, faults: Faults }
 
-pub fn Candidate.hinge_count(self) -> Int { @seams.count(seam => seam is not none) }
+pub fn Candidate.hinge_count(self) -> Int { @hinges.count(hinge => hinge is not none) }
 
 // What a pane takes of its side: all of it, or the largest run, the most central and the first.
 fn taken(screen: Screen, axis: Orientation, side: Range, may_straddle: Bool) -> Range {
@@ -114,7 +114,7 @@ fn joined(a: Candidate, b: Candidate, axis: Orientation, hinge: Int?) -> Candida
     [a.shape, b.shape].map(shape => if shape.contains(axis.name) { shape } else { "({shape})" })
   Candidate {
     shape: parts.join(axis.name),
-    seams: a.seams + [hinge] + b.seams,
+    hinges: a.hinges + [hinge] + b.hinges,
     areas: a.areas + b.areas,
     faults: Faults {
       stacks: a.faults.stacks + b.faults.stacks + Int(axis == :horizontal and hinge is none),
